@@ -1,0 +1,63 @@
+// Turns the operator's JSON into a Catalog. A mistake in it could hide a bulletin, so anything
+// that looks like one is refused.
+import json { Json }
+import time
+import ./catalog { Catalog, Run }
+import ./days { Span }
+import ./plate
+
+type Stamped = Text where plate.is_stampable(it), "must be 1 to 64 of A-Z, 0-9, -, / and ."
+
+// Free text, which ends a line of a reply.
+type Label = Text
+  where not it.is_blank() and it.size <= 200, "must be 1 to 200 bytes",
+    not it.chars.any(char => char.is_unsafe_to_print() or Int(char) < ' '), "must be one line"
+
+data Contents is Json { models: List<ModelEntry> }
+data ModelEntry { name: Stamped, runs: List<RunEntry> }
+
+// A run with no `to` is still going.
+data RunEntry { factory: Label, from: time.Date, to: time.Date? }
+
+pub data Mistake { place: Text, problem: Text }
+
+Mistake is Shown {
+  fn text(self) -> LogLine { "{@place}: {@problem}" }
+}
+
+pub fn parse(source: [u8]) -> Catalog fails json.Error | Mistake {
+  contents = json.decode_strict<Contents>(source)
+  refuse_repeats("model", contents.models.map(model => copy model.name))
+
+  var runs = List<Run>()
+  for model in contents.models { runs.append(runs_of(model)) }
+  Catalog { runs }
+}
+
+fn refuse_repeats(kind: Str, names: [Text]) {
+  var seen = Set<Text>()
+  for name in names {
+    if not seen.add(name) {
+      fail Mistake { place: "{kind} {name}", problem: "it's listed twice" }
+    }
+  }
+}
+
+fn span_of(place: Str, from: time.Date, to: time.Date?) -> Span {
+  days.span(from.day_number(), to?.day_number() else days.end_of_time)
+    else fail Mistake { place, problem: "a range of dates ends before it begins" }
+}
+
+// Returns the model's runs, earliest first.
+fn runs_of(model: ModelEntry) -> List<Run> {
+  place = "model {model.name}"
+  if model.runs.is_empty() { fail Mistake { place, problem: "it has no runs" } }
+
+  var runs = List<Run>()
+  for entry in model.runs.sorted_by(run => run.from) {
+    span = span_of(place, entry.from, entry.to)
+    runs.push(Run { model: model.name, factory: entry.factory, span })
+  }
+
+  runs
+}

@@ -1,0 +1,65 @@
+// plates --listen HOST:PORT --catalog FILE
+//
+// A UDP server that decodes appliance serial numbers. It keeps nothing between requests, so a
+// client that hears no reply just asks again.
+import cli
+import io
+import net
+import serving
+import tasks
+import time
+import ./catalog { Catalog }
+import ./catalog_file
+import ./protocol
+
+data Options is cli.Cli {
+  listen: net.Address,  // where to listen for UDP
+  catalog: cli.File,    // the JSON file of layouts, models and bulletins
+}
+
+data Datagram { sender: net.Peer, bytes: List<u8> }
+
+fn next_datagram(socket: net.Socket) -> tasks.Next<Datagram> {
+  var bytes = List<u8>()
+  match Udp.receive(socket, edit bytes, protocol.max_datagram_size) {
+    :ok(_, sender) => :ok(Datagram { sender, bytes })
+    :refused | :timed_out => :not_yet
+    :closed | :canceled | :malformed => :done
+  }
+}
+
+fn handle_datagram(socket: net.Socket, catalog: Catalog, datagram: Datagram) {
+  today = time.date(Clock.now()).day_number()
+  reply = protocol.reply_to(catalog, datagram.bytes, today) else return
+
+  // A reply that can't be sent is like one that's lost on the way.
+  _ = Udp.reply(socket, datagram.sender, reply)
+}
+
+// Returns true if it was canceled, and false if the socket failed.
+fn serve(socket: net.Socket, catalog: Catalog) -> Bool {
+  tasks.workers<Datagram>(
+    limits: tasks.request_limits,
+    () => next_datagram(socket),
+    datagram => handle_datagram(socket, catalog, datagram),
+  )
+  tasks.is_canceled()
+}
+
+// The exit code is 2 for a bad option or catalog, and 1 for any other failure.
+fn main() -> u8 {
+  options = cli.read<Options>("plates") catch e { return cli.report(e) }
+  catalog = catalog_file.parse(io.read(options.catalog.path())) catch e {
+    return io.report(2, "plates: can't use {options.catalog}: {e}")
+  }
+
+  _serving = serving.begin()
+  socket = net.listen_udp(options.listen.host, options.listen.port) catch e {
+    return io.report(1, "plates: {e}")
+  }
+
+  Console.line("listening on {options.listen}")
+  was_told_to_stop =
+    tasks.cancel_when(() => serve(socket, catalog), () => { _ = Signal.wait_for_term() })
+  if was_told_to_stop { 0 } else { io.report(1, "plates: the socket failed") }
+}

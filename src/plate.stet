@@ -1,0 +1,38 @@
+// What a technician could read from a serial plate.
+
+// Stands for exactly one unreadable character.
+pub const blank: u8 = '?'
+
+// Every character that a plate can carry.
+pub const alphabet: [u8] = "0123456789ABCDEFGHIJKLMNOPQRSTUVWXYZ-/."
+
+// The most characters in a model or a serial number.
+pub const max_size = 64
+
+pub data Plate { model: List<u8>, serial: List<u8> }
+
+pub fn is_stampable(text: [u8]) -> Bool {
+  1 <= text.size <= max_size and text.all(char => alphabet.has(char))
+}
+
+// Reads a model or a serial number as it was typed, in either case.
+pub fn parse_part(typed: [u8]) -> List<u8>? {
+  chars = typed.upper_ascii()
+  is_valid = 1 <= chars.size <= max_size and chars.all(char => char == blank or alphabet.has(char))
+  if is_valid { chars } else { none }
+}
+
+// Returns whether `fuller` is `worn` with some, all or none of its blanks filled in.
+pub fn could_be(worn: [u8], fuller: [u8]) -> Bool {
+  if worn.size != fuller.size { return false }
+  for at, char in worn {
+    if char != blank and char != fuller[at] { return false }
+  }
+
+  true
+}
+
+expect parse_part("wm-4?0/b.") == "WM-4?0/B.".bytes
+expect parse_part(each("", "A_1", "A 1", "É", "A".repeat(65))) is none
+expect could_be("W?4", each("WM4", "W?4"))
+expect not could_be("W?4", each("W4", "WMM4", "WM5", "WM?"))

@@ -1,0 +1,50 @@
+// Reads a request and writes its reply. README.md describes both.
+import ./catalog { Catalog }
+import ./days { Day, date_of }
+import ./decode { Candidate }
+import ./plate { Plate }
+
+// This fits in one packet on any mobile network.
+pub const max_datagram_size = 1200
+
+const max_id_size = 16
+
+// The names, with dashes for underscores, are the protocol's.
+type Refusal = bad_request | unknown_model
+
+// Returns none for a datagram that isn't a request. Replying to those could set two servers
+// answering each other forever.
+pub fn reply_to(catalog: Catalog, datagram: [u8], today: Day) -> Text? {
+  words = (try datagram.utf8()).words().list()
+  ["DECODE", id, ..] = words[..] else return none
+  if id.size > max_id_size or not id.bytes.all(char => char.is_letter() or char.is_digit()) {
+    return none
+  }
+
+  answer(catalog, id, words[2..], today) catch refusal {
+    "ERROR {id} {refusal.name.replace("_", "-")}\n"
+  }
+}
+
+fn answer(catalog: Catalog, id: Str, arguments: [Str], today: Day) -> Text fails Refusal {
+  worn = parse_plate(arguments) else fail :bad_request
+  candidates = decode.candidates_for(catalog, worn, today)
+  if candidates.is_empty() { fail :unknown_model }
+  "PLATE {id}\n{build_lines(candidates).join("")}"
+}
+
+fn parse_plate(arguments: [Str]) -> Plate? {
+  [model, serial] = arguments else return none
+  Plate { model: try plate.parse_part(model), serial: try plate.parse_part(serial) }
+}
+
+fn build_lines(candidates: [Candidate]) -> List<Text> {
+  var lines = List<Text>()
+  for Candidate { run, spans } in candidates {
+    for span in spans {
+      lines.push("build {run.model} {date_of(span.first)} {date_of(span.last)} {run.factory}\n")
+    }
+  }
+
+  lines
+}
