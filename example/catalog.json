@@ -1,11 +1,32 @@
 {
+  "layouts": [
+    {"name": "letters", "fields": [
+      {"type": "factory", "codes": {"Marion": "M", "Clyde": "C"}},
+      {"type": "year", "start": 1991, "codes": "A B C D E F G H J K"},
+      {"type": "month", "codes": "A B C D E F G H J K L M"},
+      {"type": "sequence", "width": 5}
+    ]},
+    {"name": "weekly", "fields": [
+      {"type": "factory", "codes": {"Clyde": "C", "Ramos Arizpe": "R"}},
+      {"type": "year_digits", "width": 1},
+      {"type": "week"},
+      {"type": "sequence", "width": 4}
+    ]}
+  ],
   "models": [
     {"name": "WM-410", "runs": [
-      {"factory": "Marion", "from": "1993-06-01", "to": "2008-12-31"},
-      {"factory": "Clyde", "from": "2001-01-01", "to": "2006-09-15"}
+      {"factory": "Marion", "layout": "letters", "from": "1993-06-01", "to": "2008-12-31"},
+      {"factory": "Clyde", "layout": "letters", "from": "2001-01-01", "to": "2006-09-15"}
     ]},
     {"name": "WM-420", "runs": [
-      {"factory": "Marion", "from": "2007-01-01", "to": "2012-12-31"}
+      {"factory": "Marion", "layout": "letters", "from": "2007-01-01", "to": "2012-12-31"}
+    ]},
+    {"name": "DW-77", "runs": [
+      {"factory": "Clyde", "layout": "letters", "from": "2009-01-01", "to": "2012-06-30"},
+      {"factory": "Clyde", "layout": "weekly", "from": "2012-04-01", "to": "2021-12-31"}
+    ]},
+    {"name": "RF-9", "runs": [
+      {"factory": "Ramos Arizpe", "layout": "weekly", "from": "2014-01-01"}
     ]}
   ]
 }

@@ -4,20 +4,26 @@ import json { Json }
 import time
 import ./catalog { Catalog, Run }
 import ./days { Span }
+import ./layout_file { LayoutEntry }
 import ./plate
 
-type Stamped = Text where plate.is_stampable(it), "must be 1 to 64 of A-Z, 0-9, -, / and ."
+pub type Stamped = Text where plate.is_stampable(it), "must be 1 to 64 of A-Z, 0-9, -, / and ."
+
+// One word of a reply.
+pub type Name = Text
+  where 1 <= it.size <= 64 and it.bytes.all(char => char is '!'..='~'),
+    "must be 1 to 64 ASCII characters, with no spaces"
 
 // Free text, which ends a line of a reply.
 type Label = Text
   where not it.is_blank() and it.size <= 200, "must be 1 to 200 bytes",
     not it.chars.any(char => char.is_unsafe_to_print() or Int(char) < ' '), "must be one line"
 
-data Contents is Json { models: List<ModelEntry> }
+data Contents is Json { layouts: List<LayoutEntry>, models: List<ModelEntry> }
 data ModelEntry { name: Stamped, runs: List<RunEntry> }
 
 // A run with no `to` is still going.
-data RunEntry { factory: Label, from: time.Date, to: time.Date? }
+data RunEntry { factory: Label, layout: Text, from: time.Date, to: time.Date? }
 
 pub data Mistake { place: Text, problem: Text }
 
@@ -27,10 +33,11 @@ Mistake is Shown {
 
 pub fn parse(source: [u8]) -> Catalog fails json.Error | Mistake {
   contents = json.decode_strict<Contents>(source)
+  refuse_repeats("layout", contents.layouts.map(layout => copy layout.name))
   refuse_repeats("model", contents.models.map(model => copy model.name))
 
   var runs = List<Run>()
-  for model in contents.models { runs.append(runs_of(model)) }
+  for model in contents.models { runs.append(runs_of(model, contents.layouts)) }
   Catalog { runs }
 }
 
@@ -49,14 +56,25 @@ fn span_of(place: Str, from: time.Date, to: time.Date?) -> Span {
 }
 
 // Returns the model's runs, earliest first.
-fn runs_of(model: ModelEntry) -> List<Run> {
+fn runs_of(model: ModelEntry, layouts: [LayoutEntry]) -> List<Run> {
   place = "model {model.name}"
   if model.runs.is_empty() { fail Mistake { place, problem: "it has no runs" } }
 
   var runs = List<Run>()
   for entry in model.runs.sorted_by(run => run.from) {
     span = span_of(place, entry.from, entry.to)
-    runs.push(Run { model: model.name, factory: entry.factory, span })
+    numbering = layouts.first_where(layout => layout.name == entry.layout)
+      else fail Mistake { place, problem: "there's no layout {entry.layout}" }
+    layout = numbering.at_factory(entry.factory)
+
+    // Runs may overlap while a factory changes over to another layout.
+    if runs.any(run => {
+      run.factory == entry.factory and run.layout.name == layout.name and run.span.overlaps(span)
+    }) {
+      fail Mistake { place, problem: "two of its runs at {entry.factory} overlap" }
+    }
+
+    runs.push(Run { model: model.name, factory: entry.factory, layout, span })
   }
 
   runs

@@ -12,9 +12,21 @@ fn refusal(source: Str) -> Text {
 
 const valid = `
   {
+    "layouts": [
+      {"name": "a", "fields": [{"type": "sequence", "width": 5}]},
+      {"name": "b", "fields": [
+        {"type": "factory", "codes": {"Marion": "M"}},
+        {"type": "year", "start": 2000, "codes": "A B C"},
+        {"type": "month"},
+        {"type": "sequence", "width": 3}
+      ]}
+    ],
     "models": [
-      {"name": "W1", "runs": [{"factory": "Marion", "from": "2001-01-01", "to": "2004-12-31"}]},
-      {"name": "W2", "runs": [{"factory": "Clyde", "from": "2010-01-01"}]}
+      {"name": "W1", "runs": [
+        {"factory": "Marion", "layout": "b", "from": "2001-01-01", "to": "2004-12-31"},
+        {"factory": "Marion", "layout": "b", "from": "2005-01-01"}
+      ]},
+      {"name": "W2", "runs": [{"factory": "Clyde", "layout": "a", "from": "2010-01-01"}]}
     ]
   }
   `
@@ -32,7 +44,21 @@ test "a mistake in a model is refused" {
   expect refusal_with("2004-12-31", "2000-12-31")
     == "model W1: a range of dates ends before it begins"
   expect refusal_with("2004-12-31", "2004-02-30") == "at models[0].runs[0].to"
-  expect refusal(`{"models": [{"name": "W1", "runs": []}]}`) == "model W1: it has no runs"
+  expect refusal_with(`"models": [`, `"models": [{"name": "W0", "runs": []},`)
+    == "model W0: it has no runs"
+  expect refusal_with("2005-01-01", "2004-12-31") == "model W1: two of its runs at Marion overlap"
+  expect refusal_with(`"layout": "a"`, `"layout": "c"`) == "model W2: there's no layout c"
+}
+
+test "a mistake in a layout is refused" {
+  expect refusal_with(`"name": "a"`, `"name": "b"`) == "layout b: it's listed twice"
+  expect refusal_with(`"layout": "a"`, `"layout": "b"`) == "layout b: it has no code for Clyde"
+  expect refusal_with("A B C", each("", "A BB C", "A ? C")) == "at layouts[1].fields[1].codes"
+  expect refusal_with(`"month"`, `"month", "codes": "A B"`) == "layout b: its month needs 12 codes"
+  expect refusal_with(`"month"`, `"month"}, {"type": "week"`)
+    == "layout b: a week can't be combined with a month or a day"
+  expect refusal_with(`"month"`, `"other", "width": 60`)
+    == "layout b: a serial number can have at most 64 characters"
 }
 
 test "a misspelled field isn't taken for a missing one" {

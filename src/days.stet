@@ -14,6 +14,17 @@ pub fn span(first: Day, last: Day) -> Span? {
   if first <= last { Span { first, last } } else { none }
 }
 
+pub fn Span.overlaps(self, other: Span) -> Bool { @first <= other.last and other.first <= @last }
+
+// Adds a day at the end, and joins it to the last span if it's the very next one.
+pub fn add(edit spans: List<Span>, day: Day) {
+  if spans.last() is some(latest) and latest.last + 1 == day {
+    spans[spans.size - 1] = Span { first: latest.first, last: day }
+  } else {
+    spans.push(Span { first: day, last: day })
+  }
+}
+
 pub fn date_of(day: Day) -> time.Date { time.Date.from_day_number(day) }
 
 expect "{date_of(end_of_time)}" == "9999-12-31"

@@ -10,9 +10,22 @@ pub fn candidates_for(catalog: Catalog, worn: Plate, today: Day) -> List<Candida
   var candidates = List<Candidate>()
   for run in catalog.runs {
     if not plate.could_be(worn.model, run.model) { continue }
-    so_far = days.span(run.span.first, min(run.span.last, today)) else continue
-    candidates.push(Candidate { run, spans: [so_far] })
+    spans = days_fitting(run, worn.serial, today)
+    if not spans.is_empty() { candidates.push(Candidate { run, spans }) }
   }
 
   candidates
+}
+
+// Starts with every day of the run so far, and lets each legible character rule some out.
+fn days_fitting(run: Run, serial: [u8], today: Day) -> List<Span> {
+  if serial.size != run.layout.slots.size { return [] }
+  so_far = days.span(run.span.first, min(run.span.last, today)) else return []
+
+  var spans: List<Span> = [so_far]
+  for at, char in serial {
+    if char != plate.blank { spans = run.layout.slots[at].days_showing(char, spans) }
+  }
+
+  spans
 }

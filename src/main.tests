@@ -16,12 +16,49 @@ fn send(phone: Str, bytes: [u8]) -> Text {
   write_bytes(phone, bytes, 1s).bytes().utf8_lossy()
 }
 
-test "a model's production runs are listed" {
+// Asks about a plate, and returns the lines of the reply that begin with `kind`, without that word.
+fn lines_of(kind: Str, worn: Str) -> List<Text> {
+  reply = send("phone", "DECODE 1 {worn}")
+  expect reply.starts_with("PLATE 1")
+  reply.lines().filter_map(line => line.strip_prefix("{kind} ").map(rest => copy rest))
+}
+
+test "a model's history settles a repeated year letter, or else both years are listed" {
   with_server(() => {
-    expect send("phone", "DECODE 7 wm-42? MA01")
-      == "PLATE 7\nbuild WM-420 2007-01-01 2012-12-31 Marion\n"
-    expect send("phone", "DECODE 8 WM-999 MA01") == "ERROR 8 unknown-model\n"
-    expect send("phone", "DECODE 9 WM-420") == "ERROR 9 bad-request\n"
+    expect lines_of("build", "wm-420 mhc01234") == ["WM-420 2008-03-01 2008-03-31 letters Marion"]
+    expect lines_of("build", "WM-410 MHC01234") == [
+      "WM-410 1998-03-01 1998-03-31 letters Marion",
+      "WM-410 2008-03-01 2008-03-31 letters Marion",
+    ]
+  })
+}
+
+test "a blank may be anything that fits the history" {
+  with_server(() => {
+    expect lines_of("build", "WM-4?0 ?F?01234") == [
+      "WM-410 1996-01-01 1996-12-31 letters Marion",
+      "WM-410 2006-01-01 2006-12-31 letters Marion",
+      "WM-410 2006-01-01 2006-09-15 letters Clyde",
+    ]
+  })
+}
+
+test "each layout that a model has used is tried" {
+  with_server(() => {
+    expect lines_of("build", "DW-77 ????????")
+      == ["DW-77 2009-01-01 2012-06-30 letters Clyde", "DW-77 2012-04-01 2021-12-31 weekly Clyde"]
+    expect lines_of("build", "DW-77 C5100042") == ["DW-77 2015-03-02 2015-03-08 weekly Clyde"]
+  })
+}
+
+test "a plate that fits nothing is an error, and not an empty answer" {
+  with_server(() => {
+    expect send("phone", "DECODE 1 WM-999 MHC01234") == "ERROR 1 unknown-model\n"
+    for serial in ["CHC01234", "MHC0123", "MHC012345", "MHI01234", "MHC0123A"] {
+      expect send("phone", "DECODE 2 WM-410 {serial}") == "ERROR 2 no-reading\n"
+    }
+
+    expect send("phone", "DECODE 3 WM-410") == "ERROR 3 bad-request\n"
   })
 }
 

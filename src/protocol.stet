@@ -10,7 +10,7 @@ pub const max_datagram_size = 1200
 const max_id_size = 16
 
 // The names, with dashes for underscores, are the protocol's.
-type Refusal = bad_request | unknown_model
+type Refusal = bad_request | unknown_model | no_reading
 
 // Returns none for a datagram that isn't a request. Replying to those could set two servers
 // answering each other forever.
@@ -28,8 +28,9 @@ pub fn reply_to(catalog: Catalog, datagram: [u8], today: Day) -> Text? {
 
 fn answer(catalog: Catalog, id: Str, arguments: [Str], today: Day) -> Text fails Refusal {
   worn = parse_plate(arguments) else fail :bad_request
+  if not catalog.runs.any(run => plate.could_be(worn.model, run.model)) { fail :unknown_model }
   candidates = decode.candidates_for(catalog, worn, today)
-  if candidates.is_empty() { fail :unknown_model }
+  if candidates.is_empty() { fail :no_reading }
   "PLATE {id}\n{build_lines(candidates).join("")}"
 }
 
@@ -42,7 +43,8 @@ fn build_lines(candidates: [Candidate]) -> List<Text> {
   var lines = List<Text>()
   for Candidate { run, spans } in candidates {
     for span in spans {
-      lines.push("build {run.model} {date_of(span.first)} {date_of(span.last)} {run.factory}\n")
+      dates = "{date_of(span.first)} {date_of(span.last)}"
+      lines.push("build {run.model} {dates} {run.layout.name} {run.factory}\n")
     }
   }
 

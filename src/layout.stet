@@ -1,0 +1,50 @@
+// How one factory numbers its plates: what stands at each position of a serial number.
+import ./days { Day, Span }
+
+// `week_year` is the year that a day's ISO week belongs to, which can differ around January 1.
+pub type Unit = year | week_year | month | week | day | day_of_year
+
+// One character of a date code. Like the wheel of a date stamp, it shows its first character when
+// its unit is `origin`, moves on with each unit, and comes around again.
+pub data Wheel { unit: Unit, origin: Int, chars: List<u8> } where not chars.is_empty()
+
+pub type Slot = fixed(u8) | dated(Wheel) | digit | anything
+
+pub data Layout { name: Text, slots: List<Slot> }
+
+fn Unit.value_on(self, day: Day) -> Int {
+  date = days.date_of(day)
+  match self {
+    :year => date.year
+    :week_year => date.iso_week().0
+    :month => date.month
+    :week => date.iso_week().1
+    :day => date.day
+    :day_of_year => date.day_of_year()
+  }
+}
+
+pub fn Wheel.char_on(self, day: Day) -> u8 {
+  @chars[(@unit.value_on(day) - @origin).floor_mod(@chars.size)]
+}
+
+// Returns the days of `spans` on which this slot could have been stamped with `char`.
+pub fn Slot.days_showing(self, char: u8, spans: [Span]) -> List<Span> {
+  match self {
+    :fixed(stamped) => if char == stamped { copy spans } else { [] }
+    :dated(wheel) => if wheel.chars.has(char) { wheel.days_showing(char, spans) } else { [] }
+    :digit => if char.is_digit() { copy spans } else { [] }
+    :anything => copy spans
+  }
+}
+
+fn Wheel.days_showing(self, char: u8, spans: [Span]) -> List<Span> {
+  var kept = List<Span>()
+  for span in spans {
+    for day in span.first..span.last + 1 {
+      if @char_on(day) == char { days.add(edit kept, day) }
+    }
+  }
+
+  kept
+}
