@@ -28,5 +28,12 @@
     {"name": "RF-9", "runs": [
       {"factory": "Ramos Arizpe", "layout": "weekly", "from": "2014-01-01"}
     ]}
+  ],
+  "bulletins": [
+    {"id": "SB-101", "title": "Replace the fill hose", "models": ["WM-410", "WM-420"]},
+    {"id": "SB-204", "title": "Lid switch can overheat", "models": ["WM-410"],
+      "factories": ["Marion"], "built_from": "2006-02-01", "built_to": "2008-12-31"},
+    {"id": "SB-230", "title": "Tighten the drum bolts", "models": ["WM-420"],
+      "built_from": "2010-01-01", "built_to": "2010-06-15"}
   ]
 }

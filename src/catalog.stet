@@ -5,4 +5,13 @@ import ./layout { Layout }
 // A stretch of time in which one factory built one model, and numbered it in one way.
 pub data Run { model: Text, factory: Text, layout: Layout, span: Span }
 
-pub data Catalog { runs: List<Run> }
+// It applies to an appliance that meets all of its conditions.
+pub data Bulletin {
+  id: Text,
+  title: Text,
+  models: List<Text>,
+  factories: List<Text>,  // If there are none, it's for every factory.
+  built: Span,
+}
+
+pub data Catalog { runs: List<Run>, bulletins: List<Bulletin> }

@@ -2,7 +2,7 @@
 // that looks like one is refused.
 import json { Json }
 import time
-import ./catalog { Catalog, Run }
+import ./catalog { Bulletin, Catalog, Run }
 import ./days { Span }
 import ./layout_file { LayoutEntry }
 import ./plate
@@ -19,11 +19,27 @@ type Label = Text
   where not it.is_blank() and it.size <= 200, "must be 1 to 200 bytes",
     not it.chars.any(char => char.is_unsafe_to_print() or Int(char) < ' '), "must be one line"
 
-data Contents is Json { layouts: List<LayoutEntry>, models: List<ModelEntry> }
+data Contents is Json {
+  layouts: List<LayoutEntry>,
+  models: List<ModelEntry>,
+  bulletins: List<BulletinEntry>,
+}
+
 data ModelEntry { name: Stamped, runs: List<RunEntry> }
 
 // A run with no `to` is still going.
 data RunEntry { factory: Label, layout: Text, from: time.Date, to: time.Date? }
+
+type Names = List<Text> where not it.is_empty(), "can't be empty"
+
+data BulletinEntry {
+  id: Name,
+  title: Label,
+  models: Names,
+  factories: Names?,
+  built_from: time.Date?,
+  built_to: time.Date?,
+}
 
 pub data Mistake { place: Text, problem: Text }
 
@@ -35,10 +51,16 @@ pub fn parse(source: [u8]) -> Catalog fails json.Error | Mistake {
   contents = json.decode_strict<Contents>(source)
   refuse_repeats("layout", contents.layouts.map(layout => copy layout.name))
   refuse_repeats("model", contents.models.map(model => copy model.name))
+  refuse_repeats("bulletin", contents.bulletins.map(bulletin => copy bulletin.id))
 
-  var runs = List<Run>()
-  for model in contents.models { runs.append(runs_of(model, contents.layouts)) }
-  Catalog { runs }
+  var runs = List<Run>(), factories_by_model = Map<Text, List<Text>>()
+  for model in contents.models {
+    runs.append(runs_of(model, contents.layouts))
+    factories_by_model[model.name] = model.runs.map(run => copy run.factory)
+  }
+
+  bulletins = contents.bulletins.map(entry => bulletin_of(entry, factories_by_model))
+  Catalog { runs, bulletins }
 }
 
 fn refuse_repeats(kind: Str, names: [Text]) {
@@ -50,8 +72,8 @@ fn refuse_repeats(kind: Str, names: [Text]) {
   }
 }
 
-fn span_of(place: Str, from: time.Date, to: time.Date?) -> Span {
-  days.span(from.day_number(), to?.day_number() else days.end_of_time)
+fn span_of(place: Str, from: time.Date?, to: time.Date?) -> Span {
+  days.span(from?.day_number() else days.start_of_time, to?.day_number() else days.end_of_time)
     else fail Mistake { place, problem: "a range of dates ends before it begins" }
 }
 
@@ -78,4 +100,21 @@ fn runs_of(model: ModelEntry, layouts: [LayoutEntry]) -> List<Run> {
   }
 
   runs
+}
+
+fn bulletin_of(entry: BulletinEntry, factories_by_model: Map<Text, List<Text>>) -> Bulletin {
+  place = "bulletin {entry.id}"
+  var makers = Set<Text>()
+  for model in entry.models {
+    makers.extend(factories_by_model.get(model)
+      else fail Mistake { place, problem: "there's no model {model}" })
+  }
+
+  factories: List<Text> = entry.factories else []
+  if factories.first_where(factory => not makers.has(factory)) is some(stranger) {
+    fail Mistake { place, problem: "{stranger} built none of its models" }
+  }
+
+  built = span_of(place, entry.built_from, entry.built_to)
+  Bulletin { id: entry.id, title: entry.title, models: entry.models, factories, built }
 }

@@ -27,6 +27,10 @@ const valid = `
         {"factory": "Marion", "layout": "b", "from": "2005-01-01"}
       ]},
       {"name": "W2", "runs": [{"factory": "Clyde", "layout": "a", "from": "2010-01-01"}]}
+    ],
+    "bulletins": [
+      {"id": "B1", "title": "Hose", "models": ["W1"], "factories": ["Marion"]},
+      {"id": "B2", "title": "Pump", "models": ["W1", "W2"], "built_from": "2003-01-01"}
     ]
   }
   `
@@ -44,7 +48,7 @@ test "a mistake in a model is refused" {
   expect refusal_with("2004-12-31", "2000-12-31")
     == "model W1: a range of dates ends before it begins"
   expect refusal_with("2004-12-31", "2004-02-30") == "at models[0].runs[0].to"
-  expect refusal_with(`"models": [`, `"models": [{"name": "W0", "runs": []},`)
+  expect refusal_with(`{"name": "W1"`, `{"name": "W0", "runs": []}, {"name": "W1"`)
     == "model W0: it has no runs"
   expect refusal_with("2005-01-01", "2004-12-31") == "model W1: two of its runs at Marion overlap"
   expect refusal_with(`"layout": "a"`, `"layout": "c"`) == "model W2: there's no layout c"
@@ -59,6 +63,17 @@ test "a mistake in a layout is refused" {
     == "layout b: a week can't be combined with a month or a day"
   expect refusal_with(`"month"`, `"other", "width": 60`)
     == "layout b: a serial number can have at most 64 characters"
+}
+
+test "a mistake in a bulletin is refused" {
+  expect refusal_with("B2", "B1") == "bulletin B1: it's listed twice"
+  expect refusal_with("B2", "B 2") == "at bulletins[1].id"
+  expect refusal_with(`["W1"]`, `["W3"]`) == "bulletin B1: there's no model W3"
+  expect refusal_with(`["W1"]`, "[]") == "at bulletins[0].models"
+  expect refusal_with(`["Marion"]`, `["Clyde"]`) == "bulletin B1: Clyde built none of its models"
+  expect refusal_with(`["Marion"]`, "[]") == "at bulletins[0].factories"
+  expect refusal_with(`"Pump"`, `"Pump", "built_to": "2002-12-31"`)
+    == "bulletin B2: a range of dates ends before it begins"
 }
 
 test "a misspelled field isn't taken for a missing one" {

@@ -7,6 +7,7 @@ pub type Day = time.DayNumber
 // Both ends are included.
 pub data Span { first: Day, last: Day } where first <= last
 
+pub const start_of_time: Day = -719_528
 pub const end_of_time: Day = 2_932_896
 
 // Returns none if `last` comes before `first`.
@@ -15,6 +16,8 @@ pub fn span(first: Day, last: Day) -> Span? {
 }
 
 pub fn Span.overlaps(self, other: Span) -> Bool { @first <= other.last and other.first <= @last }
+
+pub fn Span.encloses(self, other: Span) -> Bool { @first <= other.first and other.last <= @last }
 
 // Adds a day at the end, and joins it to the last span if it's the very next one.
 pub fn add(edit spans: List<Span>, day: Day) {
@@ -27,4 +30,5 @@ pub fn add(edit spans: List<Span>, day: Day) {
 
 pub fn date_of(day: Day) -> time.Date { time.Date.from_day_number(day) }
 
+expect "{date_of(start_of_time)}" == "0000-01-01"
 expect "{date_of(end_of_time)}" == "9999-12-31"

@@ -6,7 +6,11 @@ import ./catalog_file
 fn dates(fields: Str, code: Str) -> List<Text> {
   layout = `{"name": "a", "fields": [FIELDS, {"type": "sequence", "width": 1}]}`
   model = `{"name": "W", "runs": [{"factory": "F", "layout": "a", "from": "1990-01-01"}]}`
-  source = `{"layouts": [` + layout.replace("FIELDS", fields) + `], "models": [` + model + "]}"
+  source = `{"layouts": [`
+    + layout.replace("FIELDS", fields)
+    + `], "models": [`
+    + model
+    + `], "bulletins": []}`
   catalog = catalog_file.parse(source)
   worn = Plate { model: copy "W".bytes, serial: concat([code, "0"]) }
   today = time.Date { year: 2027, month: 1, day: 9 }.day_number()

@@ -51,6 +51,33 @@ test "each layout that a model has used is tried" {
   })
 }
 
+const hose = "certain SB-101 Replace the fill hose"
+const lid = "SB-204 Lid switch can overheat"
+const drum = "SB-230 Tighten the drum bolts"
+
+test "a bulletin is certain only if it covers every reading" {
+  with_server(() => {
+    expect lines_of("bulletin", "WM-410 MAC01234") == [hose]
+    expect lines_of("bulletin", "DW-77 C5100042") == []
+
+    // March of 1998 is outside its dates, and March of 2008 is inside them.
+    expect lines_of("bulletin", "WM-410 MHC01234") == [hose, "possible {lid}"]
+
+    // It's only for one of the two factories, and one of the two models.
+    expect lines_of("bulletin", "WM-410 CFC01234") == [hose]
+    expect lines_of("bulletin", "WM-420 MHC01234") == [hose]
+    expect lines_of("bulletin", "WM-4?0 MHC01234") == [hose, "possible {lid}"]
+  })
+}
+
+test "a bulletin that ends partway through the month of a plate is only possible" {
+  with_server(() => {
+    expect lines_of("bulletin", "WM-420 MKE01234") == [hose, "certain {drum}"]
+    expect lines_of("bulletin", "WM-420 MKF01234") == [hose, "possible {drum}"]
+    expect lines_of("bulletin", "WM-420 MKG01234") == [hose]
+  })
+}
+
 test "a plate that fits nothing is an error, and not an empty answer" {
   with_server(() => {
     expect send("phone", "DECODE 1 WM-999 MHC01234") == "ERROR 1 unknown-model\n"

@@ -1,4 +1,5 @@
 // Reads a request and writes its reply. README.md describes both.
+import ./bulletins
 import ./catalog { Catalog }
 import ./days { Day, date_of }
 import ./decode { Candidate }
@@ -31,12 +32,27 @@ fn answer(catalog: Catalog, id: Str, arguments: [Str], today: Day) -> Text fails
   if not catalog.runs.any(run => plate.could_be(worn.model, run.model)) { fail :unknown_model }
   candidates = decode.candidates_for(catalog, worn, today)
   if candidates.is_empty() { fail :no_reading }
-  "PLATE {id}\n{build_lines(candidates).join("")}"
+  lines = bulletin_lines(catalog, candidates) + build_lines(candidates)
+  "PLATE {id}\n{lines.join("")}"
 }
 
 fn parse_plate(arguments: [Str]) -> Plate? {
   [model, serial] = arguments else return none
   Plate { model: try plate.parse_part(model), serial: try plate.parse_part(serial) }
+}
+
+// The certain ones come first.
+fn bulletin_lines(catalog: Catalog, candidates: [Candidate]) -> List<Text> {
+  var certain = List<Text>(), possible = List<Text>()
+  for bulletin in catalog.bulletins {
+    match bulletins.verdict(bulletin, candidates) {
+      :certain => certain.push("bulletin certain {bulletin.id} {bulletin.title}\n")
+      :possible => possible.push("bulletin possible {bulletin.id} {bulletin.title}\n")
+      :ruled_out => {}
+    }
+  }
+
+  certain + possible
 }
 
 fn build_lines(candidates: [Candidate]) -> List<Text> {
