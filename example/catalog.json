@@ -34,6 +34,9 @@
     {"id": "SB-204", "title": "Lid switch can overheat", "models": ["WM-410"],
       "factories": ["Marion"], "built_from": "2006-02-01", "built_to": "2008-12-31"},
     {"id": "SB-230", "title": "Tighten the drum bolts", "models": ["WM-420"],
-      "built_from": "2010-01-01", "built_to": "2010-06-15"}
+      "built_from": "2010-01-01", "built_to": "2010-06-15"},
+    {"id": "SB-318", "title": "Replace the power cord", "models": ["DW-77"],
+      "built_from": "2016-01-01", "built_to": "2016-12-31",
+      "sequence_from": 1600, "sequence_to": 2499}
   ]
 }

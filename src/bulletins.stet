@@ -11,11 +11,15 @@ pub fn verdict(bulletin: Bulletin, candidates: [Candidate]) -> Verdict {
 }
 
 fn covers_some(bulletin: Bulletin, candidate: Candidate) -> Bool {
-  names(bulletin, candidate.run) and candidate.spans.any(span => bulletin.built.overlaps(span))
+  names(bulletin, candidate.run)
+    and candidate.spans.any(span => bulletin.built.overlaps(span))
+    and bulletin.numbers.has_some(candidate.digits)
 }
 
 fn covers_all(bulletin: Bulletin, candidate: Candidate) -> Bool {
-  names(bulletin, candidate.run) and candidate.spans.all(span => bulletin.built.encloses(span))
+  names(bulletin, candidate.run)
+    and candidate.spans.all(span => bulletin.built.encloses(span))
+    and bulletin.numbers.has_all(candidate.digits)
 }
 
 fn names(bulletin: Bulletin, run: Run) -> Bool {

@@ -1,6 +1,7 @@
 // What the server knows about appliances. It doesn't change while the server runs.
 import ./days { Span }
 import ./layout { Layout }
+import ./sequence
 
 // A stretch of time in which one factory built one model, and numbered it in one way.
 pub data Run { model: Text, factory: Text, layout: Layout, span: Span }
@@ -12,6 +13,7 @@ pub data Bulletin {
   models: List<Text>,
   factories: List<Text>,  // If there are none, it's for every factory.
   built: Span,
+  numbers: sequence.Range,
 }
 
 pub data Catalog { runs: List<Run>, bulletins: List<Bulletin> }

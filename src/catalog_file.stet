@@ -6,6 +6,7 @@ import ./catalog { Bulletin, Catalog, Run }
 import ./days { Span }
 import ./layout_file { LayoutEntry }
 import ./plate
+import ./sequence
 
 pub type Stamped = Text where plate.is_stampable(it), "must be 1 to 64 of A-Z, 0-9, -, / and ."
 
@@ -39,6 +40,8 @@ data BulletinEntry {
   factories: Names?,
   built_from: time.Date?,
   built_to: time.Date?,
+  sequence_from: sequence.Number = 0,
+  sequence_to: sequence.Number = sequence.max_number,
 }
 
 pub data Mistake { place: Text, problem: Text }
@@ -115,6 +118,11 @@ fn bulletin_of(entry: BulletinEntry, factories_by_model: Map<Text, List<Text>>) 
     fail Mistake { place, problem: "{stranger} built none of its models" }
   }
 
+  if entry.sequence_from > entry.sequence_to {
+    fail Mistake { place, problem: "its range of sequence numbers ends before it begins" }
+  }
+
+  numbers = sequence.Range { first: entry.sequence_from, last: entry.sequence_to }
   built = span_of(place, entry.built_from, entry.built_to)
-  Bulletin { id: entry.id, title: entry.title, models: entry.models, factories, built }
+  Bulletin { id: entry.id, title: entry.title, models: entry.models, factories, built, numbers }
 }

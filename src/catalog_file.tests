@@ -61,6 +61,10 @@ test "a mistake in a layout is refused" {
   expect refusal_with(`"month"`, `"month", "codes": "A B"`) == "layout b: its month needs 12 codes"
   expect refusal_with(`"month"`, `"month"}, {"type": "week"`)
     == "layout b: a week can't be combined with a month or a day"
+  expect refusal_with(`"sequence", "width": 5`, `"other", "width": 5`)
+    == "layout a: it needs exactly one sequence"
+  expect refusal_with(`"month"`, `"sequence", "width": 1`)
+    == "layout b: it needs exactly one sequence"
   expect refusal_with(`"month"`, `"other", "width": 60`)
     == "layout b: a serial number can have at most 64 characters"
 }
@@ -74,6 +78,9 @@ test "a mistake in a bulletin is refused" {
   expect refusal_with(`["Marion"]`, "[]") == "at bulletins[0].factories"
   expect refusal_with(`"Pump"`, `"Pump", "built_to": "2002-12-31"`)
     == "bulletin B2: a range of dates ends before it begins"
+  expect refusal_with(`"Pump"`, `"Pump", "sequence_from": 5, "sequence_to": 4`)
+    == "bulletin B2: its range of sequence numbers ends before it begins"
+  expect refusal_with(`"Pump"`, `"Pump", "sequence_from": -1`) == "at bulletins[1].sequence_from"
 }
 
 test "a misspelled field isn't taken for a missing one" {

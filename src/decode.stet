@@ -3,15 +3,17 @@ import ./catalog { Catalog, Run }
 import ./days { Day, Span }
 import ./plate { Plate }
 
-// A production run, and the days of it that agree with the plate.
-pub data Candidate { run: read Run, spans: List<Span> }
+// A production run, the days of it that agree with the plate, and the part of the plate that the
+// run's layout takes for the sequence number.
+pub data Candidate { run: read Run, spans: List<Span>, digits: List<u8> }
 
 pub fn candidates_for(catalog: Catalog, worn: Plate, today: Day) -> List<Candidate> {
   var candidates = List<Candidate>()
   for run in catalog.runs {
     if not plate.could_be(worn.model, run.model) { continue }
     spans = days_fitting(run, worn.serial, today)
-    if not spans.is_empty() { candidates.push(Candidate { run, spans }) }
+    if spans.is_empty() { continue }
+    candidates.push(Candidate { run, spans, digits: copy run.layout.sequence_in(worn.serial) })
   }
 
   candidates

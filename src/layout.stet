@@ -10,7 +10,12 @@ pub data Wheel { unit: Unit, origin: Int, chars: List<u8> } where not chars.is_e
 
 pub type Slot = fixed(u8) | dated(Wheel) | digit | anything
 
-pub data Layout { name: Text, slots: List<Slot> }
+// The sequence number is in the slots from `sequence_start` up to `sequence_end`.
+pub data Layout { name: Text, slots: List<Slot>, sequence_start: Size, sequence_end: Size }
+  where sequence_start <= sequence_end <= slots.size,
+    every at in sequence_start..sequence_end { slots[at] is :digit }
+
+pub fn Layout.sequence_in(self, serial: [u8]) -> [u8] { serial[@sequence_start..@sequence_end] }
 
 fn Unit.value_on(self, day: Day) -> Int {
   date = days.date_of(day)

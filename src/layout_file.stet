@@ -4,6 +4,7 @@ import time
 import ./catalog_file { Mistake, Name, Stamped }
 import ./layout { Layout, Slot, Unit, Wheel }
 import ./plate
+import ./sequence
 
 pub data LayoutEntry { name: Name, fields: List<Field> }
 
@@ -36,7 +37,7 @@ pub data Digits { width: SequenceWidth }
 pub data Ignored { width: Width }
 
 pub type YearWidth = Int where 1 <= it <= 4
-pub type SequenceWidth = Int where 1 <= it <= 15
+pub type SequenceWidth = Int where 1 <= it <= sequence.max_width
 pub type Width = Int where 1 <= it <= plate.max_size
 pub type Codes = Text where are_codes(it), "must be codes of one width, with spaces between them"
 
@@ -51,6 +52,10 @@ pub fn LayoutEntry.at_factory(self, factory: Str) -> Layout fails Mistake {
   has_week = @fields.any(field => field is :week(_))
   if has_week and @fields.any(field => field is :month(_) | :day(_) | :day_of_year(_)) {
     fail @mistake("a week can't be combined with a month or a day")
+  }
+
+  if @fields.count(field => field is :sequence(_)) != 1 {
+    fail @mistake("it needs exactly one sequence")
   }
 
   year_unit: Unit = if has_week { :week_year } else { :year }
@@ -76,7 +81,9 @@ pub fn LayoutEntry.at_factory(self, factory: Str) -> Layout fails Mistake {
     fail @mistake("a serial number can have at most {plate.max_size} characters")
   }
 
-  Layout { name: @name, slots }
+  sequence_start = slots.find(:digit) else panic("a sequence has at least one digit")
+  sequence_end = sequence_start + slots.count(slot => slot is :digit)
+  Layout { name: @name, slots, sequence_start, sequence_end }
 }
 
 fn LayoutEntry.mistake(self, problem: Str) -> Mistake {

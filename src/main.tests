@@ -54,6 +54,7 @@ test "each layout that a model has used is tried" {
 const hose = "certain SB-101 Replace the fill hose"
 const lid = "SB-204 Lid switch can overheat"
 const drum = "SB-230 Tighten the drum bolts"
+const cord = "SB-318 Replace the power cord"
 
 test "a bulletin is certain only if it covers every reading" {
   with_server(() => {
@@ -75,6 +76,22 @@ test "a bulletin that ends partway through the month of a plate is only possible
     expect lines_of("bulletin", "WM-420 MKE01234") == [hose, "certain {drum}"]
     expect lines_of("bulletin", "WM-420 MKF01234") == [hose, "possible {drum}"]
     expect lines_of("bulletin", "WM-420 MKG01234") == [hose]
+  })
+}
+
+test "a bulletin can be for a range of sequence numbers" {
+  with_server(() => {
+    for digits in ["1600", "2499", "17??", "19?0"] {
+      expect lines_of("bulletin", "DW-77 C610{digits}") == ["certain {cord}"]
+    }
+
+    for digits in ["1???", "?6??", "????"] {
+      expect lines_of("bulletin", "DW-77 C610{digits}") == ["possible {cord}"]
+    }
+
+    for digits in ["1599", "2500", "?5??"] {
+      expect lines_of("bulletin", "DW-77 C610{digits}") == []
+    }
   })
 }
 

@@ -57,7 +57,7 @@ fn bulletin_lines(catalog: Catalog, candidates: [Candidate]) -> List<Text> {
 
 fn build_lines(candidates: [Candidate]) -> List<Text> {
   var lines = List<Text>()
-  for Candidate { run, spans } in candidates {
+  for Candidate { run, spans, digits: _ } in candidates {
     for span in spans {
       dates = "{date_of(span.first)} {date_of(span.last)}"
       lines.push("build {run.model} {dates} {run.layout.name} {run.factory}\n")

@@ -1,0 +1,36 @@
+// Sequence numbers with unreadable digits. Those that a pattern such as 0?5?? could be are
+// scattered, so its lowest and highest don't say whether any of them is in a range.
+import ./plate { blank }
+
+pub const max_width = 15
+pub const max_number = 999_999_999_999_999
+
+pub type Number = Int where 0 <= it <= max_number
+
+// Both ends are included.
+pub data Range { first: Number, last: Number } where first <= last
+
+pub fn Range.has_some(self, pattern: [u8]) -> Bool {
+  lowest_from(pattern, @first) is some(number) and number <= @last
+}
+
+pub fn Range.has_all(self, pattern: [u8]) -> Bool {
+  is_one_below = lowest_from(pattern, 0) is some(number) and number < @first
+  is_one_above = lowest_from(pattern, @last + 1) is not none
+  not is_one_below and not is_one_above
+}
+
+// Returns the lowest number that the pattern could be, of those that are at least `floor`.
+fn lowest_from(pattern: [u8], floor: Size) -> Int? {
+  last = pattern.last() else return if floor == 0 { 0 } else { none }
+  leading = pattern[..pattern.size - 1]
+  if last == blank {
+    return max(10 * (try lowest_from(leading, floor / 10)), floor)
+  }
+
+  if not last.is_digit() { return none }
+
+  digit = Int(last - '0')
+  carry = if digit < floor % 10 { 1 } else { 0 }
+  10 * (try lowest_from(leading, floor / 10 + carry)) + digit
+}
