@@ -31,3 +31,14 @@ fn days_fitting(run: Run, serial: [u8], today: Day) -> List<Span> {
 
   spans
 }
+
+// Returns what's left of a candidate once a blank in its serial number has been read as `char`.
+pub fn Candidate.with_char(self, at: Size, char: u8) -> Candidate? {
+  layout = @run.layout
+  spans = layout.slots[at].days_showing(char, @spans)
+  if spans.is_empty() { return none }
+
+  var digits = @digits
+  if layout.sequence_start <= at < layout.sequence_end { digits[at - layout.sequence_start] = char }
+  Candidate { run: @run, spans, digits }
+}

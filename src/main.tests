@@ -95,6 +95,26 @@ test "a bulletin can be for a range of sequence numbers" {
   })
 }
 
+test "a blank is named if it would narrow the builds" {
+  with_server(() => {
+    expect lines_of("blank", "WM-410 MH?0123?") == ["serial 3"]
+    expect lines_of("blank", "?M-4?0 MHC01234") == ["model 5"]
+
+    // Both factories were at work in 2006, but only one in 2008.
+    expect lines_of("blank", "WM-410 ?FC01234") == ["serial 1"]
+    expect lines_of("blank", "WM-410 ?HC01234") == []
+  })
+}
+
+test "a blank digit is named only if it would settle a bulletin" {
+  with_server(() => {
+    expect lines_of("blank", "DW-77 C6101???") == ["serial 6"]
+    expect lines_of("blank", "DW-77 C610????") == ["serial 5", "serial 6"]
+    expect lines_of("blank", "DW-77 C61017??") == []
+    expect lines_of("blank", "DW-77 C510????") == []
+  })
+}
+
 test "a plate that fits nothing is an error, and not an empty answer" {
   with_server(() => {
     expect send("phone", "DECODE 1 WM-999 MHC01234") == "ERROR 1 unknown-model\n"

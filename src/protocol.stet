@@ -1,5 +1,5 @@
 // Reads a request and writes its reply. README.md describes both.
-import ./bulletins
+import ./answer { Answer, answer_for }
 import ./catalog { Catalog }
 import ./days { Day, date_of }
 import ./decode { Candidate }
@@ -22,18 +22,17 @@ pub fn reply_to(catalog: Catalog, datagram: [u8], today: Day) -> Text? {
     return none
   }
 
-  answer(catalog, id, words[2..], today) catch refusal {
+  decoded(catalog, id, words[2..], today) catch refusal {
     "ERROR {id} {refusal.name.replace("_", "-")}\n"
   }
 }
 
-fn answer(catalog: Catalog, id: Str, arguments: [Str], today: Day) -> Text fails Refusal {
+fn decoded(catalog: Catalog, id: Str, arguments: [Str], today: Day) -> Text fails Refusal {
   worn = parse_plate(arguments) else fail :bad_request
   if not catalog.runs.any(run => plate.could_be(worn.model, run.model)) { fail :unknown_model }
-  candidates = decode.candidates_for(catalog, worn, today)
-  if candidates.is_empty() { fail :no_reading }
-  lines = bulletin_lines(catalog, candidates) + build_lines(candidates)
-  "PLATE {id}\n{lines.join("")}"
+  answer = answer_for(catalog, worn, today)
+  if answer.candidates.is_empty() { fail :no_reading }
+  "PLATE {id}\n{lines_of(answer).join("")}"
 }
 
 fn parse_plate(arguments: [Str]) -> Plate? {
@@ -41,18 +40,13 @@ fn parse_plate(arguments: [Str]) -> Plate? {
   Plate { model: try plate.parse_part(model), serial: try plate.parse_part(serial) }
 }
 
-// The certain ones come first.
-fn bulletin_lines(catalog: Catalog, candidates: [Candidate]) -> List<Text> {
-  var certain = List<Text>(), possible = List<Text>()
-  for bulletin in catalog.bulletins {
-    match bulletins.verdict(bulletin, candidates) {
-      :certain => certain.push("bulletin certain {bulletin.id} {bulletin.title}\n")
-      :possible => possible.push("bulletin possible {bulletin.id} {bulletin.title}\n")
-      :ruled_out => {}
-    }
-  }
-
-  certain + possible
+// The most urgent lines come first.
+fn lines_of(answer: Answer) -> List<Text> {
+  answer.certain.map(bulletin => "bulletin certain {bulletin.id} {bulletin.title}\n")
+    + answer.possible.map(bulletin => "bulletin possible {bulletin.id} {bulletin.title}\n")
+    + answer.model_blanks.map(at => "blank model {at + 1}\n")
+    + answer.serial_blanks.map(at => "blank serial {at + 1}\n")
+    + build_lines(answer.candidates)
 }
 
 fn build_lines(candidates: [Candidate]) -> List<Text> {
