@@ -1,4 +1,6 @@
 // These tests run the real main on a simulated network and clock.
+import crc
+import tasks
 import server/scenarios { checkpoint, send_sigterm, udp_connect_to, write_bytes }
 
 with scenarios
@@ -16,10 +18,12 @@ fn send(phone: Str, bytes: [u8]) -> Text {
   write_bytes(phone, bytes, 1s).bytes().utf8_lossy()
 }
 
+fn ask(request: Str, phone: Str = "phone") -> Text { send(phone, request.pad_end(400)) }
+
 // Asks about a plate, and returns the lines of the reply that begin with `kind`, without that word.
 fn lines_of(kind: Str, worn: Str) -> List<Text> {
-  reply = send("phone", "DECODE 1 {worn}")
-  expect reply.starts_with("PLATE 1")
+  reply = ask("DECODE 1 {worn}")
+  expect reply.starts_with("PLATE 1 1/1 ")
   reply.lines().filter_map(line => line.strip_prefix("{kind} ").map(rest => copy rest))
 }
 
@@ -117,19 +121,67 @@ test "a blank digit is named only if it would settle a bulletin" {
 
 test "a plate that fits nothing is an error, and not an empty answer" {
   with_server(() => {
-    expect send("phone", "DECODE 1 WM-999 MHC01234") == "ERROR 1 unknown-model\n"
+    expect ask("DECODE 1 WM-999 MHC01234") == "ERROR 1 unknown-model\n"
     for serial in ["CHC01234", "MHC0123", "MHC012345", "MHI01234", "MHC0123A"] {
-      expect send("phone", "DECODE 2 WM-410 {serial}") == "ERROR 2 no-reading\n"
+      expect ask("DECODE 2 WM-410 {serial}") == "ERROR 2 no-reading\n"
+    }
+  })
+}
+
+test "a malformed request is refused" {
+  with_server(() => {
+    for rest in ["", "WM-410", "WM-410 MHC_1234", "WM-410 É", "W M 0", "W M x", "W M 1 1"] {
+      expect ask("DECODE 3 {rest}") == "ERROR 3 bad-request\n"
+    }
+  })
+}
+
+test "a request has to be padded" {
+  with_server(() => {
+    expect send("phone", "DECODE 4 WM-410 MHC01234".pad_end(399)) == "ERROR 4 too-short\n"
+    expect send("phone", "DECODE 4") == "ERROR 4 too-short\n"
+    expect send("phone", "DECODE 4 WM-410 MHC01234\n".pad_end(1200)).starts_with("PLATE 4 1/1")
+  })
+}
+
+test "a long answer comes in pages, which can be fetched in any order" {
+  with_server(() => {
+    var whole = "", checksums = Set<Text>()
+    for page in [3, 2, 1] {
+      reply = ask("DECODE p{page} DW-77 C??1???? {page}")
+      expect reply.size <= 1200 and reply.ends_with("\n")
+      (header, body) = reply.cut('\n')
+      checksums.add(header.strip_prefix("PLATE p{page} {page}/3 ") else panic("wrong header"))
+      whole.insert(0, body else panic("no body"))
     }
 
-    expect send("phone", "DECODE 3 WM-410") == "ERROR 3 bad-request\n"
+    expect checksums.keys() == [Int(crc.crc32(0, whole)).hex(8)]
+    expect whole.starts_with("bulletin possible {cord}\nblank serial 2\n")
+    expect whole.count(" letters Clyde\n") == 1
+
+    // These are weeks 1, 11, 21, 31, 41 and 51, from April 2012 to the end of 2021.
+    expect whole.count(" weekly Clyde\n") == 4 + 9 * 6
+    expect ask("DECODE 5 DW-77 C??1???? 4") == "ERROR 5 no-such-page\n"
+    expect ask("DECODE 5 DW-77 C??1???? {Int.max_value()}") == "ERROR 5 no-such-page\n"
+  })
+}
+
+test "phones that ask at the same time each get their own answer" {
+  with_server(() => {
+    requests = ["DECODE a WM-410 M??01234", "DECODE b DW-77 C6101???", "DECODE c WM-999 M"]
+    alone = requests.map(request => ask(request))
+    together = simulate(only: [], () => tasks.map_index(3, i => ask(requests[i], "phone-{i}")))
+    expect together == alone
   })
 }
 
 test "a datagram that isn't a request gets no reply" {
   with_server(() => {
     expect send("phone", "ERROR 9 bad-request\n") == ""
-    expect send("phone", "DECODE") == ""
+    expect ask("DECODE") == ""
+    expect ask("DECODE a-b WM-410 MHC01234") == ""
+    expect ask("DECODE {"1".repeat(17)} WM-410 MHC01234") == ""
+    expect ask(ask("DECODE 1 WM-410 MHC01234")) == ""
     expect send("phone", [0, 1, 255]) == ""
   })
 }

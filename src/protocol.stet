@@ -1,43 +1,75 @@
 // Reads a request and writes its reply. README.md describes both.
+import crc
 import ./answer { Answer, answer_for }
 import ./catalog { Catalog }
 import ./days { Day, date_of }
 import ./decode { Candidate }
+import ./pages
 import ./plate { Plate }
 
 // This fits in one packet on any mobile network.
 pub const max_datagram_size = 1200
 
+// A sender's address can be forged, so a small request mustn't earn a large reply. Clients pad
+// theirs, which costs less on a weak signal than a handshake's extra round trip.
+pub const max_amplification = 3
+const min_request_size = max_datagram_size / max_amplification
+
 const max_id_size = 16
+const max_header_size = 80
 
 // The names, with dashes for underscores, are the protocol's.
-type Refusal = bad_request | unknown_model | no_reading
+type Refusal = too_short | bad_request | unknown_model | no_reading | no_such_page
+
+// `page` counts from 1.
+data Request { worn: Plate, page: Int } where page >= 1
 
 // Returns none for a datagram that isn't a request. Replying to those could set two servers
 // answering each other forever.
 pub fn reply_to(catalog: Catalog, datagram: [u8], today: Day) -> Text? {
-  words = (try datagram.utf8()).words().list()
-  ["DECODE", id, ..] = words[..] else return none
-  if id.size > max_id_size or not id.bytes.all(char => char.is_letter() or char.is_digit()) {
-    return none
-  }
+  words = datagram.words().list()
+  ["DECODE", tag, ..] = words[..] else return none
+  id = try parse_id(tag)
 
-  decoded(catalog, id, words[2..], today) catch refusal {
-    "ERROR {id} {refusal.name.replace("_", "-")}\n"
-  }
+  if datagram.size < min_request_size { return refusal(id, :too_short) }
+  request = parse_request(words[2..]) else return refusal(id, :bad_request)
+  page_of_answer(catalog, id, request, today) catch reason { refusal(id, reason) }
 }
 
-fn decoded(catalog: Catalog, id: Str, arguments: [Str], today: Day) -> Text fails Refusal {
-  worn = parse_plate(arguments) else fail :bad_request
-  if not catalog.runs.any(run => plate.could_be(worn.model, run.model)) { fail :unknown_model }
-  answer = answer_for(catalog, worn, today)
+fn refusal(id: Str, reason: Refusal) -> Text { "ERROR {id} {reason.name.replace("_", "-")}\n" }
+
+fn parse_id(word: [u8]) -> Str? {
+  is_valid = word.size <= max_id_size and word.all(char => char.is_letter() or char.is_digit())
+  if is_valid { word.utf8() } else { none }
+}
+
+fn parse_request(arguments: [[u8]]) -> Request? {
+  page = match arguments {
+    [_, _] => 1
+    [_, _, number] => try number.to_int()
+    else => return none
+  }
+
+  if page < 1 { return none }
+  model = try plate.parse_part(arguments[0])
+  serial = try plate.parse_part(arguments[1])
+  Request { worn: Plate { model, serial }, page }
+}
+
+fn page_of_answer(catalog: Catalog, id: Str, request: Request, today: Day) -> Text fails Refusal {
+  if not catalog.runs.any(run => plate.could_be(request.worn.model, run.model)) {
+    fail :unknown_model
+  }
+
+  answer = answer_for(catalog, request.worn, today)
   if answer.candidates.is_empty() { fail :no_reading }
-  "PLATE {id}\n{lines_of(answer).join("")}"
-}
 
-fn parse_plate(arguments: [Str]) -> Plate? {
-  [model, serial] = arguments else return none
-  Plate { model: try plate.parse_part(model), serial: try plate.parse_part(serial) }
+  bodies = pages.split(lines_of(answer), max_datagram_size - max_header_size)
+  body = bodies.get(request.page - 1) else fail :no_such_page
+
+  // Each page is worked out afresh, so the catalog or the date may change between two of them.
+  checksum = Int(crc.crc32(0, bodies.join("")))
+  "PLATE {id} {request.page}/{bodies.size} {checksum.hex(8)}\n{body}"
 }
 
 // The most urgent lines come first.

@@ -1,0 +1,29 @@
+import ./catalog_file
+
+const example: [u8] = embed "../example/catalog.json"
+
+test "no datagram earns a reply of over three times its size" (rest: List<u8>, padding: u8) {
+  catalog = catalog_file.parse(example)
+  start = each("", "DECODE ", "DECODE 1 ", "DECODE 1 DW-77 ", "DECODE 1 DW-77 C??1???? ")
+  datagram = concat([start, rest, " ".repeat(2 * Int(padding))])
+  reply = reply_to(catalog, datagram, 20_000) else return
+  expect reply.size <= 3 * datagram.size and reply.size <= 1200
+}
+
+test "the longest names and titles fit in a page" {
+  long = "X".repeat(64)
+  label = "é".repeat(100)
+  source = `
+    {
+      "layouts": [{"name": "LONG", "fields": [{"type": "day"}, {"type": "sequence", "width": 1}]}],
+      "models": [
+        {"name": "LONG", "runs": [{"factory": "LABEL", "layout": "LONG", "from": "1970-01-01"}]}
+      ],
+      "bulletins": [{"id": "LONG", "title": "LABEL", "models": ["LONG"]}]
+    }
+    `
+  catalog = catalog_file.parse(source.replace("LONG", long).replace("LABEL", label))
+  request = "DECODE {"9".repeat(16)} {long} 01? {each(1, 2, 100)}".pad_end(400)
+  reply = try reply_to(catalog, request, 20_000)
+  expect reply.starts_with("PLATE ") and 1000 < reply.size <= 1200
+}
