@@ -8,6 +8,7 @@ import net
 import serving
 import tasks
 import time
+import server/rate
 import ./catalog { Catalog }
 import ./catalog_file
 import ./protocol
@@ -16,6 +17,9 @@ data Options is cli.Cli {
   listen: net.Address,  // where to listen for UDP
   catalog: cli.File,    // the JSON file of layouts, models and bulletins
 }
+
+// This is generous, since a carrier may put many phones behind one address.
+const sender_pace = rate.Rate { name: "requests", n: 100, per: 1s, burst: 200 }
 
 data Datagram { sender: net.Peer, bytes: List<u8> }
 
@@ -28,12 +32,29 @@ fn next_datagram(socket: net.Socket) -> tasks.Next<Datagram> {
   }
 }
 
+// One IPv6 subscriber has a whole /64.
+fn subscriber_of(sender: net.Peer) -> Text {
+  endpoint = sender.endpoint() else panic("a UDP sender has an address")
+  match endpoint.address.unmapped() {
+    :v4(address) => "4 {address}"
+    :v6(network, _) => "6 {network}"
+  }
+}
+
 fn handle_datagram(socket: net.Socket, catalog: Catalog, datagram: Datagram) {
+  // Even a refusal would add to a flood, if the address is forged.
+  if not rate.spend(sender_pace, subscriber_of(datagram.sender), 1) { return }
+
   today = time.date(Clock.now()).day_number()
   reply = protocol.reply_to(catalog, datagram.bytes, today) else return
+  send_reply(socket, datagram, reply)
+}
+
+fn send_reply(socket: net.Socket, request: Datagram, reply: [u8]) {
+  require reply.size <= protocol.max_amplification * request.bytes.size
 
   // A reply that can't be sent is like one that's lost on the way.
-  _ = Udp.reply(socket, datagram.sender, reply)
+  _ = Udp.reply(socket, request.sender, reply)
 }
 
 // Returns true if it was canceled, and false if the socket failed.

@@ -1,7 +1,7 @@
 // These tests run the real main on a simulated network and clock.
 import crc
 import tasks
-import server/scenarios { checkpoint, send_sigterm, udp_connect_to, write_bytes }
+import server/scenarios { checkpoint, send_sigterm, udp_connect_to, wait, write_bytes }
 
 with scenarios
 
@@ -183,6 +183,26 @@ test "a datagram that isn't a request gets no reply" {
     expect ask("DECODE {"1".repeat(17)} WM-410 MHC01234") == ""
     expect ask(ask("DECODE 1 WM-410 MHC01234")) == ""
     expect send("phone", [0, 1, 255]) == ""
+  })
+}
+
+test "an address that floods the server is ignored until it slows down" {
+  with_server(() => {
+    replies = tasks.map_index(250, i => ask("DECODE 1 WM-999 M", "port-{i}"))
+    expect replies.count(reply => reply == "ERROR 1 unknown-model\n") == 200
+    expect replies.count(reply => reply == "") == 50
+
+    wait(1s)
+    expect ask("DECODE 2 WM-999 M") == "ERROR 2 unknown-model\n"
+  })
+}
+
+test "the server doesn't start without a sound catalog" {
+  files: List<(Str, [u8])> = each([], [("catalog.json", "\{}")])
+  scenarios.run(main, autostart: false, files: files, () => {
+    since = checkpoint()
+    scenarios.start(arguments.map(word => copy word))
+    expect since.exit_codes() == [2]
   })
 }
 

@@ -1,5 +1,7 @@
 // Reads a request and writes its reply. README.md describes both.
+import cores
 import crc
+import tasks
 import ./answer { Answer, answer_for }
 import ./catalog { Catalog }
 import ./days { Day, date_of }
@@ -15,11 +17,22 @@ pub const max_datagram_size = 1200
 pub const max_amplification = 3
 const min_request_size = max_datagram_size / max_amplification
 
+// Each model that a plate could be adds about a millisecond of work.
+const max_models = 200
+const search_time_limit = 3s
+
 const max_id_size = 16
 const max_header_size = 80
 
 // The names, with dashes for underscores, are the protocol's.
-type Refusal = too_short | bad_request | unknown_model | no_reading | no_such_page
+type Refusal =
+  | too_short
+  | bad_request
+  | unknown_model
+  | no_reading
+  | no_such_page
+  | too_vague
+  | busy
 
 // `page` counts from 1.
 data Request { worn: Plate, page: Int } where page >= 1
@@ -33,7 +46,7 @@ pub fn reply_to(catalog: Catalog, datagram: [u8], today: Day) -> Text? {
 
   if datagram.size < min_request_size { return refusal(id, :too_short) }
   request = parse_request(words[2..]) else return refusal(id, :bad_request)
-  page_of_answer(catalog, id, request, today) catch reason { refusal(id, reason) }
+  look_up(catalog, id, request, today) catch reason { refusal(id, reason) }
 }
 
 fn refusal(id: Str, reason: Refusal) -> Text { "ERROR {id} {reason.name.replace("_", "-")}\n" }
@@ -56,11 +69,19 @@ fn parse_request(arguments: [[u8]]) -> Request? {
   Request { worn: Plate { model, serial }, page }
 }
 
-fn page_of_answer(catalog: Catalog, id: Str, request: Request, today: Day) -> Text fails Refusal {
-  if not catalog.runs.any(run => plate.could_be(request.worn.model, run.model)) {
-    fail :unknown_model
-  }
+// A search through several models runs on a helper thread, so that it holds up nobody else.
+fn look_up(catalog: Catalog, id: Str, request: Request, today: Day) -> Text fails Refusal {
+  model_count = catalog.count_models(request.worn.model)
+  if model_count == 0 { fail :unknown_model }
+  if model_count > max_models { fail :too_vague }
+  if model_count == 1 { return page_of_answer(catalog, id, request, today) }
 
+  tasks.limit_waits(search_time_limit, () => {
+    cores.compute(() => page_of_answer(catalog, id, request, today))
+  }) else fail :busy
+}
+
+fn page_of_answer(catalog: Catalog, id: Str, request: Request, today: Day) -> Text fails Refusal {
   answer = answer_for(catalog, request.worn, today)
   if answer.candidates.is_empty() { fail :no_reading }
 

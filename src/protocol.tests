@@ -27,3 +27,16 @@ test "the longest names and titles fit in a page" {
   reply = try reply_to(catalog, request, 20_000)
   expect reply.starts_with("PLATE ") and 1000 < reply.size <= 1200
 }
+
+test "a model with too many blanks is refused, and not searched in part" {
+  count = each(200, 201)
+  run = `{"factory": "F", "layout": "a", "from": "1970-01-01"}`
+  models = List.filled_by(count, n => `{"name": "M` + n.zero_pad(3) + `", "runs": [` + run + "]}")
+  layout = `{"name": "a", "fields": [{"type": "sequence", "width": 1}]}`
+  catalog = catalog_file.parse(
+    `{"layouts": [` + layout + `], "models": [` + models.join(",") + `], "bulletins": []}`
+  )
+
+  reply = try reply_to(catalog, "DECODE 1 M??? 7".pad_end(400), 20_000)
+  expect reply.starts_with(if count == 200 { "PLATE 1 1/7 " } else { "ERROR 1 too-vague\n" })
+}
