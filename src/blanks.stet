@@ -22,6 +22,10 @@ pub fn in_serial(serial: [u8], candidates: [Candidate], unsettled: [read Bulleti
   var positions = List<Size>()
   for at, char in serial {
     if char != plate.blank { continue }
+
+    // This only saves time. No guess can matter where no layout looks.
+    if candidates.all(candidate => candidate.run.layout.slots[at] is :anything) { continue }
+
     is_worth_reading = plate.alphabet.any(guess => {
       remaining = candidates.filter_map(candidate => candidate.with_char(at, guess))
       is_new_answer(candidates, remaining, unsettled)

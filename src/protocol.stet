@@ -19,7 +19,7 @@ const min_request_size = max_datagram_size / max_amplification
 
 // Each model that a plate could be adds about a millisecond of work.
 const max_models = 200
-const search_time_limit = 3s
+const search_time_limit = 5s
 
 const max_id_size = 16
 const max_header_size = 80
