@@ -1,0 +1,83 @@
+// Runs the built server on real sockets, with a large catalog and the heaviest plates that it
+// allows.
+import exec
+import io
+import net
+import settings
+import tasks
+
+const model_count = 20_000
+
+const layouts = `
+  {"name": "weekly", "fields": [
+    {"type": "text", "text": "N"}, {"type": "year_digits", "width": 1}, {"type": "week"},
+    {"type": "other", "width": 45}, {"type": "sequence", "width": 15}
+  ]},
+  {"name": "daily", "fields": [
+    {"type": "text", "text": "S"}, {"type": "year", "start": 1990, "codes": "A B C D E F G H J K"},
+    {"type": "day_of_year"}, {"type": "other", "width": 44}, {"type": "sequence", "width": 15}
+  ]}
+  `
+
+const model = `
+  {"name": "NAME", "runs": [
+    {"factory": "North", "layout": "weekly", "from": "1990-01-01", "to": "2009-12-31"},
+    {"factory": "South", "layout": "daily", "from": "2005-01-01", "to": "2024-12-31"}
+  ]}
+  `
+
+const bulletin = `
+  {"id": "B-NAME", "title": "Hose", "models": ["NAME"], "built_from": "2001-01-01"}
+  `
+
+// Two hundred models share each pair of leading digits, which is the most that a plate may match.
+fn repeated(template: Str) -> Text {
+  List
+    .filled_by(model_count, n => {
+      template.replace("NAME", "M{(n / 200).zero_pad(2)}{(n % 200).zero_pad(3)}")
+    })
+    .join(",")
+}
+
+fn ask(port: net.Port, request: Str) -> Text {
+  :ok(socket) = Udp.connect("127.0.0.1", port) else panic("no socket")
+  if Udp.write(socket, request.pad_end(400)) is not :sent { panic("couldn't send") }
+  var reply = List<u8>()
+  received = tasks.limit_waits(20s, () => Udp.receive(socket, edit reply, 1200))
+  if received is not :ok(_, _) { panic("no reply to {request}") }
+  reply.utf8_lossy()
+}
+
+fn expect_reply(port: net.Port, request: Str, part: Str) {
+  reply = ask(port, request)
+  if not reply.contains(part) { panic("{request} got {reply}") }
+}
+
+fn main() {
+  program = Env.get("PROGRAM") else panic("PROGRAM isn't set")
+  port = settings.port("PORT") else panic("PORT isn't set")
+  lists = `"layouts": [` + layouts + `], "models": [` + repeated(model) + `], "bulletins": [`
+  io.save("catalog.json", "\{{lists}{repeated(bulletin)}]}")
+
+  command = exec.any_program(program, ["--listen", "127.0.0.1:{port}", "--catalog", "catalog.json"])
+  :started(server) = exec.start(command, exec.Start { output: :pipe, error: :inherit })
+    else panic("the server didn't start")
+  if Exec.stream(server, :output)?.next() is none { panic("the server didn't start") }
+
+  _ = tasks.map_index(100, phone => {
+    name = "M{phone.zero_pad(2)}007"
+    lines = """
+      bulletin possible B-{name} Hose
+      build {name} 1995-03-20 1995-03-26 weekly North
+      build {name} 2005-03-21 2005-03-27 weekly North
+      """
+    expect_reply(port, "DECODE {phone} {name} {"N512".pad_end(64, '0')}", lines)
+  })
+
+  unreadable = "?".repeat(64)
+  expect_reply(port, "DECODE a M42??? {unreadable}", "PLATE a 1/")
+  expect_reply(port, "DECODE b M42??? {"????1".pad_end(64, '?')} 5000", "PLATE b 5000/")
+  expect_reply(port, "DECODE c ?????? {unreadable}", "ERROR c too-vague\n")
+
+  if exec.stop(server, :term, 10s) is not :exited(0) { panic("the server didn't stop cleanly") }
+}
