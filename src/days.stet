@@ -7,6 +7,10 @@ pub type Day = time.DayNumber
 // Both ends are included.
 pub data Span { first: Day, last: Day } where first <= last
 
+pub spec fn covers(spans: [Span], day: Day) -> Bool {
+  any span in spans { span.first <= day <= span.last }
+}
+
 pub const start_of_time: Day = -719_528
 pub const end_of_time: Day = 2_932_896
 
@@ -21,6 +25,10 @@ pub fn Span.encloses(self, other: Span) -> Bool { @first <= other.first and othe
 
 // Adds a day at the end, and joins it to the last span if it's the very next one.
 pub fn add(edit spans: List<Span>, day: Day) {
+  claim every other: Day {
+    covers(spans, other) == (covers(old spans, other) or other == day)
+  }
+
   if spans.last() is some(latest) and latest.last + 1 == day {
     spans[spans.size - 1] = Span { first: latest.first, last: day }
   } else {

@@ -1,12 +1,13 @@
 // How one factory numbers its plates: what stands at each position of a serial number.
-import ./days { Day, Span }
+import time
+import ./days { Day, Span, covers }
 
 // `week_year` is the year that a day's ISO week belongs to, which can differ around January 1.
 pub type Unit = year | week_year | month | week | day | day_of_year
 
 // One character of a date code. Like the wheel of a date stamp, it shows its first character when
 // its unit is `origin`, moves on with each unit, and comes around again.
-pub data Wheel { unit: Unit, origin: Int, chars: List<u8> } where not chars.is_empty()
+pub data Wheel { unit: Unit, origin: time.Year, chars: List<u8> } where not chars.is_empty()
 
 pub type Slot = fixed(u8) | dated(Wheel) | digit | anything
 
@@ -30,11 +31,27 @@ fn Unit.value_on(self, day: Day) -> Int {
 }
 
 pub fn Wheel.char_on(self, day: Day) -> u8 {
+  claim never panics
+  claim @chars.has(result)
+
   @chars[(@unit.value_on(day) - @origin).floor_mod(@chars.size)]
+}
+
+pub spec fn Slot.could_show(self, char: u8, day: Day) -> Bool {
+  match self {
+    :fixed(stamped) => char == stamped
+    :dated(wheel) => wheel.char_on(day) == char
+    :digit => '0' <= char <= '9'
+    :anything => true
+  }
 }
 
 // Returns the days of `spans` on which this slot could have been stamped with `char`.
 pub fn Slot.days_showing(self, char: u8, spans: [Span]) -> List<Span> {
+  claim every day: Day {
+    covers(result, day) == (covers(spans, day) and @could_show(char, day))
+  }
+
   match self {
     :fixed(stamped) => if char == stamped { copy spans } else { [] }
     :dated(wheel) => if wheel.chars.has(char) { wheel.days_showing(char, spans) } else { [] }
@@ -44,9 +61,22 @@ pub fn Slot.days_showing(self, char: u8, spans: [Span]) -> List<Span> {
 }
 
 fn Wheel.days_showing(self, char: u8, spans: [Span]) -> List<Span> {
+  claim every day: Day {
+    covers(result, day) == (covers(spans, day) and @char_on(day) == char)
+  }
+
   var kept = List<Span>()
-  for span in spans {
+  for at, span in spans {
+    invariant every other: Day {
+      covers(kept, other) == (covers(spans[..at], other) and @char_on(other) == char)
+    }
+
     for day in span.first..span.last + 1 {
+      invariant every other: Day {
+        is_done = covers(spans[..at], other) or span.first <= other < day
+        covers(kept, other) == (is_done and @char_on(other) == char)
+      }
+
       if @char_on(day) == char { days.add(edit kept, day) }
     }
   }

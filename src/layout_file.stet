@@ -101,7 +101,7 @@ fn LayoutEntry.date_wheels(self, unit: Unit, count: Size, field: DateCodes) -> L
 fn fixed_slots(text: [u8]) -> List<Slot> { text.map(char => Slot.fixed(char)) }
 
 // Returns a wheel for each character of a code.
-fn wheels(unit: Unit, origin: Int, codes: Str) -> List<Slot> {
+fn wheels(unit: Unit, origin: time.Year, codes: Str) -> List<Slot> {
   list = codes.words().list()
   List.filled_by(list[0].size, column => {
     Slot.dated(Wheel { unit, origin, chars: list.map(code => code[column]) })

@@ -22,8 +22,15 @@ pub fn parse_part(typed: [u8]) -> List<u8>? {
   if is_valid { chars } else { none }
 }
 
-// Returns whether `fuller` is `worn` with some, all or none of its blanks filled in.
+// `fuller` is `worn` with some, all or none of its blanks filled in.
+pub spec fn fills_in(worn: [u8], fuller: [u8]) -> Bool {
+  worn.size == fuller.size
+    and every at in 0..worn.size { worn[at] == blank or worn[at] == fuller[at] }
+}
+
 pub fn could_be(worn: [u8], fuller: [u8]) -> Bool {
+  claim result == fills_in(worn, fuller)
+
   if worn.size != fuller.size { return false }
   for at, char in worn {
     if char != blank and char != fuller[at] { return false }

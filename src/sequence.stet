@@ -10,11 +10,34 @@ pub type Number = Int where 0 <= it <= max_number
 // Both ends are included.
 pub data Range { first: Number, last: Number } where first <= last
 
+// `number`, written with leading zeros, agrees with every legible character of the pattern.
+pub spec fn spells(pattern: [u8], number: Int) -> Bool {
+  last = pattern.last() else return number == 0
+  number >= 0
+    and (last == blank or Int(last) == '0' + number % 10)
+    and spells(pattern[..pattern.size - 1], number / 10)
+}
+
+pub proof fn fewer_blanks_spell_less(worn: [u8], fuller: [u8], number: Int) {
+  require plate.fills_in(worn, fuller), spells(fuller, number)
+  claim spells(worn, number)
+
+  if worn.size > 0 {
+    fewer_blanks_spell_less(worn[..worn.size - 1], fuller[..fuller.size - 1], number / 10)
+  }
+}
+
 pub fn Range.has_some(self, pattern: [u8]) -> Bool {
+  claim result == any number: Int { spells(pattern, number) and @first <= number <= @last }
+
   lowest_from(pattern, @first) is some(number) and number <= @last
 }
 
 pub fn Range.has_all(self, pattern: [u8]) -> Bool {
+  claim result == every number: Int {
+    if spells(pattern, number) { @first <= number <= @last }
+  }
+
   is_one_below = lowest_from(pattern, 0) is some(number) and number < @first
   is_one_above = lowest_from(pattern, @last + 1) is not none
   not is_one_below and not is_one_above
@@ -22,6 +45,12 @@ pub fn Range.has_all(self, pattern: [u8]) -> Bool {
 
 // Returns the lowest number that the pattern could be, of those that are at least `floor`.
 fn lowest_from(pattern: [u8], floor: Size) -> Int? {
+  claim terminates
+  claim if result is some(lowest) { lowest >= floor and spells(pattern, lowest) }
+  claim every number: Int {
+    if number >= floor and spells(pattern, number) { result is some(lowest) and lowest <= number }
+  }
+
   last = pattern.last() else return if floor == 0 { 0 } else { none }
   leading = pattern[..pattern.size - 1]
   if last == blank {
