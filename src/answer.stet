@@ -1,10 +1,11 @@
 // Everything that the server has to say about a plate.
 import ./blanks
 import ./bulletins
-import ./catalog { Bulletin, Catalog }
+import ./catalog { Bulletin, Catalog, Run }
 import ./days { Day }
 import ./decode { Candidate }
 import ./plate { Plate }
+import ./readings { every_reading_needs, fits, some_reading_needs }
 
 pub data Answer {
   candidates: List<Candidate>,
@@ -14,11 +15,73 @@ pub data Answer {
   serial_blanks: List<Size>,
 }
 
+pub spec fn Answer.lists_build(self, run: Run, day: Day) -> Bool {
+  any candidate in @candidates { candidate.run == run and days.covers(candidate.spans, day) }
+}
+
+pub spec fn Answer.is_certain(self, bulletin: Bulletin) -> Bool {
+  any listed in @certain { listed == bulletin }
+}
+
+pub spec fn Answer.lists_bulletin(self, bulletin: Bulletin) -> Bool {
+  @is_certain(bulletin) or any listed in @possible { listed == bulletin }
+}
+
 pub fn answer_for(catalog: Catalog, worn: Plate, today: Day) -> Answer {
+  // The builds are exactly those that fit the plate.
+  claim every run: Run {
+    every day: Day {
+      result.lists_build(run, day) == (catalog.runs.has(run) and fits(worn, today, run, day))
+    }
+  }
+
+  // Build dates fall within the model's production, and never in the future.
+  claim every candidate in result.candidates {
+    catalog.runs.has(candidate.run) and every span in candidate.spans {
+      candidate.run.span.first <= span.first and span.last <= min(candidate.run.span.last, today)
+    }
+  }
+
+  // A bulletin is listed exactly when it applies under some reading.
+  claim every bulletin: Bulletin {
+    result.lists_bulletin(bulletin)
+      == (catalog.bulletins.has(bulletin)
+        and some_reading_needs(bulletin, catalog.runs, worn, today))
+  }
+
+  // It's certain if it applies under every reading, and otherwise only possible.
+  claim every bulletin in result.certain {
+    every_reading_needs(bulletin, catalog.runs, worn, today)
+  }
+
+  claim every bulletin in result.possible {
+    not every_reading_needs(bulletin, catalog.runs, worn, today)
+  }
+
   candidates = decode.candidates_for(catalog, worn, today)
+  prove every candidate in candidates {
+    every span in candidate.spans {
+      days.covers(candidate.spans, span.first) and days.covers(candidate.spans, span.last)
+    }
+  }
 
   var certain = List<read Bulletin>(), possible = List<read Bulletin>()
-  for bulletin in catalog.bulletins {
+  for at, bulletin in catalog.bulletins {
+    invariant every listed in certain { every_reading_needs(listed, catalog.runs, worn, today) }
+    invariant every listed in possible {
+      not every_reading_needs(listed, catalog.runs, worn, today)
+    }
+
+    invariant every other: Bulletin {
+      (any listed in certain { listed == other } or any listed in possible { listed == other })
+        == (catalog.bulletins[..at].has(other)
+          and some_reading_needs(other, catalog.runs, worn, today))
+    }
+
+    prove some_reading_needs(bulletin, catalog.runs, worn, today)
+      == any candidate in candidates { bulletins.applies_to_some(bulletin, candidate) }
+    prove every_reading_needs(bulletin, catalog.runs, worn, today)
+      == every candidate in candidates { bulletins.applies_to_all(bulletin, candidate) }
     match bulletins.verdict(bulletin, candidates) {
       :certain => certain.push(bulletin)
       :possible => possible.push(bulletin)

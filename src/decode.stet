@@ -1,31 +1,89 @@
 // Works out which appliances could be carrying a plate.
 import ./catalog { Catalog, Run }
-import ./days { Day, Span }
+import ./days { Day, Span, covers }
 import ./plate { Plate }
+import ./readings { fits }
+import ./sequence
 
 // A production run, the days of it that agree with the plate, and the part of the plate that the
 // run's layout takes for the sequence number.
 pub data Candidate { run: read Run, spans: List<Span>, digits: List<u8> }
 
+pub spec fn Candidate.includes(self, day: Day, number: Int) -> Bool {
+  covers(@spans, day) and sequence.spells(@digits, number)
+}
+
+pub spec fn Candidate.is_inhabited(self) -> Bool {
+  @spans.size > 0 and any number: Int { sequence.spells(@digits, number) }
+}
+
+// The candidate has all that the plate leaves of its run, and nothing else.
+pub spec fn Candidate.is_left_by(self, worn: Plate, today: Day) -> Bool {
+  layout = @run.layout
+  @is_inhabited()
+    and worn.serial.size == layout.slots.size
+    and @digits == worn.serial[layout.sequence_start..layout.sequence_end]
+    and every day: Day { covers(@spans, day) == fits(worn, today, @run, day) }
+}
+
 pub fn candidates_for(catalog: Catalog, worn: Plate, today: Day) -> List<Candidate> {
+  claim every candidate in result {
+    catalog.runs.has(candidate.run) and candidate.is_left_by(worn, today)
+  }
+
+  claim every run in catalog.runs {
+    every day: Day {
+      if fits(worn, today, run, day) {
+        any candidate in result { candidate.run == run }
+      }
+    }
+  }
+
   var candidates = List<Candidate>()
-  for run in catalog.runs {
-    if not plate.could_be(worn.model, run.model) { continue }
-    spans = days_fitting(run, worn.serial, today)
+  for at, run in catalog.runs {
+    invariant every candidate in candidates {
+      catalog.runs.has(candidate.run) and candidate.is_left_by(worn, today)
+    }
+
+    invariant every done in catalog.runs[..at] {
+      every day: Day {
+        if fits(worn, today, done, day) {
+          any candidate in candidates { candidate.run == done }
+        }
+      }
+    }
+
+    spans = days_fitting(run, worn, today)
     if spans.is_empty() { continue }
-    candidates.push(Candidate { run, spans, digits: copy run.layout.sequence_in(worn.serial) })
+
+    digits = run.layout.sequence_in(worn.serial)
+    prove covers(spans, spans[0].first)
+    proof sequence.digits_spell_a_number(digits)
+    candidates.push(Candidate { run, spans, digits: copy digits })
   }
 
   candidates
 }
 
 // Starts with every day of the run so far, and lets each legible character rule some out.
-fn days_fitting(run: Run, serial: [u8], today: Day) -> List<Span> {
-  if serial.size != run.layout.slots.size { return [] }
+fn days_fitting(run: Run, worn: Plate, today: Day) -> List<Span> {
+  claim every day: Day { covers(result, day) == fits(worn, today, run, day) }
+  claim result.is_empty() or worn.serial.size == run.layout.slots.size
+
+  if not plate.could_be(worn.model, run.model) { return [] }
+  if worn.serial.size != run.layout.slots.size { return [] }
   so_far = days.span(run.span.first, min(run.span.last, today)) else return []
 
   var spans: List<Span> = [so_far]
-  for at, char in serial {
+  for at, char in worn.serial {
+    invariant every day: Day {
+      covers(spans, day)
+        == (so_far.first <= day <= so_far.last and every done in 0..at {
+          worn.serial[done] == plate.blank
+            or run.layout.slots[done].could_show(worn.serial[done], day)
+        })
+    }
+
     if char != plate.blank { spans = run.layout.slots[at].days_showing(char, spans) }
   }
 

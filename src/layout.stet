@@ -1,6 +1,7 @@
 // How one factory numbers its plates: what stands at each position of a serial number.
 import time
 import ./days { Day, Span, covers }
+import ./sequence
 
 // `week_year` is the year that a day's ISO week belongs to, which can differ around January 1.
 pub type Unit = year | week_year | month | week | day | day_of_year
@@ -14,6 +15,7 @@ pub type Slot = fixed(u8) | dated(Wheel) | digit | anything
 // The sequence number is in the slots from `sequence_start` up to `sequence_end`.
 pub data Layout { name: Text, slots: List<Slot>, sequence_start: Size, sequence_end: Size }
   where sequence_start <= sequence_end <= slots.size,
+    sequence_end - sequence_start <= sequence.max_width,
     every at in sequence_start..sequence_end { slots[at] is :digit }
 
 pub fn Layout.sequence_in(self, serial: [u8]) -> [u8] { serial[@sequence_start..@sequence_end] }

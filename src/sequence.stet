@@ -27,6 +27,22 @@ pub proof fn fewer_blanks_spell_less(worn: [u8], fuller: [u8], number: Int) {
   }
 }
 
+spec fn with_zeros(pattern: [u8]) -> Int {
+  require every char in pattern { char == blank or '0' <= char <= '9' }
+  claim spells(pattern, result) and 0 <= result < 10.power(pattern.size)
+
+  last = pattern.last() else return 0
+  10 * with_zeros(pattern[..pattern.size - 1]) + if last == blank { 0 } else { Int(last) - '0' }
+}
+
+pub proof fn digits_spell_a_number(pattern: [u8]) {
+  require pattern.size <= max_width, every char in pattern { char == blank or '0' <= char <= '9' }
+  claim any number: Int { spells(pattern, number) }
+
+  prove 10.power(pattern.size) <= max_number + 1 by { cases pattern.size }
+  prove spells(pattern, with_zeros(pattern))
+}
+
 pub fn Range.has_some(self, pattern: [u8]) -> Bool {
   claim result == any number: Int { spells(pattern, number) and @first <= number <= @last }
 
@@ -44,6 +60,7 @@ pub fn Range.has_all(self, pattern: [u8]) -> Bool {
 }
 
 // Returns the lowest number that the pattern could be, of those that are at least `floor`.
+// allow(deep-input): it recurses once for each digit, and a layout has at most `max_width`.
 fn lowest_from(pattern: [u8], floor: Size) -> Int? {
   claim terminates
   claim if result is some(lowest) { lowest >= floor and spells(pattern, lowest) }
