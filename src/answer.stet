@@ -5,7 +5,7 @@ import ./catalog { Bulletin, Catalog, Run }
 import ./days { Day }
 import ./decode { Candidate }
 import ./plate { Plate }
-import ./readings { every_reading_needs, fits, some_reading_needs }
+import ./readings { every_reading_needs, fits, is_reading, some_reading_needs }
 
 pub data Answer {
   candidates: List<Candidate>,
@@ -92,4 +92,34 @@ pub fn answer_for(catalog: Catalog, worn: Plate, today: Day) -> Answer {
   model_blanks = blanks.in_model(candidates)
   serial_blanks = blanks.in_serial(worn.serial, candidates, possible)
   Answer { candidates, certain, possible, model_blanks, serial_blanks }
+}
+
+// Supplying missing characters adds no build and no bulletin, and makes no certain bulletin
+// doubtful.
+pub proof fn supplying_adds_nothing(catalog: Catalog, worn: Plate, fuller: Plate, today: Day) {
+  require plate.fills_in(worn.model, fuller.model), plate.fills_in(worn.serial, fuller.serial)
+
+  spec before = answer_for(catalog, worn, today)
+  spec after = answer_for(catalog, fuller, today)
+  claim every run: Run {
+    every day: Day {
+      if after.lists_build(run, day) { before.lists_build(run, day) }
+    }
+  }
+
+  claim every bulletin: Bulletin {
+    if after.lists_bulletin(bulletin) { before.lists_bulletin(bulletin) }
+  }
+
+  claim every bulletin in after.possible { not before.is_certain(bulletin) }
+
+  prove every run: Run {
+    every day: Day {
+      every number: Int {
+        if is_reading(fuller, today, run, day, number) { is_reading(worn, today, run, day, number) }
+      }
+    }
+  } by {
+    readings.fuller_plate_reads_less(worn, fuller, today, run, day, number)
+  }
 }

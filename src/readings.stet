@@ -47,3 +47,21 @@ pub spec fn every_reading_needs(bulletin: Bulletin, runs: [Run], worn: Plate, to
     }
   }
 }
+
+pub proof fn fuller_plate_reads_less(
+  worn: Plate,
+  fuller: Plate,
+  today: Day,
+  run: Run,
+  day: Day,
+  number: Int,
+) {
+  require plate.fills_in(worn.model, fuller.model), plate.fills_in(worn.serial, fuller.serial)
+  claim if is_reading(fuller, today, run, day, number) { is_reading(worn, today, run, day, number) }
+
+  if is_reading(fuller, today, run, day, number) {
+    start = run.layout.sequence_start
+    end = run.layout.sequence_end
+    sequence.fewer_blanks_spell_less(worn.serial[start..end], fuller.serial[start..end], number)
+  }
+}
