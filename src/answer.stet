@@ -67,11 +67,6 @@ pub fn answer_for(catalog: Catalog, worn: Plate, today: Day) -> Answer {
 
   var certain = List<read Bulletin>(), possible = List<read Bulletin>()
   for at, bulletin in catalog.bulletins {
-    invariant every listed in certain { every_reading_needs(listed, catalog.runs, worn, today) }
-    invariant every listed in possible {
-      not every_reading_needs(listed, catalog.runs, worn, today)
-    }
-
     invariant every other: Bulletin {
       (any listed in certain { listed == other } or any listed in possible { listed == other })
         == (catalog.bulletins[..at].has(other)

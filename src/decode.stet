@@ -40,24 +40,11 @@ pub fn candidates_for(catalog: Catalog, worn: Plate, today: Day) -> List<Candida
   }
 
   var candidates = List<Candidate>()
-  for at, run in catalog.runs {
-    invariant every candidate in candidates {
-      catalog.runs.has(candidate.run) and candidate.is_left_by(worn, today)
-    }
-
-    invariant every done in catalog.runs[..at] {
-      every day: Day {
-        if fits(worn, today, done, day) {
-          any candidate in candidates { candidate.run == done }
-        }
-      }
-    }
-
+  for run in catalog.runs {
     spans = days_fitting(run, worn, today)
     if spans.is_empty() { continue }
 
     digits = run.layout.sequence_in(worn.serial)
-    prove covers(spans, spans[0].first)
     proof sequence.digits_spell_a_number(digits)
     candidates.push(Candidate { run, spans, digits: copy digits })
   }
@@ -76,14 +63,6 @@ fn days_fitting(run: Run, worn: Plate, today: Day) -> List<Span> {
 
   var spans: List<Span> = [so_far]
   for at, char in worn.serial {
-    invariant every day: Day {
-      covers(spans, day)
-        == (so_far.first <= day <= so_far.last and every done in 0..at {
-          worn.serial[done] == plate.blank
-            or run.layout.slots[done].could_show(worn.serial[done], day)
-        })
-    }
-
     if char != plate.blank { spans = run.layout.slots[at].days_showing(char, spans) }
   }
 

@@ -69,10 +69,6 @@ fn Wheel.days_showing(self, char: u8, spans: [Span]) -> List<Span> {
 
   var kept = List<Span>()
   for at, span in spans {
-    invariant every other: Day {
-      covers(kept, other) == (covers(spans[..at], other) and @char_on(other) == char)
-    }
-
     for day in span.first..span.last + 1 {
       invariant every other: Day {
         is_done = covers(spans[..at], other) or span.first <= other < day

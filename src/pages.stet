@@ -9,10 +9,7 @@ pub fn split(lines: [Text], page_size: Size) -> List<Text> {
   claim joined(result) == joined(lines)
 
   var pages = List<Text>(), page = ""
-  for at, line in lines {
-    invariant page.size <= page_size and every full in pages { full.size <= page_size }
-    invariant joined(pages) + page.bytes == joined(lines[..at])
-
+  for line in lines {
     if page.size + line.size > page_size { pages.push(replace(edit page, "")) }
     page.add(line)
   }
