@@ -1,3 +1,89 @@
 # Reading the Serial Plate
 
-A UDP server that decodes appliance serial numbers into factories and build dates.
+A UDP server that decodes appliance serial numbers. Send it a model and a serial number, with `?` for each unreadable character. It replies with the possible factories and build dates, the service bulletins that apply, and the unreadable characters that are worth another look.
+
+    stet build
+    tmp/main --listen 127.0.0.1:9000 --catalog example/catalog.json
+
+Then, in bash:
+
+    exec 3<>/dev/udp/127.0.0.1/9000
+    printf '%-400s' 'DECODE 7 WM-410 ?FC012??' >&3
+    dd bs=1200 count=1 status=none <&3
+
+    PLATE 7 1/1 9ea50708
+    bulletin certain SB-101 Replace the fill hose
+    bulletin possible SB-204 Lid switch can overheat
+    blank serial 1
+    build WM-410 1996-03-01 1996-03-31 letters Marion
+    build WM-410 2006-03-01 2006-03-31 letters Marion
+    build WM-410 2006-03-01 2006-03-31 letters Clyde
+
+The year letter F comes around every ten years, and the model was in production in both 1996 and 2006. The first character, which is the factory's, could rule out the lid switch. The last two don't matter.
+
+## The protocol
+A request is one datagram, padded with spaces to between 400 and 1,200 bytes. The padding keeps a forged request from earning a much larger reply. If no reply comes, send it again.
+
+    DECODE ID MODEL SERIAL [PAGE]
+
+ID is up to 16 letters and digits of your choice, which the reply repeats. MODEL and SERIAL are each up to 64 letters, digits, `-`, `/`, `.` and `?`, in either case.
+
+A reply is one datagram of at most 1,200 bytes of UTF-8 lines. It begins `PLATE ID PAGE/PAGES CHECKSUM`, and goes on with these, in this order:
+
+| Line | Meaning |
+|-|-|
+| `bulletin certain ID TITLE` | It applies under every reading of the plate. |
+| `bulletin possible ID TITLE` | It applies under some readings, but not all. |
+| `blank model N`, `blank serial N` | Reading character N, counting from 1, could change the answer. |
+| `build MODEL FIRST LAST LAYOUT FACTORY` | It could have been built there on any day from FIRST to LAST. |
+
+If PAGES is over 1, ask for the other pages, in any order. CHECKSUM is the CRC-32, in hex, of all the pages without their first lines. If it differs between two pages, the catalog or the date has changed, so start again.
+
+Otherwise the reply is `ERROR ID REASON`, which says nothing about bulletins:
+
+| Reason | Meaning |
+|-|-|
+| `unknown-model` | No model in the catalog fits. |
+| `no-reading` | A model fits, but the serial number fits none of its production. Check for a misread character. |
+| `too-vague` | Over 200 models fit. Read more of the model. |
+| `busy` | Several models fit, and there was no time to search them. Try again, or read more of the model. |
+| `too-short`, `bad-request`, `no-such-page` | The request isn't padded, is malformed, or asks for a page past the last. |
+
+## The catalog
+The catalog is a JSON file with three lists, and is read once, at the start. [example/catalog.json](example/catalog.json) is a small, made-up one. If it has a mistake, the server says where and exits with 2. Dates are written as `2006-03-01`, and every range includes both ends.
+
+- **`layouts`** each have a `name`, and the `fields` of a serial number from left to right.
+- **`models`** each have a `name` and their production `runs`. A run has a `factory`, a `layout`, a `from` date and, unless it's still going, a `to` date.
+- **`bulletins`** each have an `id`, a `title` and `models`. They may be narrowed by `factories`, `built_from`, `built_to`, `sequence_from` and `sequence_to`.
+
+| A field's `type` | Its other members |
+|-|-|
+| `factory` | `codes`, from each factory's name to its code |
+| `year` | `codes`, such as `"A B C"`, and `start`, a year that has the first code. They repeat before and after it. |
+| `year_digits` | `width`, for the year's last 1 to 4 digits |
+| `month`, `week`, `day`, `day_of_year` | None for a number with leading zeros, or else 12, 53, 31 or 366 `codes`. Weeks are ISO weeks, and can't be combined with the other three. |
+| `sequence` | `width`, up to 15 digits. Every layout has exactly one. |
+| `text` | `text`, which is always the same |
+| `other` | `width`, for characters that could be anything |
+
+With 20,000 models, a plate with a legible model takes about 2 ms, and one that fits 100 models up to 0.2 s.
+
+## What's proved, and what's tested
+A *reading* is a production run, a day and a sequence number that agree with every legible character. For any catalog and any plate, it's proved of the decoder's answer that:
+
+- A bulletin is certain only if it applies under every reading. It's possible if it applies under some but not all, and is left out only if it applies under none.
+- Build dates fall within the model's production runs, and never after today. They're exactly the days that fit the plate.
+- Supplying missing characters adds no build and no bulletin, and never turns a certain bulletin into a possible one.
+
+It's also proved that splitting an answer into pages loses nothing.
+
+These are only tested:
+
+- Which character a date code shows on a given day. The proofs take that from the code.
+- Which blanks could change the answer. Whole answers are compared with a slow model that stamps the plate of every appliance in a small catalog.
+- Reading the catalog and requests, writing an answer's lines, and the limits on callers.
+
+That a reply is at most three times the size of its request is checked on every reply.
+
+## The code
+In src/, `main` runs the socket and `protocol` reads and writes datagrams. `answer` puts together the work of `decode`, `bulletins` and `blanks`, and states the rules above in the terms of `readings`. `catalog_file` and `layout_file` read the catalog.
