@@ -42,6 +42,11 @@ fn subscriber_of(sender: net.Peer) -> Text {
 }
 
 fn handle_datagram(socket: net.Socket, catalog: Catalog, datagram: Datagram) {
+  // Each datagram is answered as of the date in UTC on which it's handled.
+  claim before protocol.reply_to(_, bytes, today) {
+    bytes == datagram.bytes and last Clock.now returned now and today == time.date(now).day_number()
+  }
+
   // Even a refusal would add to a flood, if the address is forged.
   if not rate.spend(sender_pace, subscriber_of(datagram.sender), 1) { return }
 

@@ -1,7 +1,8 @@
 // These tests run the real main on a simulated network and clock.
 import crc
 import tasks
-import server/scenarios { checkpoint, send_sigterm, udp_connect_to, wait, write_bytes }
+import time
+import server/scenarios { checkpoint, move_clock, send_sigterm, udp_connect_to, wait, write_bytes }
 
 with scenarios
 
@@ -52,6 +53,40 @@ test "each layout that a model has used is tried" {
     expect lines_of("build", "DW-77 ????????")
       == ["DW-77 2009-01-01 2012-06-30 letters Clyde", "DW-77 2012-04-01 2021-12-31 weekly Clyde"]
     expect lines_of("build", "DW-77 C5100042") == ["DW-77 2015-03-02 2015-03-08 weekly Clyde"]
+  })
+}
+
+fn set_clock(timestamp: Str) {
+  moment = time.parse(timestamp) else panic("not a timestamp")
+  move_clock(moment - Moment.from_ms(checkpoint().at))
+}
+
+test "a run that's still going ends today, which changes at midnight in UTC" {
+  with_server(() => {
+    // These are weeks 9 and 10 of a year that ends in 7. The first of them begins on March 1, 2027.
+    this_week = "RF-9 R7090001"
+    next_week = "RF-9 R7100001"
+    set_clock("2027-03-06T23:59:58Z")
+    expect lines_of("build", this_week) == [
+      "RF-9 2017-02-27 2017-03-05 weekly Ramos Arizpe",
+      "RF-9 2027-03-01 2027-03-06 weekly Ramos Arizpe",
+    ]
+
+    wait(2s)
+    expect lines_of("build", this_week)[1] == "RF-9 2027-03-01 2027-03-07 weekly Ramos Arizpe"
+    expect lines_of("build", next_week) == ["RF-9 2017-03-06 2017-03-12 weekly Ramos Arizpe"]
+
+    move_clock(24h)
+    expect lines_of("build", next_week)[1] == "RF-9 2027-03-08 2027-03-08 weekly Ramos Arizpe"
+  })
+}
+
+test "a run that hasn't begun has built nothing" {
+  with_server(() => {
+    set_clock("2013-12-31T23:59:58Z")
+    expect ask("DECODE 1 RF-9 ????????") == "ERROR 1 no-reading\n"
+    wait(2s)
+    expect lines_of("build", "RF-9 ????????") == ["RF-9 2014-01-01 2014-01-01 weekly Ramos Arizpe"]
   })
 }
 
@@ -163,6 +198,17 @@ test "a long answer comes in pages, which can be fetched in any order" {
     expect whole.count(" weekly Clyde\n") == 4 + 9 * 6
     expect ask("DECODE 5 DW-77 C??1???? 4") == "ERROR 5 no-such-page\n"
     expect ask("DECODE 5 DW-77 C??1???? {Int.max_value()}") == "ERROR 5 no-such-page\n"
+  })
+}
+
+test "a page's checksum shows that midnight has changed another page" {
+  with_server(() => {
+    set_clock("2027-03-15T23:59:58Z")  // This is the Monday of week 11.
+    before = ask("DECODE 1 RF-9 R??1????").lines().map(line => copy line)
+    wait(2s)
+    after = ask("DECODE 1 RF-9 R??1????").lines().map(line => copy line)
+    expect before[0].starts_with("PLATE 1 1/4 ") and after[0].starts_with("PLATE 1 1/4 ")
+    expect before[1..] == after[1..] and before[0] != after[0]
   })
 }
 
