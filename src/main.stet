@@ -2,6 +2,7 @@
 //
 // A UDP server that decodes appliance serial numbers. It keeps nothing between requests, so a
 // client that hears no reply just asks again.
+import addr { Addr }
 import cli
 import io
 import net
@@ -21,6 +22,9 @@ data Options is cli.Cli {
 // This is generous, since a carrier may put many phones behind one address.
 const sender_pace = rate.Rate { name: "requests", n: 100, per: 1s, burst: 200 }
 
+// The server has no other way to send anything.
+claim never uses Udp except [net.listen_udp, Udp.receive, handle_datagram]
+
 data Datagram { sender: net.Peer, bytes: List<u8> }
 
 fn next_datagram(socket: net.Socket) -> tasks.Next<Datagram> {
@@ -33,11 +37,19 @@ fn next_datagram(socket: net.Socket) -> tasks.Next<Datagram> {
 }
 
 // One IPv6 subscriber has a whole /64.
-fn subscriber_of(sender: net.Peer) -> Text {
-  endpoint = sender.endpoint() else panic("a UDP sender has an address")
-  match endpoint.address.unmapped() {
+fn subscriber_of(sender: Addr) -> Text {
+  match sender.unmapped() {
     :v4(address) => "4 {address}"
     :v6(network, _) => "6 {network}"
+  }
+}
+
+// Two senders share a quota exactly when they have the same IPv4 address or the same IPv6 /64.
+pub proof fn quotas_are_by_subscriber(a: Addr, b: Addr) {
+  claim (subscriber_of(a) == subscriber_of(b)) == match (a.unmapped(), b.unmapped()) {
+    (:v4(one), :v4(other)) => one == other
+    (:v6(one, _), :v6(other, _)) => one == other
+    else => false
   }
 }
 
@@ -47,8 +59,27 @@ fn handle_datagram(socket: net.Socket, catalog: Catalog, datagram: Datagram) {
     bytes == datagram.bytes and last Clock.now returned now and today == time.date(now).day_number()
   }
 
+  // Nothing is looked up or sent unless the sender's own quota has paid for it.
+  claim before protocol.reply_to(_, _, _) {
+    any rate.spend(pace, key, cost) returned is_allowed {
+      is_allowed
+        and pace == sender_pace
+        and cost == 1
+        and datagram.sender.endpoint() is some(from)
+        and key == subscriber_of(from.address)
+    }
+  }
+
+  // What's sent is the reply to this datagram. It goes to its sender, and only once.
+  claim before Udp.reply(_, to, bytes) {
+    to == datagram.sender and last protocol.reply_to returned some(reply) and bytes == reply.bytes
+  }
+
+  claim Udp.reply.calls.size <= 1
+
   // Even a refusal would add to a flood, if the address is forged.
-  if not rate.spend(sender_pace, subscriber_of(datagram.sender), 1) { return }
+  sender = datagram.sender.endpoint() else panic("a UDP sender has an address")
+  if not rate.spend(sender_pace, subscriber_of(sender.address), 1) { return }
 
   today = time.date(Clock.now()).day_number()
   reply = protocol.reply_to(catalog, datagram.bytes, today) else return

@@ -7,7 +7,7 @@ import server/scenarios { checkpoint, move_clock, send_sigterm, udp_connect_to, 
 with scenarios
 
 const example: [u8] = embed "../example/catalog.json"
-const arguments: [Str] = ["--listen", "127.0.0.1:8090", "--catalog", "catalog.json"]
+const arguments: [Str] = ["--listen", "0.0.0.0:8090", "--catalog", "catalog.json"]
 
 fn with_server(scenario: fn()) {
   scenarios.run(main, settings: arguments, files: [("catalog.json", example)], scenario)
@@ -229,6 +229,7 @@ test "a datagram that isn't a request gets no reply" {
     expect ask("DECODE {"1".repeat(17)} WM-410 MHC01234") == ""
     expect ask(ask("DECODE 1 WM-410 MHC01234")) == ""
     expect send("phone", [0, 1, 255]) == ""
+    expect send("phone", "DECODE 1 WM-410 MHC01234".pad_end(1201)) == ""
   })
 }
 
@@ -241,6 +242,46 @@ test "an address that floods the server is ignored until it slows down" {
     wait(1s)
     expect ask("DECODE 2 WM-999 M") == "ERROR 2 unknown-model\n"
   })
+}
+
+test "an address that keeps flooding gets 100 replies a second, and others get all of theirs" {
+  with_server(() => {
+    neighbor = scenarios.host("neighbor")
+    replies = tasks.map_index(1000, i => {
+      _ = tasks.sleep(2ms * i)
+      if i % 10 == 0 {
+        neighbor.run_function(() => ask_from_host("DECODE 2 WM-999 M"))
+      } else {
+        ask("DECODE 1 WM-999 M", "port-{i}")
+      }
+    })
+
+    expect replies.count(reply => reply == "ERROR 1 unknown-model\n") == 200 + 199
+    expect replies.count(reply => reply == "ERROR 2 unknown-model\n") == 100
+  })
+}
+
+// Like `ask`, but from the address of the machine that it runs on. The server is at 10.0.0.1.
+fn ask_from_host(request: Str) -> Text {
+  :ok(socket) = Udp.connect("10.0.0.1", 8090) else panic("no socket")
+  expect Udp.write(socket, request.pad_end(400)) is :sent
+  var reply = List<u8>()
+  _ = tasks.limit_waits(1s, () => Udp.receive(socket, edit reply, 1200))
+  reply.utf8_lossy()
+}
+
+fn share_a_quota(one: Str, other: Str) -> Bool {
+  subscriber_of(addr.parse(one) else panic("not an address"))
+    == subscriber_of(addr.parse(other) else panic("not an address"))
+}
+
+test share_a_quota {
+  "2001:db8:0:2::1", "2001:db8:0:2:ffff:ffff:ffff:ffff" => true
+  "2001:db8:0:2::1", "2001:db8:0:3::1"                  => false
+  "192.0.2.1", "192.0.2.2"                              => false
+  "192.0.2.1", "::ffff:192.0.2.1"                       => true
+  "::ffff:192.0.2.1", "::ffff:192.0.2.2"                => false
+  "0.0.0.1", "0:0:0:1::"                                => false
 }
 
 test "the server doesn't start without a sound catalog" {
