@@ -19,9 +19,29 @@ pub data Bulletin {
 
 pub data Catalog { runs: List<Run>, bulletins: List<Bulletin> }
 
+// Counts each model at its first run.
+pub spec fn models_fitting(runs: [Run], worn_model: [u8]) -> Int {
+  claim result >= 0
+  claim (result > 0) == any run in runs { plate.fills_in(worn_model, run.model) }
+
+  last = runs.last() else return 0
+  earlier = runs[..runs.size - 1]
+  is_first = every run in earlier { run.model != last.model }
+  models_fitting(earlier, worn_model) + Int(is_first and plate.fills_in(worn_model, last.model))
+}
+
 pub fn Catalog.count_models(self, worn_model: [u8]) -> Size {
+  claim result == models_fitting(@runs, worn_model)
+
   var models = Set<Text>()
-  for run in @runs {
+  for at, run in @runs {
+    invariant models.size == models_fitting(@runs[..at], worn_model)
+    invariant every name: Text {
+      models.has(name)
+        == (plate.fills_in(worn_model, name)
+          and any earlier in @runs[..at] { earlier.model == name })
+    }
+
     if plate.could_be(worn_model, run.model) { models.add(run.model) }
   }
 

@@ -3,11 +3,12 @@ import cores
 import crc
 import tasks
 import ./answer { Answer, answer_for }
-import ./catalog { Catalog }
+import ./catalog { Catalog, models_fitting }
 import ./days { Day, date_of }
 import ./decode { Candidate }
 import ./pages
 import ./plate { Plate }
+import ./readings { fits }
 
 // This fits in one packet on any mobile network.
 pub const max_datagram_size = 1200
@@ -71,6 +72,24 @@ fn parse_request(arguments: [[u8]]) -> Request? {
 
 // A search through several models runs on a helper thread, so that it holds up nobody else.
 fn look_up(catalog: Catalog, id: Str, request: Request, today: Day) -> Text fails Refusal {
+  spec fitting = models_fitting(catalog.runs, request.worn.model)
+  claim (fails :unknown_model)
+    == every run in catalog.runs { not plate.fills_in(request.worn.model, run.model) }
+
+  claim (fails :too_vague) == (fitting > 200)
+  claim if fails :busy { fitting > 1 }
+  claim not (fails :too_short or fails :bad_request)
+
+  // Any other reply comes from a search that ran to its end.
+  claim if succeeds { result == page_of_answer(catalog, id, request, today) }
+  claim if fails :no_reading {
+    page_of_answer(catalog, id, request, today) fails :no_reading
+  }
+
+  claim if fails :no_such_page {
+    page_of_answer(catalog, id, request, today) fails :no_such_page
+  }
+
   model_count = catalog.count_models(request.worn.model)
   if model_count == 0 { fail :unknown_model }
   if model_count > max_models { fail :too_vague }
@@ -82,6 +101,13 @@ fn look_up(catalog: Catalog, id: Str, request: Request, today: Day) -> Text fail
 }
 
 fn page_of_answer(catalog: Catalog, id: Str, request: Request, today: Day) -> Text fails Refusal {
+  claim if fails { fails :no_reading or fails :no_such_page }
+
+  // A plate that fits nothing never gets a page, which could be read as "no bulletins".
+  claim (fails :no_reading) == every run in catalog.runs {
+    every day: Day { not fits(request.worn, today, run, day) }
+  }
+
   answer = answer_for(catalog, request.worn, today)
   if answer.candidates.is_empty() { fail :no_reading }
 

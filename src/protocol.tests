@@ -40,3 +40,15 @@ test "a model with too many blanks is refused, and not searched in part" {
   reply = try reply_to(catalog, "DECODE 1 M??? 7".pad_end(400), 20_000)
   expect reply.starts_with(if count == 200 { "PLATE 1 1/7 " } else { "ERROR 1 too-vague\n" })
 }
+
+test "a search that runs out of time is busy, and not an empty answer" {
+  catalog = catalog_file.parse(example)
+  several = "DECODE 1 WM-4?0 MHC01234".pad_end(400)
+  expect (try reply_to(catalog, several, 20_000)).contains("\nbulletin certain SB-101 ")
+  expect tasks.limit_waits(0s, () => reply_to(catalog, several, 20_000)) == "ERROR 1 busy\n"
+
+  // One model is never too much work, even if it has a blank and several runs.
+  one = "DECODE 1 ?M-410 MHC01234".pad_end(400)
+  reply = try tasks.limit_waits(0s, () => reply_to(catalog, one, 20_000))
+  expect reply.contains("\nbulletin certain SB-101 ")
+}

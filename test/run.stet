@@ -39,18 +39,58 @@ fn repeated(template: Str) -> Text {
     .join(",")
 }
 
-fn ask(port: net.Port, request: Str) -> Text {
+fn connect(port: net.Port) -> net.Socket {
   :ok(socket) = Udp.connect("127.0.0.1", port) else panic("no socket")
+  socket
+}
+
+fn send(socket: net.Socket, request: Str) {
   if Udp.write(socket, request.pad_end(400)) is not :sent { panic("couldn't send") }
+}
+
+fn next_reply(socket: net.Socket, request: Str) -> Text {
   var reply = List<u8>()
   received = tasks.limit_waits(20s, () => Udp.receive(socket, edit reply, 1200))
   if received is not :ok(_, _) { panic("no reply to {request}") }
   reply.utf8_lossy()
 }
 
+fn ask(port: net.Port, request: Str) -> Text {
+  socket = connect(port)
+  send(socket, request)
+  next_reply(socket, request)
+}
+
 fn expect_reply(port: net.Port, request: Str, part: Str) {
   reply = ask(port, request)
   if not reply.contains(part) { panic("{request} got {reply}") }
+}
+
+// Freezes the server in the middle of many searches, so that they run out of time however fast the
+// machine is. Each reply has to be either whole or `busy`.
+fn run_out_of_time(server: exec.Child, port: net.Port) {
+  heavy = "DECODE d M42??? {"????1".pad_end(64, '?')}"
+  whole = ask(port, heavy)
+  if not whole.contains("\nbulletin possible B-M42000 Hose\n") { panic("{heavy} got {whole}") }
+
+  socket = connect(port)
+  search_count = 50
+  for _ in 0..search_count { send(socket, heavy) }
+
+  // This doesn't wait for the searches, and its reply shows that they've all been started.
+  expect_reply(port, "DECODE e M42007 {"N512".pad_end(64, '0')}", "PLATE e 1/1 ")
+  if Exec.signal(server, :stop, false) is not :done { panic("couldn't freeze the server") }
+  _ = tasks.sleep(5.5s)
+  if Exec.signal(server, :cont, false) is not :done { panic("couldn't wake the server") }
+
+  busy = "ERROR d busy\n"
+  replies = List.filled_by(search_count, _ => next_reply(socket, heavy))
+  if replies.first_where(reply => reply != whole and reply != busy) is some(wrong) {
+    panic("under load, {heavy} got {wrong}")
+  }
+
+  if not replies.has(busy) { panic("no search ran out of time") }
+  expect_reply(port, heavy, whole)
 }
 
 fn main() {
@@ -78,6 +118,7 @@ fn main() {
   expect_reply(port, "DECODE a M42??? {unreadable}", "PLATE a 1/")
   expect_reply(port, "DECODE b M42??? {"????1".pad_end(64, '?')} 5000", "PLATE b 5000/")
   expect_reply(port, "DECODE c ?????? {unreadable}", "ERROR c too-vague\n")
+  run_out_of_time(server, port)
 
   if exec.stop(server, :term, 10s) is not :exited(0) { panic("the server didn't stop cleanly") }
 }
