@@ -5,7 +5,7 @@ import ./catalog { Bulletin, Catalog, Run }
 import ./days { Day }
 import ./decode { Candidate }
 import ./plate { Plate }
-import ./readings { every_reading_needs, fits, is_reading, some_reading_needs }
+import ./readings { Question, every_reading_needs, fits, is_reading, some_reading_needs }
 
 pub data Answer {
   candidates: List<Candidate>,
@@ -58,6 +58,13 @@ pub fn answer_for(catalog: Catalog, worn: Plate, today: Day) -> Answer {
     not every_reading_needs(bulletin, catalog.runs, worn, today)
   }
 
+  // A blank is named exactly when reading it could rule out a build or settle a bulletin.
+  spec asked = Question { catalog, worn, today }
+  claim every at: Size { result.model_blanks.has(at) == asked.model_blank_matters(at) }
+  claim every at: Size {
+    result.serial_blanks.has(at) == asked.serial_blank_matters(at)
+  }
+
   candidates = decode.candidates_for(catalog, worn, today)
   prove every candidate in candidates {
     every span in candidate.spans {
@@ -73,10 +80,13 @@ pub fn answer_for(catalog: Catalog, worn: Plate, today: Day) -> Answer {
           and some_reading_needs(other, catalog.runs, worn, today))
     }
 
-    prove some_reading_needs(bulletin, catalog.runs, worn, today)
-      == any candidate in candidates { bulletins.applies_to_some(bulletin, candidate) }
-    prove every_reading_needs(bulletin, catalog.runs, worn, today)
-      == every candidate in candidates { bulletins.applies_to_all(bulletin, candidate) }
+    invariant every other: Bulletin {
+      (any listed in possible { listed == other })
+        == (catalog.bulletins[..at].has(other)
+          and readings.is_unsettled(other, catalog.runs, worn, today))
+    }
+
+    proof bulletins.candidates_stand_for_readings(bulletin, candidates, catalog.runs, worn, today)
     match bulletins.verdict(bulletin, candidates) {
       :certain => certain.push(bulletin)
       :possible => possible.push(bulletin)
@@ -84,8 +94,8 @@ pub fn answer_for(catalog: Catalog, worn: Plate, today: Day) -> Answer {
     }
   }
 
-  model_blanks = blanks.in_model(candidates)
-  serial_blanks = blanks.in_serial(worn.serial, candidates, possible)
+  model_blanks = blanks.in_model(candidates, proof_only(asked))
+  serial_blanks = blanks.in_serial(worn.serial, candidates, possible, proof_only(asked))
   Answer { candidates, certain, possible, model_blanks, serial_blanks }
 }
 

@@ -1,15 +1,30 @@
 // Finds the unreadable characters that are worth another look. Positions count from 0.
+//
+// The candidates have all that the code needs. `asked` is only there for the claims.
+part proofs/blanks
+
 import ./bulletins
-import ./catalog { Bulletin }
+import ./catalog { Bulletin, Run }
 import ./decode { Candidate }
+import ./days { Day }
 import ./plate
+import ./readings { Question, fits, is_unsettled }
 
 // Wherever the remaining models differ, the character must be a blank, and reading it would rule
 // out some of them.
-pub fn in_model(candidates: [Candidate]) -> List<Size> {
+pub fn in_model(candidates: [Candidate], asked: ProofOnly<Question>) -> List<Size> {
+  proved require leaves(asked, candidates)
+  claim every at: Size { result.has(at) == asked.model_blank_matters(at) }
+
   first = candidates.first() else return []
   var positions = List<Size>()
+  prove fits(asked.worn, asked.today, first.run, first.spans[0].first)
   for at, char in first.run.model.bytes {
+    invariant every other: Size {
+      positions.has(other) == (other < at and asked.model_blank_matters(other))
+    }
+
+    proof models_differ_where_it_matters(candidates, asked, at)
     if candidates.any(other => other.run.model[at] != char) { positions.push(at) }
   }
 
@@ -18,28 +33,92 @@ pub fn in_model(candidates: [Candidate]) -> List<Size> {
 
 // Tries every character in each blank. `unsettled` has the bulletins that are only possible, since
 // no other verdict can change.
-pub fn in_serial(serial: [u8], candidates: [Candidate], unsettled: [read Bulletin]) -> List<Size> {
+pub fn in_serial(
+  serial: [u8],
+  candidates: [Candidate],
+  unsettled: [read Bulletin],
+  asked: ProofOnly<Question>,
+) -> List<Size> {
+  proved require serial == asked.worn.serial,
+    leaves(asked, candidates),
+    leaves_unsettled(asked, unsettled)
+  claim every at: Size { result.has(at) == asked.serial_blank_matters(at) }
+
   var positions = List<Size>()
   for at, char in serial {
-    if char != plate.blank { continue }
+    invariant every other: Size {
+      positions.has(other) == (other < at and asked.serial_blank_matters(other))
+    }
 
-    // This only saves time. No guess can matter where no layout looks.
-    if candidates.all(candidate => candidate.run.layout.slots[at] is :anything) { continue }
-
-    is_worth_reading = plate.alphabet.any(guess => {
-      remaining = candidates.filter_map(candidate => candidate.with_char(at, guess))
-      is_new_answer(candidates, remaining, unsettled)
-    })
-
-    if is_worth_reading { positions.push(at) }
+    if char == plate.blank and is_worth_reading(at, candidates, unsettled, asked) {
+      positions.push(at)
+    }
   }
 
   positions
 }
 
-fn is_new_answer(before: [Candidate], after: [Candidate], unsettled: [read Bulletin]) -> Bool {
+fn is_worth_reading(
+  at: Size,
+  candidates: [Candidate],
+  unsettled: [read Bulletin],
+  asked: ProofOnly<Question>,
+) -> Bool {
+  proved require asked.has_serial_blank(at),
+    leaves(asked, candidates),
+    leaves_unsettled(asked, unsettled)
+  claim result == asked.serial_blank_matters(at)
+
+  // This only saves time. No guess can matter where no layout looks.
+  if candidates.all(candidate => candidate.run.layout.slots[at] is :anything) {
+    prove every char: u8 {
+      not asked.is_changed_by(asked.worn.with_serial_char(at, char))
+    } by {
+      unread_blank_changes_nothing(candidates, asked, at, char)
+    }
+
+    return false
+  }
+
+  proof plate.alphabet_is_whole()
+  for tried, guess in plate.alphabet {
+    invariant every earlier in plate.alphabet[..tried] {
+      not asked.is_changed_by(asked.worn.with_serial_char(at, earlier))
+    }
+
+    if is_new_answer(at, guess, candidates, unsettled, asked) { return true }
+  }
+
+  false
+}
+
+fn is_new_answer(
+  at: Size,
+  guess: u8,
+  before: [Candidate],
+  unsettled: [read Bulletin],
+  asked: ProofOnly<Question>,
+) -> Bool {
+  proved require asked.has_serial_blank(at), guess != plate.blank
+  proved require leaves(asked, before), leaves_unsettled(asked, unsettled)
+
+  spec fuller = asked.worn.with_serial_char(at, guess)
+  claim result == asked.is_changed_by(fuller)
+
+  after = decode.with_char(before, at, guess, asked)
+
   // The plate can't really have a character that leaves no reading.
   if after.is_empty() { return false }
+  prove fits(fuller, asked.today, after[0].run, after[0].spans[0].first)
+  prove every bulletin in unsettled {
+    is_unsettled(bulletin, asked.catalog.runs, fuller, asked.today)
+      == (any left in after { bulletins.applies_to_some(bulletin, left) }
+        and any left in after { not bulletins.applies_to_all(bulletin, left) })
+  } by {
+    bulletins.candidates_stand_for_readings(
+      bulletin, after, asked.catalog.runs, fuller, asked.today,
+    )
+  }
 
   // A character only takes days away, so equal counts mean the same days.
   count_days(after) < count_days(before)
@@ -47,5 +126,7 @@ fn is_new_answer(before: [Candidate], after: [Candidate], unsettled: [read Bulle
 }
 
 fn count_days(candidates: [Candidate]) -> Int {
+  claim result == decode.total_days(candidates)
+
   candidates.sum(candidate => candidate.spans.sum(span => span.last - span.first + 1))
 }

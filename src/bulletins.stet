@@ -2,7 +2,8 @@
 import ./catalog { Bulletin, Run }
 import ./days { Day }
 import ./decode { Candidate }
-import ./readings { applies }
+import ./plate { Plate }
+import ./readings { applies, every_reading_needs, some_reading_needs }
 
 pub type Verdict = certain | possible | ruled_out
 
@@ -20,6 +21,20 @@ pub spec fn applies_to_all(bulletin: Bulletin, candidate: Candidate) -> Bool {
       if candidate.includes(day, number) { applies(bulletin, candidate.run, day, number) }
     }
   }
+}
+
+pub proof fn candidates_stand_for_readings(
+  bulletin: Bulletin,
+  candidates: [Candidate],
+  runs: [Run],
+  worn: Plate,
+  today: Day,
+) {
+  require decode.are_left_by(candidates, runs, worn, today)
+  claim some_reading_needs(bulletin, runs, worn, today)
+    == any candidate in candidates { applies_to_some(bulletin, candidate) }
+  claim every_reading_needs(bulletin, runs, worn, today)
+    == every candidate in candidates { applies_to_all(bulletin, candidate) }
 }
 
 pub fn verdict(bulletin: Bulletin, candidates: [Candidate]) -> Verdict {

@@ -11,6 +11,12 @@ pub spec fn covers(spans: [Span], day: Day) -> Bool {
   any span in spans { span.first <= day <= span.last }
 }
 
+pub spec fn total(spans: [Span]) -> Int {
+  claim result >= 0
+
+  spans.sum(span => span.last - span.first + 1)
+}
+
 pub const start_of_time: Day = -719_528
 pub const end_of_time: Day = 2_932_896
 
@@ -28,6 +34,8 @@ pub fn add(edit spans: List<Span>, day: Day) {
   claim every other: Day {
     covers(spans, other) == (covers(old spans, other) or other == day)
   }
+
+  claim total(spans) == total(old spans) + 1
 
   if spans.last() is some(latest) and latest.last + 1 == day {
     spans[spans.size - 1] = Span { first: latest.first, last: day }

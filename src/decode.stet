@@ -2,7 +2,7 @@
 import ./catalog { Catalog, Run }
 import ./days { Day, Span, covers }
 import ./plate { Plate }
-import ./readings { fits }
+import ./readings { Question, fits }
 import ./sequence
 
 // A production run, the days of it that agree with the plate, and the part of the plate that the
@@ -26,18 +26,22 @@ pub spec fn Candidate.is_left_by(self, worn: Plate, today: Day) -> Bool {
     and every day: Day { covers(@spans, day) == fits(worn, today, @run, day) }
 }
 
-pub fn candidates_for(catalog: Catalog, worn: Plate, today: Day) -> List<Candidate> {
-  claim every candidate in result {
-    catalog.runs.has(candidate.run) and candidate.is_left_by(worn, today)
+// The candidates are all that the plate leaves of these runs.
+pub spec fn are_left_by(candidates: [Candidate], runs: [Run], worn: Plate, today: Day) -> Bool {
+  every candidate in candidates {
+    runs.has(candidate.run) and candidate.is_left_by(worn, today)
   }
-
-  claim every run in catalog.runs {
-    every day: Day {
-      if fits(worn, today, run, day) {
-        any candidate in result { candidate.run == run }
+    and every run in runs {
+      every day: Day {
+        if fits(worn, today, run, day) {
+          any candidate in candidates { candidate.run == run }
+        }
       }
     }
-  }
+}
+
+pub fn candidates_for(catalog: Catalog, worn: Plate, today: Day) -> List<Candidate> {
+  claim are_left_by(result, catalog.runs, worn, today)
 
   var candidates = List<Candidate>()
   for run in catalog.runs {
@@ -69,13 +73,77 @@ fn days_fitting(run: Run, worn: Plate, today: Day) -> List<Span> {
   spans
 }
 
-// Returns what's left of a candidate once a blank in its serial number has been read as `char`.
-pub fn Candidate.with_char(self, at: Size, char: u8) -> Candidate? {
+pub spec fn total_days(candidates: [Candidate]) -> Int {
+  candidates.sum(candidate => days.total(candidate.spans))
+}
+
+// Returns what's left of the candidates once a blank in the serial number has been read as `char`.
+pub fn with_char(
+  candidates: [Candidate],
+  at: Size,
+  char: u8,
+  asked: ProofOnly<Question>,
+) -> List<Candidate> {
+  proved require are_left_by(candidates, asked.catalog.runs, asked.worn, asked.today)
+  proved require asked.has_serial_blank(at) and char != plate.blank
+
+  spec fuller = asked.worn.with_serial_char(at, char)
+  claim are_left_by(result, asked.catalog.runs, fuller, asked.today)
+  claim (total_days(result) < total_days(candidates)) == asked.loses_a_build(fuller)
+
+  var remaining = List<Candidate>()
+  for done, candidate in candidates {
+    invariant every left in remaining {
+      asked.catalog.runs.has(left.run) and left.is_left_by(fuller, asked.today)
+    }
+
+    invariant every earlier in candidates[..done] {
+      every day: Day {
+        if fits(fuller, asked.today, earlier.run, day) {
+          any left in remaining { left.run == earlier.run }
+        }
+      }
+    }
+
+    invariant total_days(remaining) <= total_days(candidates[..done])
+    invariant (total_days(remaining) < total_days(candidates[..done]))
+      == any earlier in candidates[..done] { asked.loses_a_day(earlier.run, fuller) }
+
+    if candidate.with_char(at, char, asked) is some(left) { remaining.push(left) }
+  }
+
+  remaining
+}
+
+fn Candidate.with_char(self, at: Size, char: u8, asked: ProofOnly<Question>) -> Candidate? {
+  proved require @is_left_by(asked.worn, asked.today)
+  proved require asked.has_serial_blank(at) and char != plate.blank
+
+  spec fuller = asked.worn.with_serial_char(at, char)
+  claim if result is some(left) { left.run == @run and left.is_left_by(fuller, asked.today) }
+  claim if result is none {
+    every day: Day { not fits(fuller, asked.today, @run, day) }
+  }
+
+  spec days_left = if result is some(left) { days.total(left.spans) } else { 0 }
+  claim days_left <= days.total(@spans)
+  claim (days_left < days.total(@spans)) == asked.loses_a_day(@run, fuller)
+
   layout = @run.layout
+  prove every day: Day {
+    fits(fuller, asked.today, @run, day)
+      == (covers(@spans, day) and layout.slots[at].could_show(char, day))
+  }
+
+  prove covers(@spans, @spans[0].first)
   spans = layout.slots[at].days_showing(char, @spans)
   if spans.is_empty() { return none }
 
   var digits = @digits
   if layout.sequence_start <= at < layout.sequence_end { digits[at - layout.sequence_start] = char }
+  prove covers(spans, spans[0].first)
+  prove fits(fuller, asked.today, @run, spans[0].first)
+  prove digits == fuller.serial[layout.sequence_start..layout.sequence_end]
+  proof sequence.digits_spell_a_number(digits)
   Candidate { run: @run, spans, digits }
 }

@@ -54,6 +54,13 @@ pub fn Slot.days_showing(self, char: u8, spans: [Span]) -> List<Span> {
     covers(result, day) == (covers(spans, day) and @could_show(char, day))
   }
 
+  claim days.total(result) <= days.total(spans)
+  claim (days.total(result) == days.total(spans)) == every day: Day {
+    if covers(spans, day) { @could_show(char, day) }
+  }
+
+  prove every span in spans { covers(spans, span.first) and days.total(spans) > 0 }
+
   match self {
     :fixed(stamped) => if char == stamped { copy spans } else { [] }
     :dated(wheel) => if wheel.chars.has(char) { wheel.days_showing(char, spans) } else { [] }
@@ -67,13 +74,29 @@ fn Wheel.days_showing(self, char: u8, spans: [Span]) -> List<Span> {
     covers(result, day) == (covers(spans, day) and @char_on(day) == char)
   }
 
+  claim days.total(result) <= days.total(spans)
+  claim (days.total(result) == days.total(spans)) == every day: Day {
+    if covers(spans, day) { @char_on(day) == char }
+  }
+
   var kept = List<Span>()
   for at, span in spans {
+    invariant days.total(kept) <= days.total(spans[..at])
+    invariant (days.total(kept) == days.total(spans[..at])) == every other: Day {
+      if covers(spans[..at], other) { @char_on(other) == char }
+    }
+
     for day in span.first..span.last + 1 {
       invariant every other: Day {
         is_done = covers(spans[..at], other) or span.first <= other < day
         covers(kept, other) == (is_done and @char_on(other) == char)
       }
+
+      invariant days.total(kept) <= days.total(spans[..at]) + day - span.first
+      invariant (days.total(kept) == days.total(spans[..at]) + day - span.first)
+        == every other: Day {
+          if covers(spans[..at], other) or span.first <= other < day { @char_on(other) == char }
+        }
 
       if @char_on(day) == char { days.add(edit kept, day) }
     }

@@ -6,10 +6,28 @@ pub const blank: u8 = '?'
 // Every character that a plate can carry.
 pub const alphabet: [u8] = "0123456789ABCDEFGHIJKLMNOPQRSTUVWXYZ-/."
 
+pub spec fn is_plate_char(char: u8) -> Bool { char is '0'..='9' | 'A'..='Z' | '-' | '/' | '.' }
+
+pub proof fn alphabet_is_whole() {
+  claim every char: u8 { alphabet.has(char) == is_plate_char(char) }
+}
+
 // The most characters in a model or a serial number.
 pub const max_size = 64
 
 pub data Plate { model: List<u8>, serial: List<u8> }
+
+pub spec fn Plate.with_model_char(self, at: Int, char: u8) -> Plate {
+  require 0 <= at < @model.size
+
+  Plate { model: @model.with_item_at(at, char), serial: @serial }
+}
+
+pub spec fn Plate.with_serial_char(self, at: Int, char: u8) -> Plate {
+  require 0 <= at < @serial.size
+
+  Plate { model: @model, serial: @serial.with_item_at(at, char) }
+}
 
 pub fn is_stampable(text: [u8]) -> Bool {
   1 <= text.size <= max_size and text.all(char => alphabet.has(char))

@@ -1,5 +1,5 @@
 // What it means to read a plate. These are the terms of the claims, and none of it runs.
-import ./catalog { Bulletin, Run }
+import ./catalog { Bulletin, Catalog, Run }
 import ./days { Day }
 import ./plate { Plate, blank }
 import ./sequence
@@ -45,6 +45,59 @@ pub spec fn every_reading_needs(bulletin: Bulletin, runs: [Run], worn: Plate, to
         if is_reading(worn, today, run, day, number) { applies(bulletin, run, day, number) }
       }
     }
+  }
+}
+
+pub spec fn has_reading(runs: [Run], worn: Plate, today: Day) -> Bool {
+  any run in runs {
+    any day: Day { fits(worn, today, run, day) }
+  }
+}
+
+pub spec fn is_unsettled(bulletin: Bulletin, runs: [Run], worn: Plate, today: Day) -> Bool {
+  some_reading_needs(bulletin, runs, worn, today)
+    and not every_reading_needs(bulletin, runs, worn, today)
+}
+
+// All that an answer depends on.
+pub spec data Question { catalog: Catalog, worn: Plate, today: Day }
+
+pub spec fn Question.loses_a_day(self, run: Run, fuller: Plate) -> Bool {
+  any day: Day {
+    fits(@worn, @today, run, day) and not fits(fuller, @today, run, day)
+  }
+}
+
+pub spec fn Question.loses_a_build(self, fuller: Plate) -> Bool {
+  any run in @catalog.runs { @loses_a_day(run, fuller) }
+}
+
+pub spec fn Question.settles_a_bulletin(self, fuller: Plate) -> Bool {
+  any bulletin in @catalog.bulletins {
+    is_unsettled(bulletin, @catalog.runs, @worn, @today)
+      and not is_unsettled(bulletin, @catalog.runs, fuller, @today)
+  }
+}
+
+// The plate could really be `fuller`, and that would rule out a build or settle a bulletin.
+pub spec fn Question.is_changed_by(self, fuller: Plate) -> Bool {
+  has_reading(@catalog.runs, fuller, @today)
+    and (@loses_a_build(fuller) or @settles_a_bulletin(fuller))
+}
+
+pub spec fn Question.has_serial_blank(self, at: Size) -> Bool {
+  at < @worn.serial.size and @worn.serial[at] == blank
+}
+
+pub spec fn Question.serial_blank_matters(self, at: Size) -> Bool {
+  @has_serial_blank(at) and any char: u8 {
+    plate.is_plate_char(char) and @is_changed_by(@worn.with_serial_char(at, char))
+  }
+}
+
+pub spec fn Question.model_blank_matters(self, at: Size) -> Bool {
+  at < @worn.model.size and @worn.model[at] == blank and any char: u8 {
+    char != blank and @is_changed_by(@worn.with_model_char(at, char))
   }
 }
 
