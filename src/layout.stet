@@ -1,10 +1,8 @@
 // How one factory numbers its plates: what stands at each position of a serial number.
 import time
+import ./calendar { Unit }
 import ./days { Day, Span, covers }
 import ./sequence
-
-// `week_year` is the year that a day's ISO week belongs to, which can differ around January 1.
-pub type Unit = year | week_year | month | week | day | day_of_year
 
 // One character of a date code. Like the wheel of a date stamp, it shows its first character when
 // its unit is `origin`, moves on with each unit, and comes around again.
@@ -20,21 +18,15 @@ pub data Layout { name: Text, slots: List<Slot>, sequence_start: Size, sequence_
 
 pub fn Layout.sequence_in(self, serial: [u8]) -> [u8] { serial[@sequence_start..@sequence_end] }
 
-fn Unit.value_on(self, day: Day) -> Int {
-  date = days.date_of(day)
-  match self {
-    :year => date.year
-    :week_year => date.iso_week().0
-    :month => date.month
-    :week => date.iso_week().1
-    :day => date.day
-    :day_of_year => date.day_of_year()
-  }
+pub spec fn Wheel.shows_on(self, day: Day) -> u8 {
+  claim @chars.has(result)
+
+  @chars[(@unit.count_on(day) - @origin).floor_mod(@chars.size)]
 }
 
-pub fn Wheel.char_on(self, day: Day) -> u8 {
+fn Wheel.char_on(self, day: Day) -> u8 {
   claim never panics
-  claim @chars.has(result)
+  claim result == @shows_on(day)
 
   @chars[(@unit.value_on(day) - @origin).floor_mod(@chars.size)]
 }
@@ -42,7 +34,7 @@ pub fn Wheel.char_on(self, day: Day) -> u8 {
 pub spec fn Slot.could_show(self, char: u8, day: Day) -> Bool {
   match self {
     :fixed(stamped) => char == stamped
-    :dated(wheel) => wheel.char_on(day) == char
+    :dated(wheel) => wheel.shows_on(day) == char
     :digit => '0' <= char <= '9'
     :anything => true
   }
@@ -71,31 +63,31 @@ pub fn Slot.days_showing(self, char: u8, spans: [Span]) -> List<Span> {
 
 fn Wheel.days_showing(self, char: u8, spans: [Span]) -> List<Span> {
   claim every day: Day {
-    covers(result, day) == (covers(spans, day) and @char_on(day) == char)
+    covers(result, day) == (covers(spans, day) and @shows_on(day) == char)
   }
 
   claim days.total(result) <= days.total(spans)
   claim (days.total(result) == days.total(spans)) == every day: Day {
-    if covers(spans, day) { @char_on(day) == char }
+    if covers(spans, day) { @shows_on(day) == char }
   }
 
   var kept = List<Span>()
   for at, span in spans {
     invariant days.total(kept) <= days.total(spans[..at])
     invariant (days.total(kept) == days.total(spans[..at])) == every other: Day {
-      if covers(spans[..at], other) { @char_on(other) == char }
+      if covers(spans[..at], other) { @shows_on(other) == char }
     }
 
     for day in span.first..span.last + 1 {
       invariant every other: Day {
         is_done = covers(spans[..at], other) or span.first <= other < day
-        covers(kept, other) == (is_done and @char_on(other) == char)
+        covers(kept, other) == (is_done and @shows_on(other) == char)
       }
 
       invariant days.total(kept) <= days.total(spans[..at]) + day - span.first
       invariant (days.total(kept) == days.total(spans[..at]) + day - span.first)
         == every other: Day {
-          if covers(spans[..at], other) or span.first <= other < day { @char_on(other) == char }
+          if covers(spans[..at], other) or span.first <= other < day { @shows_on(other) == char }
         }
 
       if @char_on(day) == char { days.add(edit kept, day) }

@@ -1,8 +1,9 @@
 // A numbering layout as the operator writes it: a list of fields, from left to right.
 import json { Json }
 import time
+import ./calendar { Unit }
 import ./catalog_file { Mistake, Name, Stamped }
-import ./layout { Layout, Slot, Unit, Wheel }
+import ./layout { Layout, Slot, Wheel }
 import ./plate
 import ./sequence
 
