@@ -22,6 +22,19 @@ spec fn week_year_of(day: Day) -> Int {
 
 pub spec fn Unit.count_on(self, day: Day) -> Int {
   opaque
+
+  claim match self {
+    :year => 0 <= result <= 9999
+    :week_year => -1 <= result <= 10_000
+    :month => 1 <= result <= 12
+    :week => 1 <= result <= 53
+    :day => 1 <= result <= 31
+    :day_of_year => 1 <= result <= 366
+  } by {
+    time.date_round_trip_from_day(day)
+    cases self
+  }
+
   date = time.date_of_epoch_day(day)
   match self {
     :year => date.year
@@ -35,7 +48,6 @@ pub spec fn Unit.count_on(self, day: Day) -> Int {
 
 pub fn Unit.value_on(self, day: Day) -> Int {
   claim result == @count_on(day) by { cases self }
-  claim -1 <= result <= 10_000
 
   date = days.date_of(day)
   proof time.date_round_trip_from_day(day)

@@ -40,6 +40,13 @@ pub spec fn Slot.could_show(self, char: u8, day: Day) -> Bool {
   }
 }
 
+// The slot as it stands on one day, when a wheel shows just one character.
+pub spec fn Slot.on(self, day: Day) -> Slot {
+  claim every char: u8 { result.could_show(char, day) == @could_show(char, day) }
+
+  if self is :dated(wheel) { :fixed(wheel.shows_on(day)) } else { self }
+}
+
 // Returns the days of `spans` on which this slot could have been stamped with `char`.
 pub fn Slot.days_showing(self, char: u8, spans: [Span]) -> List<Span> {
   claim every day: Day {

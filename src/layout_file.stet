@@ -3,9 +3,11 @@ import json { Json }
 import time
 import ./calendar { Unit }
 import ./catalog_file { Mistake, Name, Stamped }
+import ./days { Day }
 import ./layout { Layout, Slot, Wheel }
 import ./plate
 import ./sequence
+import ./stamps { code_for, date_code, digit_of, exactly, stamp, standing, year_unit_of }
 
 pub data LayoutEntry { name: Name, fields: List<Field> }
 
@@ -50,6 +52,21 @@ fn are_codes(text: Str) -> Bool {
 
 // Returns the layout as `factory` stamps it.
 pub fn LayoutEntry.at_factory(self, factory: Str) -> Layout fails Mistake {
+  // On every day, the slots show what the fields stamp, in their order.
+  claim if succeeds {
+    result.name == @name and every day: Day {
+      standing(result.slots, day)
+        == @fields.flat_map(field => stamp(field, factory, year_unit_of(@fields), day))
+    }
+  }
+
+  // The sequence number is read from all of the sequence's digits.
+  claim if succeeds {
+    every at, slot in result.slots {
+      (slot is :digit) == (result.sequence_start <= at < result.sequence_end)
+    }
+  }
+
   has_week = @fields.any(field => field is :week(_))
   if has_week and @fields.any(field => field is :month(_) | :day(_) | :day_of_year(_)) {
     fail @mistake("a week can't be combined with a month or a day")
@@ -61,21 +78,13 @@ pub fn LayoutEntry.at_factory(self, factory: Str) -> Layout fails Mistake {
 
   year_unit: Unit = if has_week { :week_year } else { :year }
   var slots = List<Slot>()
-  for field in @fields {
-    slots.append(match field {
-      :text(fixed) => fixed_slots(fixed.text)
-      :factory(table) => {
-        fixed_slots(table.codes.get(factory) else fail @mistake("it has no code for {factory}"))
-      }
-      :year(years) => wheels(year_unit, years.start, years.codes)
-      :year_digits(digits) => year_digit_wheels(year_unit, digits.width)
-      :month(months) => @date_wheels(:month, 12, months)
-      :week(weeks) => @date_wheels(:week, 53, weeks)
-      :day(dates) => @date_wheels(:day, 31, dates)
-      :day_of_year(dates) => @date_wheels(:day_of_year, 366, dates)
-      :sequence(digits) => List.filled(digits.width, Slot.digit)
-      :other(ignored) => List.filled(ignored.width, Slot.anything)
-    })
+  for at, field in @fields {
+    invariant every day: Day {
+      standing(slots, day)
+        == @fields[..at].flat_map(done => stamp(done, factory, year_unit_of(@fields), day))
+    }
+
+    slots.append(@slots_of(field, factory, year_unit))
   }
 
   if slots.size > plate.max_size {
@@ -87,33 +96,104 @@ pub fn LayoutEntry.at_factory(self, factory: Str) -> Layout fails Mistake {
   Layout { name: @name, slots, sequence_start, sequence_end }
 }
 
+fn LayoutEntry.slots_of(self, field: Field, factory: Str, year_unit: Unit) -> List<Slot> {
+  claim if succeeds {
+    every day: Day {
+      standing(result, day) == stamp(field, factory, year_unit, day)
+    }
+  }
+
+  match field {
+    :text(fixed) => fixed_slots(fixed.text)
+    :factory(table) => {
+      fixed_slots(table.codes.get(factory) else fail @mistake("it has no code for {factory}"))
+    }
+    :year(years) => coded_wheels(year_unit, years.start, years.codes)
+    :year_digits(digits) => year_digit_wheels(year_unit, digits.width)
+    :month(months) => @date_wheels(:month, 12, months)
+    :week(weeks) => @date_wheels(:week, 53, weeks)
+    :day(dates) => @date_wheels(:day, 31, dates)
+    :day_of_year(dates) => @date_wheels(:day_of_year, 366, dates)
+    :sequence(digits) => List.filled(digits.width, Slot.digit)
+    :other(ignored) => List.filled(ignored.width, Slot.anything)
+  }
+}
+
 fn LayoutEntry.mistake(self, problem: Str) -> Mistake {
   Mistake { place: "layout {@name}", problem }
 }
 
 // For a unit that counts from 1 to `count`.
 fn LayoutEntry.date_wheels(self, unit: Unit, count: Size, field: DateCodes) -> List<Slot> {
-  width = "{count}".size
-  codes = field.codes else List.filled_by(count, index => (index + 1).zero_pad(width)).join(" ")
+  proved require 10 <= count <= 999, every day: Day { 1 <= unit.count_on(day) <= count }
+  claim if succeeds {
+    every day: Day {
+      standing(result, day)
+        == exactly(date_code(field, unit.count_on(day), if count < 100 { 2 } else { 3 }))
+    }
+  }
+
+  codes = field.codes else return numbered_wheels(unit, count)
   if codes.words().count() != count { fail @mistake("its {unit.name} needs {count} codes") }
-  wheels(unit, 1, codes)
+  coded_wheels(unit, 1, codes)
 }
 
-fn fixed_slots(text: [u8]) -> List<Slot> { text.map(char => Slot.fixed(char)) }
+fn fixed_slots(text: [u8]) -> List<Slot> {
+  claim every day: Day { standing(result, day) == exactly(text) }
+
+  text.map(char => Slot.fixed(char))
+}
+
+fn coded_wheels(unit: Unit, origin: time.Year, codes: Codes) -> List<Slot> {
+  claim every day: Day {
+    standing(result, day) == exactly(code_for(codes, unit.count_on(day) - origin))
+  }
+
+  wheels(unit, origin, codes.words().map(code => copy code))
+}
+
+fn numbered_wheels(unit: Unit, count: Size) -> List<Slot> {
+  proved require 10 <= count <= 999, every day: Day { 1 <= unit.count_on(day) <= count }
+  claim every day: Day {
+    standing(result, day)
+      == exactly(zero_padded(unit.count_on(day), if count < 100 { 2 } else { 3 }))
+  }
+
+  width = "{count}".size
+  prove width == if count < 100 { 2 } else { 3 }
+  prove every n in 1..=count { zero_padded(n, width).size == width }
+  wheels(unit, 1, List.filled_by(count, index => (index + 1).zero_pad(width)))
+}
 
 // Returns a wheel for each character of a code.
-fn wheels(unit: Unit, origin: time.Year, codes: Str) -> List<Slot> {
-  list = codes.words().list()
-  List.filled_by(list[0].size, column => {
-    Slot.dated(Wheel { unit, origin, chars: list.map(code => code[column]) })
+fn wheels(unit: Unit, origin: time.Year, codes: [Text]) -> List<Slot> {
+  proved require codes.size > 0, every code in codes { code.size == codes[0].size }
+  claim every day: Day {
+    standing(result, day) == exactly(codes[(unit.count_on(day) - origin).floor_mod(codes.size)])
+  }
+
+  List.filled_by(codes[0].size, column => {
+    Slot.dated(Wheel { unit, origin, chars: codes.map(code => code[column]) })
   })
 }
 
 // The last digit turns every year, the one before it every ten years, and so on.
 fn year_digit_wheels(unit: Unit, width: YearWidth) -> List<Slot> {
-  List.filled_by(width, column => {
-    years_per_turn = 10.pow(width - 1 - column)
-    chars = List.filled_by(10 * years_per_turn, year => u8('0' + year / years_per_turn))
-    Slot.dated(Wheel { unit, origin: 0, chars })
-  })
+  claim every day: Day {
+    standing(result, day) == range_list(0, width)
+      .map(column => Slot.fixed(digit_of(unit.count_on(day), width - 1 - column)))
+  }
+
+  List.filled_by(width, column => Slot.dated(year_digit_wheel(unit, width - 1 - column)))
+}
+
+fn year_digit_wheel(unit: Unit, place: Size) -> Wheel {
+  proved require place < 4
+  claim every day: Day { result.shows_on(day) == digit_of(unit.count_on(day), place) } by {
+    cases place
+  }
+
+  years_per_turn = 10.pow(place)
+  chars = List.filled_by(10 * years_per_turn, year => u8('0' + year / years_per_turn))
+  Wheel { unit, origin: 0, chars }
 }
