@@ -7,6 +7,7 @@ import ./days { Span }
 import ./layout_file { LayoutEntry }
 import ./plate
 import ./sequence
+import ./stamps { is_layout_of }
 
 pub type Stamped = Text where plate.is_stampable(it), "must be 1 to 64 of A-Z, 0-9, -, / and ."
 
@@ -50,8 +51,63 @@ Mistake is Shown {
   fn text(self) -> LogLine { "{@place}: {@problem}" }
 }
 
+// A range includes both of its dates, and has no limit where one is left out.
+spec fn is_span_of(span: Span, from: time.Date?, to: time.Date?) -> Bool {
+  span.first == (if from is some(date) { time.epoch_day(date) } else { days.start_of_time })
+    and span.last == (if to is some(date) { time.epoch_day(date) } else { days.end_of_time })
+}
+
+spec fn is_run_of(run: Run, model: ModelEntry, entry: RunEntry, layouts: [LayoutEntry]) -> Bool {
+  run.model == model.name
+    and run.factory == entry.factory
+    and is_span_of(run.span, entry.from, entry.to)
+    and any numbering in layouts {
+      numbering.name == entry.layout and is_layout_of(run.layout, numbering, entry.factory)
+    }
+}
+
+spec fn is_bulletin_of(bulletin: Bulletin, entry: BulletinEntry) -> Bool {
+  bulletin.id == entry.id
+    and bulletin.title == entry.title
+    and bulletin.models == entry.models
+    and (if entry.factories is some(named) {
+      bulletin.factories == named
+    } else {
+      bulletin.factories.size == 0
+    })
+    and is_span_of(bulletin.built, entry.built_from, entry.built_to)
+    and bulletin.numbers.first == entry.sequence_from
+    and bulletin.numbers.last == entry.sequence_to
+}
+
 pub fn parse(source: [u8]) -> Catalog fails json.Error | Mistake {
-  contents = json.decode_strict<Contents>(source)
+  catalog_of(json.decode_strict<Contents>(source))
+}
+
+fn catalog_of(contents: Contents) -> Catalog {
+  // No run is lost, changed or made up.
+  claim if succeeds {
+    every model in contents.models {
+      every entry in model.runs {
+        any run in result.runs { is_run_of(run, model, entry, contents.layouts) }
+      }
+    }
+  }
+
+  claim if succeeds {
+    every run in result.runs {
+      any model in contents.models {
+        any entry in model.runs { is_run_of(run, model, entry, contents.layouts) }
+      }
+    }
+  }
+
+  // Nor is any bulletin, and they keep their order.
+  claim if succeeds {
+    result.bulletins.size == contents.bulletins.size
+      and every at, entry in contents.bulletins { is_bulletin_of(result.bulletins[at], entry) }
+  }
+
   refuse_repeats("layout", contents.layouts.map(layout => copy layout.name))
   refuse_repeats("model", contents.models.map(model => copy model.name))
   refuse_repeats("bulletin", contents.bulletins.map(bulletin => copy bulletin.id))
@@ -76,12 +132,26 @@ fn refuse_repeats(kind: Str, names: [Text]) {
 }
 
 fn span_of(place: Str, from: time.Date?, to: time.Date?) -> Span {
+  claim if succeeds { is_span_of(result, from, to) }
+
   days.span(from?.day_number() else days.start_of_time, to?.day_number() else days.end_of_time)
     else fail Mistake { place, problem: "a range of dates ends before it begins" }
 }
 
 // Returns the model's runs, earliest first.
 fn runs_of(model: ModelEntry, layouts: [LayoutEntry]) -> List<Run> {
+  claim if succeeds {
+    every entry in model.runs {
+      any run in result { is_run_of(run, model, entry, layouts) }
+    }
+  }
+
+  claim if succeeds {
+    every run in result {
+      any entry in model.runs { is_run_of(run, model, entry, layouts) }
+    }
+  }
+
   place = "model {model.name}"
   if model.runs.is_empty() { fail Mistake { place, problem: "it has no runs" } }
 
@@ -106,6 +176,8 @@ fn runs_of(model: ModelEntry, layouts: [LayoutEntry]) -> List<Run> {
 }
 
 fn bulletin_of(entry: BulletinEntry, factories_by_model: Map<Text, List<Text>>) -> Bulletin {
+  claim if succeeds { is_bulletin_of(result, entry) }
+
   place = "bulletin {entry.id}"
   var makers = Set<Text>()
   for model in entry.models {

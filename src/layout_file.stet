@@ -7,7 +7,9 @@ import ./days { Day }
 import ./layout { Layout, Slot, Wheel }
 import ./plate
 import ./sequence
-import ./stamps { code_for, date_code, digit_of, exactly, stamp, standing, year_unit_of }
+import ./stamps {
+  code_for, date_code, digit_of, exactly, is_layout_of, stamp, standing, year_unit_of,
+}
 
 pub data LayoutEntry { name: Name, fields: List<Field> }
 
@@ -52,20 +54,7 @@ fn are_codes(text: Str) -> Bool {
 
 // Returns the layout as `factory` stamps it.
 pub fn LayoutEntry.at_factory(self, factory: Str) -> Layout fails Mistake {
-  // On every day, the slots show what the fields stamp, in their order.
-  claim if succeeds {
-    result.name == @name and every day: Day {
-      standing(result.slots, day)
-        == @fields.flat_map(field => stamp(field, factory, year_unit_of(@fields), day))
-    }
-  }
-
-  // The sequence number is read from all of the sequence's digits.
-  claim if succeeds {
-    every at, slot in result.slots {
-      (slot is :digit) == (result.sequence_start <= at < result.sequence_end)
-    }
-  }
+  claim if succeeds { is_layout_of(result, self, factory) }
 
   has_week = @fields.any(field => field is :week(_))
   if has_week and @fields.any(field => field is :month(_) | :day(_) | :day_of_year(_)) {

@@ -1,8 +1,22 @@
 // What a layout's fields mean. These are the terms of layout_file's claims, and none of it runs.
 import ./calendar { Unit }
 import ./days { Day }
-import ./layout { Slot }
-import ./layout_file { DateCodes, Field }
+import ./layout { Layout, Slot }
+import ./layout_file { DateCodes, Field, LayoutEntry }
+
+// On every day, the slots show what the fields stamp, in their order. The sequence number is read
+// from all of the sequence's digits.
+pub spec fn is_layout_of(layout: Layout, entry: LayoutEntry, factory: Str) -> Bool {
+  opaque
+  layout.name == entry.name
+    and every day: Day {
+      standing(layout.slots, day)
+        == entry.fields.flat_map(field => stamp(field, factory, year_unit_of(entry.fields), day))
+    }
+    and every at, slot in layout.slots {
+      (slot is :digit) == (layout.sequence_start <= at < layout.sequence_end)
+    }
+}
 
 // What a field stamps on one day, as README.md describes it.
 pub spec fn stamp(field: Field, factory: Str, year_unit: Unit, day: Day) -> [Slot] {
