@@ -2,13 +2,14 @@
 import cores
 import crc
 import tasks
-import ./answer { Answer, answer_for }
+import ./answer { answer_for }
 import ./catalog { Catalog, models_fitting }
 import ./days { Day, date_of }
 import ./decode { Candidate }
 import ./pages
 import ./plate { Plate }
-import ./readings { fits }
+import ./readings { Question, has_reading }
+import ./statements
 
 // This fits in one packet on any mobile network.
 pub const max_datagram_size = 1200
@@ -104,14 +105,21 @@ fn page_of_answer(catalog: Catalog, id: Str, request: Request, today: Day) -> Te
   claim if fails { fails :no_reading or fails :no_such_page }
 
   // A plate that fits nothing never gets a page, which could be read as "no bulletins".
-  claim (fails :no_reading) == every run in catalog.runs {
-    every day: Day { not fits(request.worn, today, run, day) }
+  claim (fails :no_reading) == not has_reading(catalog.runs, request.worn, today)
+
+  // Otherwise each page can be had, and says how many there are.
+  claim if lines_for(catalog, request.worn, today) returns lines {
+    all = pages.split(lines, max_datagram_size - max_header_size)
+    if request.page > all.size {
+      fails :no_such_page
+    } else {
+      checksum = Int(crc.crc32(0, all.join(""))).hex(8)
+      succeeds
+        and result == "PLATE {id} {request.page}/{all.size} {checksum}\n{all[request.page - 1]}"
+    }
   }
 
-  answer = answer_for(catalog, request.worn, today)
-  if answer.candidates.is_empty() { fail :no_reading }
-
-  bodies = pages.split(lines_of(answer), max_datagram_size - max_header_size)
+  bodies = pages.split(lines_for(catalog, request.worn, today), max_datagram_size - max_header_size)
   body = bodies.get(request.page - 1) else fail :no_such_page
 
   // Each page is worked out afresh, so the catalog or the date may change between two of them.
@@ -120,15 +128,92 @@ fn page_of_answer(catalog: Catalog, id: Str, request: Request, today: Day) -> Te
 }
 
 // The most urgent lines come first.
-fn lines_of(answer: Answer) -> List<Text> {
-  answer.certain.map(bulletin => "bulletin certain {bulletin.id} {bulletin.title}\n")
-    + answer.possible.map(bulletin => "bulletin possible {bulletin.id} {bulletin.title}\n")
-    + answer.model_blanks.map(at => "blank model {at + 1}\n")
-    + answer.serial_blanks.map(at => "blank serial {at + 1}\n")
-    + build_lines(answer.candidates)
+fn lines_for(catalog: Catalog, worn: Plate, today: Day) -> List<Text> fails Refusal {
+  claim if has_reading(catalog.runs, worn, today) { succeeds } else { fails :no_reading }
+
+  // Each line is true of the plate, and no bulletin, blank or build date is left out.
+  spec asked = Question { catalog, worn, today }
+  claim if succeeds {
+    every line in result { statements.is_true(asked, line) }
+  }
+
+  claim if succeeds { statements.has_every_bulletin(asked, result) }
+  claim if succeeds { statements.has_every_blank(asked, result) }
+  claim if succeeds { statements.has_every_build(asked, result) }
+
+  answer = answer_for(catalog, worn, today)
+  if answer.candidates.is_empty() { fail :no_reading }
+  prove answer.lists_build(answer.candidates[0].run, answer.candidates[0].spans[0].first)
+
+  certain = answer.certain.map(bulletin => "bulletin certain {bulletin.id} {bulletin.title}\n")
+  possible = answer.possible.map(bulletin => "bulletin possible {bulletin.id} {bulletin.title}\n")
+  in_model = answer.model_blanks.map(at => "blank model {at + 1}\n")
+  in_serial = answer.serial_blanks.map(at => "blank serial {at + 1}\n")
+  builds = build_lines(answer.candidates)
+
+  prove every bulletin in answer.certain { answer.lists_bulletin(bulletin) }
+  prove every bulletin in answer.possible { answer.lists_bulletin(bulletin) }
+  prove every at, line in certain {
+    line.bytes == statements.bulletin_line(asked, answer.certain[at])
+  }
+
+  prove every at, line in possible {
+    line.bytes == statements.bulletin_line(asked, answer.possible[at])
+  }
+
+  prove every line in certain { statements.is_true(asked, line) }
+  prove every line in possible { statements.is_true(asked, line) }
+  prove every at in answer.model_blanks {
+    answer.model_blanks.has(at) and asked.model_blank_matters(at)
+  }
+
+  prove every at in answer.serial_blanks {
+    answer.serial_blanks.has(at) and asked.serial_blank_matters(at)
+  }
+
+  prove every line in in_model { statements.is_true(asked, line) }
+  prove every line in in_serial { statements.is_true(asked, line) }
+  prove every candidate in answer.candidates {
+    every span in candidate.spans {
+      every day: Day {
+        if span.first <= day <= span.last { answer.lists_build(candidate.run, day) }
+      }
+    }
+  }
+
+  prove every candidate in answer.candidates {
+    every span in candidate.spans { statements.fits_throughout(asked, candidate.run, span) }
+  }
+
+  prove every line in builds { statements.is_true(asked, line) }
+  prove every bulletin in catalog.bulletins {
+    if statements.could_apply(asked, bulletin) { answer.lists_bulletin(bulletin) }
+  }
+
+  prove statements.has_every_bulletin(asked, certain + possible)
+  prove every run in catalog.runs {
+    every day: Day {
+      if readings.fits(worn, today, run, day) { answer.lists_build(run, day) }
+    }
+  }
+
+  prove statements.has_every_build(asked, builds)
+  certain + possible + in_model + in_serial + builds
 }
 
 fn build_lines(candidates: [Candidate]) -> List<Text> {
+  claim every candidate in candidates {
+    every span in candidate.spans {
+      statements.says(result, statements.build_line(candidate.run, span))
+    }
+  }
+
+  claim every line in result {
+    any candidate in candidates {
+      any span in candidate.spans { line.bytes == statements.build_line(candidate.run, span) }
+    }
+  }
+
   var lines = List<Text>()
   for Candidate { run, spans, digits: _ } in candidates {
     for span in spans {
