@@ -77,6 +77,9 @@ fn handle_datagram(socket: net.Socket, catalog: Catalog, datagram: Datagram) {
 
   claim Udp.reply.calls.size <= 1
 
+  // A forged sender is never sent over three times what the forger sent.
+  claim before Udp.reply(_, _, bytes) { bytes.size <= 3 * datagram.bytes.size }
+
   // Even a refusal would add to a flood, if the address is forged.
   sender = datagram.sender.endpoint() else panic("a UDP sender has an address")
   if not rate.spend(sender_pace, subscriber_of(sender.address), 1) { return }

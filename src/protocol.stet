@@ -39,9 +39,28 @@ type Refusal =
 // `page` counts from 1.
 data Request { worn: Plate, page: Int } where page >= 1
 
+spec fn asks_for(words: [List<u8>], id: [u8], request: Request) -> Bool {
+  4 <= words.size <= 5
+    and words[1] == id
+    and request.worn.model == words[2].map(char => char.upper_ascii())
+    and request.worn.serial == words[3].map(char => char.upper_ascii())
+    and if words.size == 4 { request.page == 1 } else { parsed_int(words[4]) == request.page }
+}
+
 // Returns none for a datagram that isn't a request. Replying to those could set two servers
 // answering each other forever.
 pub fn reply_to(catalog: Catalog, datagram: [u8], today: Day) -> Text? {
+  claim if result is some(reply) { reply.size <= min(3 * datagram.size, 1200) }
+
+  // What's looked up is what was asked for, with nothing changed but its letters' case.
+  claim before look_up(searched, id, request, day) {
+    identical(searched, catalog) and day == today and asks_for(datagram.word_list(), id, request)
+  }
+
+  // The reply is that page, or else an error.
+  claim every look_up(_, _, _, _) returned page { result == page }
+  claim if result is some(reply) { look_up returned _ or appears_at(reply, "ERROR ", 0) }
+
   words = datagram.words().list()
   ["DECODE", tag, ..] = words[..] else return none
   id = try parse_id(tag)
@@ -81,6 +100,8 @@ fn look_up(catalog: Catalog, id: Str, request: Request, today: Day) -> Text fail
   claim if fails :busy { fitting > 1 }
   claim not (fails :too_short or fails :bad_request)
 
+  claim if succeeds and id.size <= max_id_size { result.size <= max_datagram_size }
+
   // Any other reply comes from a search that ran to its end.
   claim if succeeds { result == page_of_answer(catalog, id, request, today) }
   claim if fails :no_reading {
@@ -103,6 +124,7 @@ fn look_up(catalog: Catalog, id: Str, request: Request, today: Day) -> Text fail
 
 fn page_of_answer(catalog: Catalog, id: Str, request: Request, today: Day) -> Text fails Refusal {
   claim if fails { fails :no_reading or fails :no_such_page }
+  claim if succeeds and id.size <= max_id_size { result.size <= max_datagram_size }
 
   // A plate that fits nothing never gets a page, which could be read as "no bulletins".
   claim (fails :no_reading) == not has_reading(catalog.runs, request.worn, today)
