@@ -1,0 +1,173 @@
+// Compares whole replies, from the catalog's JSON to the text of each page, with a slow model. It
+// stamps the plate of every appliance that a made-up maker built, and looks through them all.
+import crc
+import random { Rng }
+import ./catalog { Catalog }
+import ./catalog_file
+import ./makers { Bulletin, Maker, Run, anything, calendar, factories, pick }
+import ./protocol
+
+// `run` is its run's place in a reply. `stamped` is the model's two characters and then the serial.
+data Appliance { run: Int, day: Int, number: Int, stamped: Text }
+
+data Model { maker: Maker, runs: List<Run>, appliances: List<Appliance> }
+
+// The appliances include those of the next few days, whose plates have to be turned away.
+fn model_of(maker: Maker) -> Model {
+  runs = maker.runs.sorted_by(run => (maker.models.find(run.model) else 0, run.from))
+  var appliances = List<Appliance>()
+  for at, run in runs {
+    layout = maker.layouts[run.layout]
+    for day in run.from..=(run.to else max(run.from, maker.today + 2)) {
+      for number in 0..layout.sequence_count() {
+        stamped = run.model + layout.stamp(run.factory, calendar[day], number)
+        appliances.push(Appliance { run: at, day, number, stamped })
+      }
+    }
+  }
+
+  Model { maker, runs, appliances }
+}
+
+fn agrees(worn: [u8], stamped: [u8]) -> Bool {
+  worn.size == stamped.size and every at, char in worn {
+    char == '?' or stamped[at] == char or stamped[at] == anything
+  }
+}
+
+fn is_within(value: Int, from: Int?, to: Int?) -> Bool {
+  (from else value) <= value <= (to else value)
+}
+
+fn Model.applies(self, bulletin: Bulletin, appliance: Appliance) -> Bool {
+  run = @runs[appliance.run]
+  bulletin.models.has(run.model)
+    and (bulletin.factory is none or bulletin.factory == run.factory)
+    and is_within(appliance.day, bulletin.built_from, bulletin.built_to)
+    and is_within(appliance.number, bulletin.sequence_from, bulletin.sequence_to)
+}
+
+fn Model.bulletin_lines(self, readings: [Appliance]) -> Text {
+  var certain = "", possible = ""
+  for bulletin in @maker.bulletins {
+    count = readings.count(reading => @applies(bulletin, reading))
+    rest = "{bulletin.id} About {bulletin.id}\n"
+    if count == readings.size {
+      certain.add("bulletin certain {rest}")
+    } else if count > 0 {
+      possible.add("bulletin possible {rest}")
+    }
+  }
+
+  certain + possible
+}
+
+fn Model.build_lines(self, readings: [Appliance]) -> Text {
+  builds = Set.of(readings.map(reading => (reading.run, reading.day)))
+  var lines = ""
+  for (at, first) in builds {
+    if builds.has((at, first - 1)) { continue }
+
+    var last = first
+    while builds.has((at, last + 1)) { last += 1 }
+    run = @runs[at]
+    dates = "{calendar[first].text()} {calendar[last].text()}"
+    layout = @maker.layouts[run.layout]
+    lines.add("build {run.model} {dates} {layout.name} {factories[run.factory]}\n")
+  }
+
+  lines
+}
+
+fn Model.findings(self, readings: [Appliance]) -> Text {
+  @bulletin_lines(readings) + @build_lines(readings)
+}
+
+fn Model.blank_lines(self, worn: [u8], readings: [Appliance]) -> Text {
+  findings = @findings(readings)
+  var lines = ""
+  for at in 0..worn.size {
+    if worn[at] != '?' { continue }
+
+    // Here `anything` stands for a character that no layout puts there.
+    could_be = Set.of(readings.map(reading => reading.stamped[at]))
+    matters = could_be.any(char => {
+      @findings(readings.filter(it => it.stamped[at] == char or it.stamped[at] == anything))
+        != findings
+    })
+
+    if matters {
+      lines.add(if at < 2 { "blank model {at + 1}\n" } else { "blank serial {at - 1}\n" })
+    }
+  }
+
+  lines
+}
+
+fn Model.reply(self, worn: [u8]) -> Text {
+  if not @maker.models.any(model => agrees(worn[..2], model)) { return "ERROR 1 unknown-model\n" }
+  readings = @appliances.filter(it => it.day <= @maker.today and agrees(worn, it.stamped))
+  if readings.is_empty() { return "ERROR 1 no-reading\n" }
+  @bulletin_lines(readings) + @blank_lines(worn, readings) + @build_lines(readings)
+}
+
+fn ask(catalog: Catalog, maker: Maker, worn: [u8], page: Int) -> Text {
+  request = "DECODE 1 {worn[..2].utf8_lossy()} {worn[2..].utf8_lossy()} {page}".pad_end(400)
+  today = makers.first_day_number + maker.today
+  protocol.reply_to(catalog, request, today) else panic("no reply")
+}
+
+// Returns an error's reply, or else the lines of all the pages.
+fn whole_reply(catalog: Catalog, maker: Maker, worn: [u8]) -> Text {
+  var headers = List<Text>(), whole = ""
+  loop {
+    reply = ask(catalog, maker, worn, headers.size + 1)
+    if headers.is_empty() and reply.starts_with("ERROR ") { return reply }
+    if reply == "ERROR 1 no-such-page\n" { break }
+
+    (header, body) = reply.cut('\n')
+    expect reply.size <= 1200 and reply.ends_with("\n") and body != ""
+    headers.push(header)
+    whole.add(body else "")
+  }
+
+  checksum = Int(crc.crc32(0, whole)).hex(8)
+  expect headers == List.filled_by(headers.size, at => "PLATE 1 {at + 1}/{headers.size} {checksum}")
+  whole
+}
+
+// A real plate, worn to some degree, and now and then misread.
+fn random_plate(edit rng: Rng, appliances: [Appliance]) -> List<u8> {
+  percent_worn = pick(edit rng, [0, 20, 40, 70, 100])
+  var worn = pick(edit rng, appliances).stamped.into_bytes()
+  for edit char in worn {
+    if char == anything or rng.below(20) == 0 { char = pick(edit rng, makers.alphabet) }
+    if rng.below(100) < percent_worn { char = '?' }
+  }
+
+  if rng.below(20) == 0 { worn.push('?') }
+  worn
+}
+
+// Returns the replies.
+fn expect_agreement(seed: u64) -> List<Text> {
+  var rng = random.new(seed)
+  maker = makers.random_maker(edit rng)
+  catalog = catalog_file.parse(maker.catalog_json())
+  model = model_of(maker)
+  List.filled_by(8, _ => {
+    worn = random_plate(edit rng, model.appliances)
+    reply = whole_reply(catalog, maker, worn)
+    expect reply == model.reply(worn)
+    reply
+  })
+}
+
+test "replies agree with the model, for any maker" (seed: u64) { _ = expect_agreement(seed) }
+
+test "replies of every kind agree with the model" {
+  replies = List.filled_by(100, seed => expect_agreement(u64(seed))).flatten()
+  kinds = ["certain", "possible", "blank model", "blank serial", "unknown-model", "no-reading"]
+  for kind in kinds { expect replies.count(reply => reply.contains(kind)) >= 20 }
+  expect replies.count(reply => reply.size > 1200) >= 1
+}
