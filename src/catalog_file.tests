@@ -91,3 +91,18 @@ test "a name can't break a reply's lines" {
   expect refusal_with("Clyde", each(`Cly\nde`, `Cly\rde`, `Cly\u2028de`, " "))
     == "at models[1].runs[0].factory"
 }
+
+// The page that a line goes in has room for no more.
+test "a name or a title can't be too long" {
+  expect refusal_with("B2", "B".repeat(64)) == ""
+  expect refusal_with("B2", "B".repeat(65)) == "at bulletins[1].id"
+  expect refusal_with(`"a"`, `"` + "a".repeat(65) + `"`) == "at layouts[0].name"
+  expect refusal_with("W2", "W".repeat(65)) == "at models[1].name"
+  expect refusal_with("Pump", "é".repeat(100)) == ""
+  expect refusal_with("Pump", "é".repeat(100) + "s") == "at bulletins[1].title"
+  expect refusal_with("Clyde", "C".repeat(201)) == "at models[1].runs[0].factory"
+}
+
+test "a title can't forge a line of a reply" {
+  expect refusal_with("Pump", `Pump\nbulletin certain B9 Fire`) == "at bulletins[1].title"
+}

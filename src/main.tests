@@ -293,6 +293,22 @@ test "the server doesn't start without a sound catalog" {
   })
 }
 
+test "the server says why it can't start" {
+  mistaken = example.replace(`"WM-420"]}`, `"WM-421"]}`)
+  files: List<(Str, [u8])> = [("catalog.json", example), ("mistaken.json", mistaken)]
+  scenarios.run(main, settings: arguments, files: files, () => {
+    refused = scenarios.run_command("--listen 0.0.0.0:8091 --catalog mistaken.json")
+    expect refused.exit_code == 2
+    expect refused.stderr
+      == `plates: can't use mistaken.json: "bulletin SB-101": "there's no model WM-421"` + "\n"
+
+    expect scenarios.run_command("--catalog catalog.json").exit_code == 2
+
+    // The first server has this port.
+    expect scenarios.run_command(arguments.join(" ")).exit_code == 1
+  })
+}
+
 test "the server stops at once when it's told to" {
   with_server(() => {
     since = checkpoint()
