@@ -20,10 +20,6 @@ pub fn in_model(candidates: [Candidate], asked: ProofOnly<Question>) -> List<Siz
   var positions = List<Size>()
   prove fits(asked.worn, asked.today, first.run, first.spans[0].first)
   for at, char in first.run.model.bytes {
-    invariant every other: Size {
-      positions.has(other) == (other < at and asked.model_blank_matters(other))
-    }
-
     proof models_differ_where_it_matters(candidates, asked, at)
     if candidates.any(other => other.run.model[at] != char) { positions.push(at) }
   }
@@ -46,10 +42,6 @@ pub fn in_serial(
 
   var positions = List<Size>()
   for at, char in serial {
-    invariant every other: Size {
-      positions.has(other) == (other < at and asked.serial_blank_matters(other))
-    }
-
     if char == plate.blank and is_worth_reading(at, candidates, unsettled, asked) {
       positions.push(at)
     }
@@ -73,8 +65,6 @@ fn is_worth_reading(
   if candidates.all(candidate => candidate.run.layout.slots[at] is :anything) {
     prove every char: u8 {
       not asked.is_changed_by(asked.worn.with_serial_char(at, char))
-    } by {
-      unread_blank_changes_nothing(candidates, asked, at, char)
     }
 
     return false

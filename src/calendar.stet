@@ -47,7 +47,7 @@ pub spec fn Unit.count_on(self, day: Day) -> Int {
 }
 
 pub fn Unit.value_on(self, day: Day) -> Int {
-  claim result == @count_on(day) by { cases self }
+  claim result == @count_on(day)
 
   date = days.date_of(day)
   proof time.date_round_trip_from_day(day)

@@ -35,6 +35,7 @@ pub fn Catalog.count_models(self, worn_model: [u8]) -> Size {
 
   var models = Set<Text>()
   for at, run in @runs {
+    // The set has each fitting model of the runs so far, so its size is their count.
     invariant models.size == models_fitting(@runs[..at], worn_model)
     invariant every name: Text {
       models.has(name)

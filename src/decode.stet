@@ -93,10 +93,6 @@ pub fn with_char(
 
   var remaining = List<Candidate>()
   for done, candidate in candidates {
-    invariant every left in remaining {
-      asked.catalog.runs.has(left.run) and left.is_left_by(fuller, asked.today)
-    }
-
     invariant every earlier in candidates[..done] {
       every day: Day {
         if fits(fuller, asked.today, earlier.run, day) {
@@ -130,6 +126,8 @@ fn Candidate.with_char(self, at: Size, char: u8, asked: ProofOnly<Question>) -> 
   claim (days_left < days.total(@spans)) == asked.loses_a_day(@run, fuller)
 
   layout = @run.layout
+
+  // The fuller plate fits on those of the candidate's days on which the slot could show `char`.
   prove every day: Day {
     fits(fuller, asked.today, @run, day)
       == (covers(@spans, day) and layout.slots[at].could_show(char, day))
@@ -141,9 +139,6 @@ fn Candidate.with_char(self, at: Size, char: u8, asked: ProofOnly<Question>) -> 
 
   var digits = @digits
   if layout.sequence_start <= at < layout.sequence_end { digits[at - layout.sequence_start] = char }
-  prove covers(spans, spans[0].first)
-  prove fits(fuller, asked.today, @run, spans[0].first)
-  prove digits == fuller.serial[layout.sequence_start..layout.sequence_end]
   proof sequence.digits_spell_a_number(digits)
   Candidate { run: @run, spans, digits }
 }

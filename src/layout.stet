@@ -58,8 +58,6 @@ pub fn Slot.days_showing(self, char: u8, spans: [Span]) -> List<Span> {
     if covers(spans, day) { @could_show(char, day) }
   }
 
-  prove every span in spans { covers(spans, span.first) and days.total(spans) > 0 }
-
   match self {
     :fixed(stamped) => if char == stamped { copy spans } else { [] }
     :dated(wheel) => if wheel.chars.has(char) { wheel.days_showing(char, spans) } else { [] }
@@ -81,9 +79,6 @@ fn Wheel.days_showing(self, char: u8, spans: [Span]) -> List<Span> {
   var kept = List<Span>()
   for at, span in spans {
     invariant days.total(kept) <= days.total(spans[..at])
-    invariant (days.total(kept) == days.total(spans[..at])) == every other: Day {
-      if covers(spans[..at], other) { @shows_on(other) == char }
-    }
 
     for day in span.first..span.last + 1 {
       invariant every other: Day {

@@ -178,9 +178,7 @@ fn year_digit_wheels(unit: Unit, width: YearWidth) -> List<Slot> {
 
 fn year_digit_wheel(unit: Unit, place: Size) -> Wheel {
   proved require place < 4
-  claim every day: Day { result.shows_on(day) == digit_of(unit.count_on(day), place) } by {
-    cases place
-  }
+  claim every day: Day { result.shows_on(day) == digit_of(unit.count_on(day), place) }
 
   years_per_turn = 10.pow(place)
   chars = List.filled_by(10 * years_per_turn, year => u8('0' + year / years_per_turn))

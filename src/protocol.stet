@@ -173,8 +173,8 @@ fn lines_for(catalog: Catalog, worn: Plate, today: Day) -> List<Text> fails Refu
   in_serial = answer.serial_blanks.map(at => "blank serial {at + 1}\n")
   builds = build_lines(answer.candidates)
 
-  prove every bulletin in answer.certain { answer.lists_bulletin(bulletin) }
-  prove every bulletin in answer.possible { answer.lists_bulletin(bulletin) }
+  // These steps take each kind of line in turn, and show first that it's true and then that none
+  // is missing.
   prove every at, line in certain {
     line.bytes == statements.bulletin_line(asked, answer.certain[at])
   }
@@ -189,19 +189,8 @@ fn lines_for(catalog: Catalog, worn: Plate, today: Day) -> List<Text> fails Refu
     answer.model_blanks.has(at) and asked.model_blank_matters(at)
   }
 
-  prove every at in answer.serial_blanks {
-    answer.serial_blanks.has(at) and asked.serial_blank_matters(at)
-  }
-
   prove every line in in_model { statements.is_true(asked, line) }
   prove every line in in_serial { statements.is_true(asked, line) }
-  prove every candidate in answer.candidates {
-    every span in candidate.spans {
-      every day: Day {
-        if span.first <= day <= span.last { answer.lists_build(candidate.run, day) }
-      }
-    }
-  }
 
   prove every candidate in answer.candidates {
     every span in candidate.spans { statements.fits_throughout(asked, candidate.run, span) }

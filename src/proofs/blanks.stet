@@ -61,37 +61,5 @@ proof fn reading_tells_apart(
     fuller = asked.worn.with_model_char(at, kept.model[at])
     prove fits(fuller, asked.today, kept, kept_day)
       and not fits(fuller, asked.today, lost, lost_day)
-    prove asked.is_changed_by(fuller)
-  }
-}
-
-proof fn unread_blank_changes_nothing(
-  candidates: [Candidate],
-  asked: Question,
-  at: Size,
-  char: u8,
-) {
-  require asked.has_serial_blank(at), leaves(asked, candidates)
-  require every candidate in candidates { candidate.run.layout.slots[at] is :anything }
-  claim not asked.is_changed_by(asked.worn.with_serial_char(at, char))
-
-  fuller = asked.worn.with_serial_char(at, char)
-  prove every run in asked.catalog.runs {
-    every day: Day {
-      fits(fuller, asked.today, run, day) == fits(asked.worn, asked.today, run, day)
-    }
-  }
-
-  prove decode.are_left_by(candidates, asked.catalog.runs, fuller, asked.today)
-  prove every bulletin in asked.catalog.bulletins {
-    is_unsettled(bulletin, asked.catalog.runs, fuller, asked.today)
-      == is_unsettled(bulletin, asked.catalog.runs, asked.worn, asked.today)
-  } by {
-    bulletins.candidates_stand_for_readings(
-      bulletin, candidates, asked.catalog.runs, fuller, asked.today,
-    )
-    bulletins.candidates_stand_for_readings(
-      bulletin, candidates, asked.catalog.runs, asked.worn, asked.today,
-    )
   }
 }
