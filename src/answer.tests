@@ -160,3 +160,19 @@ test "a misread plate agrees with the model" (pick: u16, slips: List<(Position, 
   for (at, misreading) in slips { worn[at] = "????0125ADNS"[misreading] }
   expect_agreement(catalog_file.parse(source), appliances, worn)
 }
+
+test "a blank is named whichever two characters it could be" {
+  codes = each(List.filled_by(38, at => copy "0123456789ABCDEFGHIJKLMNOPQRSTUVWXYZ-/."[at..at + 2]))
+  two_years = `
+    {
+      "layouts": [{"name": "a", "fields": [
+        {"type": "year", "start": 2000, "codes": "CODES"}, {"type": "sequence", "width": 1}
+      ]}],
+      "models": [{"name": "W", "runs": [{"factory": "F", "layout": "a", "from": "2020-12-31"}]}],
+      "bulletins": []
+    }
+    `
+  catalog = catalog_file.parse(two_years.replace("CODES", "{codes[..1]} {codes[1..]}"))
+  worn = Plate { model: copy "W".bytes, serial: copy "??".bytes }
+  expect answer_for(catalog, worn, date(today).day_number()).serial_blanks == [0]
+}
