@@ -77,6 +77,9 @@ fn handle_datagram(socket: net.Socket, catalog: Catalog, datagram: Datagram) {
 
   claim Udp.reply.calls.size <= 1
 
+  // Only the quota can hold back a request's reply.
+  claim rate.spend returned false or protocol.reply_to returned none or Udp.reply called
+
   // A forged sender is never sent over three times what the forger sent.
   claim before Udp.reply(_, _, bytes) { bytes.size <= 3 * datagram.bytes.size }
 
