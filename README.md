@@ -69,21 +69,41 @@ The catalog is a JSON file with three lists, and is read once, at the start. [ex
 With 20,000 models, a plate with a legible model takes about 2 ms, and one that fits 100 models up to 0.2 s.
 
 ## What's proved, and what's tested
-A *reading* is a production run, a day and a sequence number that agree with every legible character. For any catalog and any plate, it's proved of the decoder's answer that:
+A *reading* is a production run, a day and a sequence number that agree with every legible character. The proofs are about calls that return, so they don't rule out a panic or a slow search. They take the standard library's own claims as given.
+
+**The answer.** For any catalog and any plate, it's proved that:
 
 - A bulletin is certain only if it applies under every reading. It's possible if it applies under some but not all, and is left out only if it applies under none.
 - Build dates fall within the model's production runs, and never after today. They're exactly the days that fit the plate.
 - Supplying missing characters adds no build and no bulletin, and never turns a certain bulletin into a possible one.
+- A blank is named exactly when some character that it could be would rule out a build or settle a possible bulletin.
 
-It's also proved that splitting an answer into pages loses nothing.
+**The reply.** It's proved that:
 
-These are only tested:
+- The plate and the page that are looked up are the ones in the request, and today is the clock's date in UTC when the request is handled.
+- Every line is true of the plate, and no bulletin, blank or build date is missing. The pages hold all of those lines, and each has the number of pages and their checksum.
+- A `PLATE` reply always comes from a finished search that found a reading. Any other reply is an `ERROR`.
+- Of requests that are well formed, `unknown-model` is for exactly those that fit no model, and `too-vague` for those that fit over 200. `no-reading` is only for a plate with no reading, and `busy` only for one that fits several models.
+- A datagram gets at most one reply, which goes to its sender and is at most three times its size, and at most 1,200 bytes. It's only sent if the sender's quota allows it, and two senders share a quota exactly when they have the same IPv4 address or IPv6 /64.
 
-- Which character a date code shows on a given day. The proofs take that from the code.
-- Which blanks could change the answer. Whole answers are compared with a slow model that stamps the plate of every appliance in a small catalog.
-- Reading the catalog and requests, writing an answer's lines, and the limits on callers.
+**The catalog.** Once its JSON has been decoded, it's proved of any catalog that's accepted that:
 
-That a reply is at most three times the size of its request is checked on every reply.
+- No run or bulletin is lost, changed or made up.
+- On every day, a layout stamps what its fields say. That includes ISO weeks and the day of the year, which are worked out from the standard library's year, month and day.
+
+**These are only tested:**
+
+- Decoding the JSON, and which catalogs are refused.
+- Which datagrams are accepted as requests, and how an error's reason is spelled.
+- The order of a reply's lines, that none is repeated, that neighboring days are joined into one range, and that a page ends with a whole line.
+- That a search which runs out of time ends with `busy`, and how many datagrams a quota allows. No test sends from a real IPv6 address.
+- Starting and stopping, and that the catalog that's served is the one in the file.
+
+The tests also compare whole replies with a slow model, which stamps the plate of every appliance in random catalogs with every kind of field.
+
+That each line fits in a page is checked on every reply. The catalog's limits on names and titles are what keep it so, and they're tested.
 
 ## The code
-In src/, `main` runs the socket and `protocol` reads and writes datagrams. `answer` puts together the work of `decode`, `bulletins` and `blanks`, and states the rules above in the terms of `readings`. `catalog_file` and `layout_file` read the catalog.
+In src/, `main` runs the socket and `protocol` reads and writes datagrams. `answer` puts together the work of `decode`, `bulletins` and `blanks`. `catalog_file` and `layout_file` read the catalog.
+
+Three modules only define the terms of the claims: `readings` for an answer, `statements` for a reply's lines and `stamps` for a layout's fields. The slow models are in answer.tests and replies.tests, and makers.tests makes the random catalogs.
