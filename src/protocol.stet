@@ -57,8 +57,9 @@ pub fn reply_to(catalog: Catalog, datagram: [u8], today: Day) -> Text? {
     identical(searched, catalog) and day == today and asks_for(datagram.word_list(), id, request)
   }
 
-  // The reply is that page, or else an error.
+  // The reply is that page, or the reason why there is none. Nothing else is ever a page.
   claim every look_up(_, _, _, _) returned page { result == page }
+  claim every look_up(_, id, _, _) failed reason { result == refusal(id, reason) }
   claim if result is some(reply) { look_up returned _ or appears_at(reply, "ERROR ", 0) }
 
   words = datagram.words().list()
