@@ -8,6 +8,7 @@ import ./sequence
 // A production run, the days of it that agree with the plate, and the part of the plate that the
 // run's layout takes for the sequence number.
 pub data Candidate { run: read Run, spans: List<Span>, digits: List<u8> }
+  where digits.size <= sequence.max_width
 
 pub spec fn Candidate.includes(self, day: Day, number: Int) -> Bool {
   covers(@spans, day) and sequence.spells(@digits, number)

@@ -44,12 +44,14 @@ pub proof fn digits_spell_a_number(pattern: [u8]) {
 }
 
 pub fn Range.has_some(self, pattern: [u8]) -> Bool {
+  require pattern.size <= max_width
   claim result == any number: Int { spells(pattern, number) and @first <= number <= @last }
 
   lowest_from(pattern, @first) is some(number) and number <= @last
 }
 
 pub fn Range.has_all(self, pattern: [u8]) -> Bool {
+  require pattern.size <= max_width
   claim result == every number: Int {
     if spells(pattern, number) { @first <= number <= @last }
   }
