@@ -93,6 +93,33 @@ fn run_out_of_time(server: exec.Child, port: net.Port) {
   expect_reply(port, heavy, whole)
 }
 
+// Each of these is another subscriber, with a quota of its own.
+fn socket_at(address: Host) -> net.Socket { net.listen_udp(address, 0) }
+
+fn send_to(port: net.Port, socket: net.Socket, request: Str) {
+  if Udp.send(socket, "127.0.0.1", port, request.pad_end(400)) is not :sent {
+    panic("couldn't send")
+  }
+}
+
+fn count_waiting_replies(socket: net.Socket) -> Int {
+  var count = 0, replies = List<u8>()
+  while Udp.receive_now(socket, edit replies, 1200) is :ok(_, _) { count += 1 }
+  count
+}
+
+// One address sends many heavy plates, within its quota, and then another sends a light one. Its
+// answer has to overtake all but a few, however fast the machine is.
+fn overtake_a_flood(port: net.Port, flooder: Host, heavy: Str, light: Str) {
+  flood = socket_at(flooder)
+  for _ in 0..100 { send_to(port, flood, heavy) }
+
+  reply = ask(port, light)
+  if not reply.starts_with("PLATE ") { panic("behind a flood of {heavy}, {light} got {reply}") }
+  ahead = count_waiting_replies(flood)
+  if ahead > 5 { panic("{light} waited for {ahead} replies to {heavy}") }
+}
+
 fn main() {
   program = Env.get("PROGRAM") else panic("PROGRAM isn't set")
   port = settings.port("PORT") else panic("PORT isn't set")
@@ -119,6 +146,9 @@ fn main() {
   expect_reply(port, "DECODE b M42??? {"????1".pad_end(64, '?')} 5000", "PLATE b 5000/")
   expect_reply(port, "DECODE c ?????? {unreadable}", "ERROR c too-vague\n")
   run_out_of_time(server, port)
+
+  serial = "N512".pad_end(64, '0')
+  overtake_a_flood(port, "127.0.0.2", "DECODE f M42??? {unreadable}", "DECODE g M4200? {serial}")
 
   if exec.stop(server, :term, 10s) is not :exited(0) { panic("the server didn't stop cleanly") }
 }
