@@ -26,6 +26,14 @@ const model = `
   ]}
   `
 
+// Nobody knew when it began. It's as much work as a hundred other models.
+const ancient_model = `
+  {"name": "OLD", "runs": [
+    {"factory": "North", "layout": "weekly", "from": "0001-01-01"},
+    {"factory": "South", "layout": "daily", "from": "0001-01-01"}
+  ]}
+  `
+
 const bulletin = `
   {"id": "B-NAME", "title": "Hose", "models": ["NAME"], "built_from": "2001-01-01"}
   `
@@ -123,7 +131,8 @@ fn overtake_a_flood(port: net.Port, flooder: Host, heavy: Str, light: Str) {
 fn main() {
   program = Env.get("PROGRAM") else panic("PROGRAM isn't set")
   port = settings.port("PORT") else panic("PORT isn't set")
-  lists = `"layouts": [` + layouts + `], "models": [` + repeated(model) + `], "bulletins": [`
+  models = "{repeated(model)}, {ancient_model}"
+  lists = `"layouts": [` + layouts + `], "models": [` + models + `], "bulletins": [`
   io.save("catalog.json", "\{{lists}{repeated(bulletin)}]}")
 
   command = exec.any_program(program, ["--listen", "127.0.0.1:{port}", "--catalog", "catalog.json"])
@@ -148,7 +157,8 @@ fn main() {
   run_out_of_time(server, port)
 
   serial = "N512".pad_end(64, '0')
-  overtake_a_flood(port, "127.0.0.2", "DECODE f M42??? {unreadable}", "DECODE g M4200? {serial}")
+  overtake_a_flood(port, "127.0.0.2", "DECODE f OLD {unreadable}", "DECODE g M42007 {serial}")
+  overtake_a_flood(port, "127.0.0.3", "DECODE h M42??? {unreadable}", "DECODE i M4200? {serial}")
 
   if exec.stop(server, :term, 10s) is not :exited(0) { panic("the server didn't stop cleanly") }
 }
