@@ -1,0 +1,28 @@
+// Shares the helper threads, so that one subscriber's searches can't crowd out another's.
+import cores
+import tasks
+import server/slots
+
+// A plate with a blank in its model can be hundreds of times the work, so those wait apart.
+pub type Line = legible_model | worn_model
+
+// This includes the wait for a turn.
+const time_limit = 5s
+
+// Runs `work` on a helper thread when its turn comes. Returns none if there's no time for it.
+pub inline fn compute<R: Copy + Owned, E: Copy>(
+  subscriber: Str,
+  line: Line,
+  work: pure fn() -> R fails E,
+) -> R? fails E {
+  tasks.limit_waits(time_limit, () => try in_turn(subscriber, line, () => cores.compute(work)))
+}
+
+// A subscriber has one place in each line, and the rest of its work waits for that place.
+inline fn in_turn<R, E>(subscriber: Str, line: Line, work: fn() -> R fails E) -> R? fails E {
+  // Each line leaves a core for the other, if there's more than one.
+  threads = max(cores.count() - 1, 1)
+  try slots.run_when_free("{line.name} {subscriber}", () => 1, time_limit, () => {
+    slots.run_when_free(line.name, () => threads, time_limit, work)
+  })
+}
