@@ -10,9 +10,11 @@ import serving
 import tasks
 import time
 import server/rate
+import ./answer
 import ./catalog { Catalog }
 import ./catalog_file
 import ./protocol
+import ./turns
 
 data Options is cli.Cli {
   listen: net.Address,  // where to listen for UDP
@@ -24,6 +26,10 @@ const sender_pace = rate.Rate { name: "requests", n: 100, per: 1s, burst: 200 }
 
 // The server has no other way to send anything.
 claim never uses Udp except [net.listen_udp, Udp.receive, handle_datagram]
+
+// However light a plate looks, the catalog is only searched in a turn on a helper thread.
+claim before Catalog.count_models(_, _) inside turns.compute { true }
+claim before answer.answer_for(_, _, _) inside turns.compute { true }
 
 data Datagram { sender: net.Peer, bytes: List<u8> }
 
@@ -68,6 +74,12 @@ fn handle_datagram(socket: net.Socket, catalog: Catalog, datagram: Datagram) {
         and datagram.sender.endpoint() is some(from)
         and key == subscriber_of(from.address)
     }
+  }
+
+  // A datagram takes at most one turn, which is its own sender's.
+  claim turns.compute.calls.size <= 1
+  claim before turns.compute(subscriber, _, _) {
+    datagram.sender.endpoint() is some(from) and subscriber == subscriber_of(from.address)
   }
 
   // What's sent is the reply to this datagram. It goes to its sender, and only once.
