@@ -19,6 +19,7 @@ A *reading* of a plate is an appliance that could be carrying it: a model, a fac
 5. I'm sent back to look at an unreadable character exactly when it could change the answer.
 6. I never mistake part of an answer, or a plate that fits nothing, for "no bulletins".
 7. Nobody can use the server to flood someone else: a reply is at most three times the size of its request.
+8. However many heavy plates another address sends, my plate waits for at most one of them in its line.
 
 ## Other rules
 - Today is the server's date in UTC. Nothing was built after it, even in a run whose `to` date is later.
@@ -27,6 +28,7 @@ A *reading* of a plate is an appliance that could be carrying it: a model, a fac
 - Bulletins of each kind are listed in the catalog's order.
 - A datagram gets no reply if it's over 1,200 bytes, or doesn't begin with `DECODE` and a valid id.
 - Each IPv4 address or IPv6 /64 may send 200 datagrams at once, and 100 a second after that. The rest get no reply.
-- A search through several models is answered with `busy` if it can't be finished in 5 seconds.
+- Searches take turns, in one line for legible models and another for models with a blank. Each IPv4 address or IPv6 /64 has one place in each line, so its own searches there run one after another.
+- A request is answered with `busy` if its wait and its search take over 5 seconds.
 - A catalog is refused for an unknown field, a repeated name, a range that ends before it begins, overlapping runs of one model with the same factory and layout, a run whose layout is missing or has no code for its factory, or a bulletin that names an unknown model or a factory that built none of its models. How a layout's fields fit together is only checked once a run uses it.
 - Layout names and bulletin ids are one word of up to 64 bytes. Factory names and titles are one line of up to 200.

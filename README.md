@@ -46,7 +46,7 @@ Otherwise the reply is `ERROR ID REASON`, which says nothing about bulletins:
 | `unknown-model` | No model in the catalog fits. |
 | `no-reading` | A model fits, but the serial number fits none of its production. Check for a misread character. |
 | `too-vague` | Over 200 models fit. Read more of the model. |
-| `busy` | Several models fit, and there was no time to search them. Try again, or read more of the model. |
+| `busy` | There was no time for the search. Try again, with fewer requests at once or with more of the model. |
 | `too-short`, `bad-request`, `no-such-page` | The request isn't padded, is malformed, or asks for a page past the last. |
 
 ## The catalog
@@ -83,7 +83,8 @@ A *reading* is a production run, a day and a sequence number that agree with eve
 - The plate and the page that are looked up are the ones in the request, and today is the clock's date in UTC when the request is handled.
 - Every line is true of the plate, and no bulletin, blank or build date is missing. The pages hold all of those lines, and each has the number of pages and their checksum.
 - A `PLATE` reply always comes from a finished search that found a reading. Any other reply is an `ERROR`.
-- Of requests that are well formed, `unknown-model` is for exactly those that fit no model, and `too-vague` for those that fit over 200. `no-reading` is only for a plate with no reading, and `busy` only for one that fits several models.
+- A request that's well formed gets `busy` exactly when there was no time for its search. Otherwise `unknown-model` is for exactly those that fit no model, `too-vague` for those that fit over 200, and `no-reading` only for a plate with no reading.
+- The catalog is only searched in a turn, which is the sender's own. That turns are fair is only tested.
 - A datagram gets at most one reply, which goes to its sender and is at most three times its size, and at most 1,200 bytes. It's only sent if the sender's quota allows it, and two senders share a quota exactly when they have the same IPv4 address or IPv6 /64.
 
 **The catalog.** Once its JSON has been decoded, it's proved of any catalog that's accepted that:
@@ -96,7 +97,7 @@ A *reading* is a production run, a day and a sequence number that agree with eve
 - Decoding the JSON, and which catalogs are refused.
 - Which datagrams are accepted as requests, and how an error's reason is spelled.
 - The order of a reply's lines, that none is repeated, that neighboring days are joined into one range, and that a page ends with a whole line.
-- That a search which runs out of time ends with `busy`, and how many datagrams a quota allows. No test sends from a real IPv6 address.
+- That one address's heavy plates don't hold up another's, when a search runs out of time, and how many datagrams a quota allows. No test sends from a real IPv6 address.
 - Starting and stopping, and that the catalog that's served is the one in the file.
 
 The tests also compare whole replies with a slow model, which stamps the plate of every appliance in random catalogs with every kind of field.
@@ -104,6 +105,6 @@ The tests also compare whole replies with a slow model, which stamps the plate o
 That each line fits in a page is checked on every reply. The catalog's limits on names and titles are what keep it so, and they're tested.
 
 ## The code
-In src/, `main` runs the socket and `protocol` reads and writes datagrams. `answer` puts together the work of `decode`, `bulletins` and `blanks`. `catalog_file` and `layout_file` read the catalog.
+In src/, `main` runs the socket, `protocol` reads and writes datagrams, and `turns` shares out the helper threads. `answer` puts together the work of `decode`, `bulletins` and `blanks`. `catalog_file` and `layout_file` read the catalog.
 
 Three modules only define the terms of the claims: `readings` for an answer, `statements` for a reply's lines and `stamps` for a layout's fields. The slow models are in answer.tests and replies.tests, and makers.tests makes the random catalogs.

@@ -61,12 +61,12 @@ pub proof fn quotas_are_by_subscriber(a: Addr, b: Addr) {
 
 fn handle_datagram(socket: net.Socket, catalog: Catalog, datagram: Datagram) {
   // Each datagram is answered as of the date in UTC on which it's handled.
-  claim before protocol.reply_to(_, bytes, today) {
+  claim before protocol.reply_to(_, _, bytes, today) {
     bytes == datagram.bytes and last Clock.now returned now and today == time.date(now).day_number()
   }
 
   // Nothing is looked up or sent unless the sender's own quota has paid for it.
-  claim before protocol.reply_to(_, _, _) {
+  claim before protocol.reply_to(_, _, _, _) {
     any rate.spend(pace, key, cost) returned is_allowed {
       is_allowed
         and pace == sender_pace
@@ -97,10 +97,11 @@ fn handle_datagram(socket: net.Socket, catalog: Catalog, datagram: Datagram) {
 
   // Even a refusal would add to a flood, if the address is forged.
   sender = datagram.sender.endpoint() else panic("a UDP sender has an address")
-  if not rate.spend(sender_pace, subscriber_of(sender.address), 1) { return }
+  subscriber = subscriber_of(sender.address)
+  if not rate.spend(sender_pace, subscriber, 1) { return }
 
   today = time.date(Clock.now()).day_number()
-  reply = protocol.reply_to(catalog, datagram.bytes, today) else return
+  reply = protocol.reply_to(catalog, subscriber, datagram.bytes, today) else return
   send_reply(socket, datagram, reply)
 }
 

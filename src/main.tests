@@ -221,6 +221,16 @@ test "phones that ask at the same time each get their own answer" {
   })
 }
 
+test "as many phones as one address's quota allows all get their answers" {
+  with_server(() => {
+    request = "DECODE 1 {each("WM-410", "WM-4?0")} MHC01234"
+    together = tasks.map_index(200, i => ask(request, "phone-{i}"))
+    wait(1s)
+    alone = ask(request)
+    expect alone.starts_with("PLATE 1 1/1 ") and together == List.filled(200, alone)
+  })
+}
+
 test "a datagram that isn't a request gets no reply" {
   with_server(() => {
     expect send("phone", "ERROR 9 bad-request\n") == ""

@@ -1,7 +1,5 @@
 // Reads a request and writes its reply. README.md describes both.
-import cores
 import crc
-import tasks
 import ./answer { answer_for }
 import ./catalog { Catalog, models_fitting }
 import ./days { Day, date_of }
@@ -10,6 +8,7 @@ import ./pages
 import ./plate { Plate }
 import ./readings { Question, has_reading }
 import ./statements
+import ./turns
 
 // This fits in one packet on any mobile network.
 pub const max_datagram_size = 1200
@@ -21,7 +20,6 @@ const min_request_size = max_datagram_size / max_amplification
 
 // Each model that a plate could be adds about a millisecond of work.
 const max_models = 200
-const search_time_limit = 5s
 
 const max_id_size = 16
 const max_header_size = 80
@@ -49,18 +47,18 @@ spec fn asks_for(words: [List<u8>], id: [u8], request: Request) -> Bool {
 
 // Returns none for a datagram that isn't a request. Replying to those could set two servers
 // answering each other forever.
-pub fn reply_to(catalog: Catalog, datagram: [u8], today: Day) -> Text? {
+pub fn reply_to(catalog: Catalog, subscriber: Str, datagram: [u8], today: Day) -> Text? {
   claim if result is some(reply) { reply.size <= min(3 * datagram.size, 1200) }
 
   // What's looked up is what was asked for, with nothing changed but its letters' case.
-  claim before look_up(searched, id, request, day) {
+  claim before look_up_in_turn(searched, _, id, request, day) {
     identical(searched, catalog) and day == today and asks_for(datagram.word_list(), id, request)
   }
 
   // The reply is that page, or the reason why there is none. Nothing else is ever a page.
-  claim every look_up(_, _, _, _) returned page { result == page }
-  claim every look_up(_, id, _, _) failed reason { result == refusal(id, reason) }
-  claim if result is some(reply) { look_up returned _ or appears_at(reply, "ERROR ", 0) }
+  claim every look_up_in_turn(_, _, _, _, _) returned page { result == page }
+  claim every look_up_in_turn(_, _, id, _, _) failed reason { result == refusal(id, reason) }
+  claim if result is some(reply) { look_up_in_turn returned _ or appears_at(reply, "ERROR ", 0) }
 
   words = datagram.words().list()
   ["DECODE", tag, ..] = words[..] else return none
@@ -68,7 +66,7 @@ pub fn reply_to(catalog: Catalog, datagram: [u8], today: Day) -> Text? {
 
   if datagram.size < min_request_size { return refusal(id, :too_short) }
   request = parse_request(words[2..]) else return refusal(id, :bad_request)
-  look_up(catalog, id, request, today) catch reason { refusal(id, reason) }
+  look_up_in_turn(catalog, subscriber, id, request, today) catch reason { refusal(id, reason) }
 }
 
 fn refusal(id: Str, reason: Refusal) -> Text { "ERROR {id} {reason.name.replace("_", "-")}\n" }
@@ -91,19 +89,32 @@ fn parse_request(arguments: [[u8]]) -> Request? {
   Request { worn: Plate { model, serial }, page }
 }
 
-// A search through several models runs on a helper thread, so that it holds up nobody else.
+fn look_up_in_turn(catalog: Catalog, subscriber: Str, id: Str, request: Request, today: Day) -> Text
+    fails Refusal {
+  claim if succeeds and id.size <= max_id_size { result.size <= max_datagram_size }
+
+  // The reply is `busy` if there was no time, and otherwise comes from a search that ran to its
+  // end.
+  claim (fails :busy) == turns.compute<Text> returned none
+  claim if succeeds { result == look_up(catalog, id, request, today) }
+  claim every reason: Refusal {
+    if fails reason and reason is not :busy { look_up(catalog, id, request, today) fails reason }
+  }
+
+  line: turns.Line = if request.worn.model.has(plate.blank) { :worn_model } else { :legible_model }
+  turns.compute(subscriber, line, () => look_up(catalog, id, request, today)) else fail :busy
+}
+
 fn look_up(catalog: Catalog, id: Str, request: Request, today: Day) -> Text fails Refusal {
   spec fitting = models_fitting(catalog.runs, request.worn.model)
   claim (fails :unknown_model)
     == every run in catalog.runs { not plate.fills_in(request.worn.model, run.model) }
 
   claim (fails :too_vague) == (fitting > 200)
-  claim if fails :busy { fitting > 1 }
-  claim not (fails :too_short or fails :bad_request)
+  claim not (fails :too_short or fails :bad_request or fails :busy)
 
   claim if succeeds and id.size <= max_id_size { result.size <= max_datagram_size }
 
-  // Any other reply comes from a search that ran to its end.
   claim if succeeds { result == page_of_answer(catalog, id, request, today) }
   claim if fails :no_reading {
     page_of_answer(catalog, id, request, today) fails :no_reading
@@ -116,11 +127,7 @@ fn look_up(catalog: Catalog, id: Str, request: Request, today: Day) -> Text fail
   model_count = catalog.count_models(request.worn.model)
   if model_count == 0 { fail :unknown_model }
   if model_count > max_models { fail :too_vague }
-  if model_count == 1 { return page_of_answer(catalog, id, request, today) }
-
-  tasks.limit_waits(search_time_limit, () => {
-    cores.compute(() => page_of_answer(catalog, id, request, today))
-  }) else fail :busy
+  page_of_answer(catalog, id, request, today)
 }
 
 fn page_of_answer(catalog: Catalog, id: Str, request: Request, today: Day) -> Text fails Refusal {

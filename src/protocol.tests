@@ -1,3 +1,4 @@
+import tasks
 import ./catalog_file
 
 const example: [u8] = embed "../example/catalog.json"
@@ -6,7 +7,7 @@ test "no datagram earns a reply of over three times its size" (rest: List<u8>, p
   catalog = catalog_file.parse(example)
   start = each("", "DECODE ", "DECODE 1 ", "DECODE 1 DW-77 ", "DECODE 1 DW-77 C??1???? ")
   datagram = concat([start, rest, " ".repeat(2 * Int(padding))])
-  reply = reply_to(catalog, datagram, 20_000) else return
+  reply = reply_to(catalog, "phone", datagram, 20_000) else return
   expect reply.size <= 3 * datagram.size and reply.size <= 1200
 }
 
@@ -24,7 +25,7 @@ test "the longest names and titles fit in a page" {
     `
   catalog = catalog_file.parse(source.replace("LONG", long).replace("LABEL", label))
   request = "DECODE {"9".repeat(16)} {long} 01? {each(1, 2, 100)}".pad_end(400)
-  reply = try reply_to(catalog, request, 20_000)
+  reply = try reply_to(catalog, "phone", request, 20_000)
   expect reply.starts_with("PLATE ") and 1000 < reply.size <= 1200
 }
 
@@ -37,18 +38,15 @@ test "a model with too many blanks is refused, and not searched in part" {
     `{"layouts": [` + layout + `], "models": [` + models.join(",") + `], "bulletins": []}`
   )
 
-  reply = try reply_to(catalog, "DECODE 1 M??? 7".pad_end(400), 20_000)
+  reply = try reply_to(catalog, "phone", "DECODE 1 M??? 7".pad_end(400), 20_000)
   expect reply.starts_with(if count == 200 { "PLATE 1 1/7 " } else { "ERROR 1 too-vague\n" })
 }
 
 test "a search that runs out of time is busy, and not an empty answer" {
   catalog = catalog_file.parse(example)
-  several = "DECODE 1 WM-4?0 MHC01234".pad_end(400)
-  expect (try reply_to(catalog, several, 20_000)).contains("\nbulletin certain SB-101 ")
-  expect tasks.limit_waits(0s, () => reply_to(catalog, several, 20_000)) == "ERROR 1 busy\n"
-
-  // One model is never too much work, even if it has a blank and several runs.
-  one = "DECODE 1 ?M-410 MHC01234".pad_end(400)
-  reply = try tasks.limit_waits(0s, () => reply_to(catalog, one, 20_000))
+  request = "DECODE 1 {each("WM-4?0", "?M-410", "WM-410")} MHC01234".pad_end(400)
+  reply = try reply_to(catalog, "phone", request, 20_000)
   expect reply.contains("\nbulletin certain SB-101 ")
+  expect tasks.limit_waits(0s, () => reply_to(catalog, "phone", request, 20_000))
+    == "ERROR 1 busy\n"
 }

@@ -114,7 +114,7 @@ fn Model.reply(self, worn: [u8]) -> Text {
 fn ask(catalog: Catalog, maker: Maker, worn: [u8], page: Int) -> Text {
   request = "DECODE 1 {worn[..2].utf8_lossy()} {worn[2..].utf8_lossy()} {page}".pad_end(400)
   today = makers.first_day_number + maker.today
-  protocol.reply_to(catalog, request, today) else panic("no reply")
+  protocol.reply_to(catalog, "phone", request, today) else panic("no reply")
 }
 
 // Returns an error's reply, or else the lines of all the pages.

@@ -85,7 +85,7 @@ fn run_out_of_time(server: exec.Child, port: net.Port) {
   search_count = 50
   for _ in 0..search_count { send(socket, heavy) }
 
-  // This doesn't wait for the searches, and its reply shows that they've all been started.
+  // This waits in another line, and its reply shows that the searches have all arrived.
   expect_reply(port, "DECODE e M42007 {"N512".pad_end(64, '0')}", "PLATE e 1/1 ")
   if Exec.signal(server, :stop, false) is not :done { panic("couldn't freeze the server") }
   _ = tasks.sleep(5.5s)
