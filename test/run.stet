@@ -135,7 +135,9 @@ fn main() {
   lists = `"layouts": [` + layouts + `], "models": [` + models + `], "bulletins": [`
   io.save("catalog.json", "\{{lists}{repeated(bulletin)}]}")
 
-  command = exec.any_program(program, ["--listen", "127.0.0.1:{port}", "--catalog", "catalog.json"])
+  // A low limit on open files mustn't shrink the room for requests that are waiting.
+  script = `ulimit -n 128 && exec "$0" --listen "$1" --catalog catalog.json`
+  command = exec.any_program("/bin/sh", ["-c", script, copy Str(program), "127.0.0.1:{port}"])
   :started(server) = exec.start(command, exec.Start { output: :pipe, error: :inherit })
     else panic("the server didn't start")
   if Exec.stream(server, :output)?.next() is none { panic("the server didn't start") }
