@@ -30,5 +30,6 @@ A *reading* of a plate is an appliance that could be carrying it: a model, a fac
 - Each IPv4 address or IPv6 /64 may send 200 datagrams at once, and 100 a second after that. The rest get no reply.
 - Searches take turns, in one line for legible models and another for models with a blank. Each IPv4 address or IPv6 /64 has one place in each line, so its own searches there run one after another.
 - A request is answered with `busy` if its wait and its search take over 5 seconds.
+- While 10,000 requests are waiting, no more are read, so others may get no reply.
 - A catalog is refused for an unknown field, a repeated name, a range that ends before it begins, overlapping runs of one model with the same factory and layout, a run whose layout is missing or has no code for its factory, or a bulletin that names an unknown model or a factory that built none of its models. How a layout's fields fit together is only checked once a run uses it.
 - Layout names and bulletin ids are one word of up to 64 bytes. Factory names and titles are one line of up to 200.

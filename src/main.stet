@@ -24,6 +24,11 @@ data Options is cli.Cli {
 // This is generous, since a carrier may put many phones behind one address.
 const sender_pace = rate.Rate { name: "requests", n: 100, per: 1s, burst: 200 }
 
+// The socket isn't read while this many requests are waiting. One sender's quota lets it keep 700
+// waiting. The pool's default can be less than that, as it allows for files, which these don't
+// hold.
+const max_waiting = 10_000
+
 // The server has no other way to send anything.
 claim never uses Udp except [net.listen_udp, Udp.receive, handle_datagram]
 
@@ -115,6 +120,7 @@ fn send_reply(socket: net.Socket, request: Datagram, reply: [u8]) {
 // Returns true if it was canceled, and false if the socket failed.
 fn serve(socket: net.Socket, catalog: Catalog) -> Bool {
   tasks.workers<Datagram>(
+    max_tasks: max_waiting,
     limits: tasks.request_limits,
     () => next_datagram(socket),
     datagram => handle_datagram(socket, catalog, datagram),
