@@ -34,7 +34,7 @@ A reply is one datagram of at most 1,200 bytes of UTF-8 lines. It begins `PLATE 
 |-|-|
 | `bulletin certain ID TITLE` | It applies under every reading of the plate. |
 | `bulletin possible ID TITLE` | It applies under some readings, but not all. |
-| `blank model N`, `blank serial N` | Reading character N, counting from 1, could change the answer. |
+| `blank model N`, `blank serial N` | Reading character N, counting from 1, could by itself change the answer. |
 | `build MODEL FIRST LAST LAYOUT FACTORY` | It could have been built there on any day from FIRST to LAST. |
 
 If PAGES is over 1, ask for the other pages, in any order. CHECKSUM is the CRC-32, in hex, of all the pages without their first lines. If it differs between two pages, the catalog or the date has changed, so start again.
@@ -50,7 +50,7 @@ Otherwise the reply is `ERROR ID REASON`, which says nothing about bulletins:
 | `too-short`, `bad-request`, `no-such-page` | The request isn't padded, is malformed, or asks for a page past the last. |
 
 ## The catalog
-The catalog is a JSON file with three lists, and is read once, at the start. [example/catalog.json](example/catalog.json) is a small, made-up one. If it has a mistake, the server says where and exits with 2. Dates are written as `2006-03-01`, and every range includes both ends.
+The catalog is a JSON file with three lists, and is read once, at the start. [example/catalog.json](example/catalog.json) is a small, made-up one. If it's malformed or contradicts itself, the server says where and exits with 2. A wrong date, number or spelling may go unnoticed. Dates are written as `2006-03-01`, and every range includes both ends.
 
 - **`layouts`** each have a `name`, and the `fields` of a serial number from left to right.
 - **`models`** each have a `name` and their production `runs`. A run has a `factory`, a `layout`, a `from` date and, unless it's still going, a `to` date.
@@ -76,7 +76,7 @@ A *reading* is a production run, a day and a sequence number that agree with eve
 - A bulletin is certain only if it applies under every reading. It's possible if it applies under some but not all, and is left out only if it applies under none.
 - Build dates fall within the model's production runs, and never after today. They're exactly the days that fit the plate.
 - Supplying missing characters adds no build and no bulletin, and never turns a certain bulletin into a possible one.
-- A blank is named exactly when some character that it could be would rule out a build or settle a possible bulletin.
+- A blank is named exactly when some character that it could be would rule out a build or settle a possible bulletin. Blanks that only matter together aren't named, so a reply with none doesn't mean that reading more is useless.
 
 **The reply.** It's proved that:
 
