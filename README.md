@@ -83,7 +83,7 @@ A *reading* is a production run, a day and a sequence number that agree with eve
 - The plate and the page that are looked up are the ones in the request, and today is the clock's date in UTC when the request is handled.
 - Every line is true of the plate, and no bulletin, blank or build date is missing. The pages hold all of those lines, and each has the number of pages and their checksum.
 - A `PLATE` reply always comes from a finished search that found a reading. Any other reply is an `ERROR`.
-- A request that's well formed gets `busy` exactly when there was no time for its search. Otherwise `unknown-model` is for exactly those that fit no model, `too-vague` for those that fit over 200, and `no-reading` only for a plate with no reading.
+- A request that's well formed gets `busy` exactly when its search was given up. Otherwise `unknown-model` is for exactly those that fit no model, `too-vague` for those that fit over 200, and `no-reading` only for a plate with no reading.
 - The catalog is only searched in a turn, which is the sender's own. That turns are fair is only tested.
 - A datagram gets at most one reply, which goes to its sender and is at most three times its size, and at most 1,200 bytes. It's only sent if the sender's quota allows it, and two senders share a quota exactly when they have the same IPv4 address or IPv6 /64.
 
@@ -97,7 +97,7 @@ A *reading* is a production run, a day and a sequence number that agree with eve
 - Decoding the JSON, and which catalogs are refused.
 - Which datagrams are accepted as requests, and how an error's reason is spelled.
 - The order of a reply's lines, that none is repeated, that neighboring days are joined into one range, and that a page ends with a whole line.
-- That one address's heavy plates don't hold up another's, when a search runs out of time, and how many datagrams a quota allows. No test sends from a real IPv6 address.
+- That one address's heavy plates don't hold up another's, that a search is only given up when time runs out, and how many datagrams a quota allows. No test sends from a real IPv6 address.
 - Starting and stopping, and that the catalog that's served is the one in the file.
 
 The tests also compare whole replies with a slow model, which stamps the plate of every appliance in random catalogs with every kind of field.
