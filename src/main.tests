@@ -9,8 +9,15 @@ with scenarios
 const example: [u8] = embed "../example/catalog.json"
 const arguments: [Str] = ["--listen", "0.0.0.0:8090", "--catalog", "catalog.json"]
 
-fn with_server(scenario: fn()) {
-  scenarios.run(main, settings: arguments, files: [("catalog.json", example)], scenario)
+fn with_catalog(catalog: [u8], scenario: fn()) {
+  scenarios.run(main, settings: arguments, files: [("catalog.json", catalog)], scenario)
+}
+
+fn with_server(scenario: fn()) { with_catalog(example, scenario) }
+
+fn example_with(part: Str, replacement: Str) -> List<u8> {
+  expect example.contains(part)
+  example.replace(part, replacement)
 }
 
 // Sends one datagram, and returns the reply, or "" if there's none within a second.
@@ -21,11 +28,16 @@ fn send(phone: Str, bytes: [u8]) -> Text {
 
 fn ask(request: Str, phone: Str = "phone") -> Text { send(phone, request.pad_end(400)) }
 
-// Asks about a plate, and returns the lines of the reply that begin with `kind`, without that word.
-fn lines_of(kind: Str, worn: Str) -> List<Text> {
+// Asks about a plate, and returns the lines of the reply that follow its first.
+fn all_lines(worn: Str) -> List<Text> {
   reply = ask("DECODE 1 {worn}")
   expect reply.starts_with("PLATE 1 1/1 ")
-  reply.lines().filter_map(line => line.strip_prefix("{kind} ").map(rest => copy rest))
+  reply.lines()[1..].map(line => copy line)
+}
+
+// Returns just the lines that begin with `kind`, without that word.
+fn lines_of(kind: Str, worn: Str) -> List<Text> {
+  all_lines(worn).filter_map(line => line.strip_prefix("{kind} ").map(rest => copy rest))
 }
 
 test "a model's history settles a repeated year letter, or else both years are listed" {
@@ -145,12 +157,37 @@ test "a blank is named if it would narrow the builds" {
   })
 }
 
-test "a blank digit is named only if it would settle a bulletin" {
+test "a blank digit is named only if a bulletin depends on it" {
   with_server(() => {
     expect lines_of("blank", "DW-77 C6101???") == ["serial 6"]
     expect lines_of("blank", "DW-77 C610????") == ["serial 5", "serial 6"]
+    expect lines_of("blank", "DW-77 C612????") == ["serial 5", "serial 6"]
     expect lines_of("blank", "DW-77 C61017??") == []
     expect lines_of("blank", "DW-77 C510????") == []
+  })
+}
+
+test "blanks that only matter together are named" {
+  with_catalog(example_with(`"SB-204",`, `"SB-204", "sequence_from": 1600,`), () => {
+    bulletins: List<Text> = ["bulletin {hose}", "bulletin possible {lid}"]
+    builds: List<Text> = [
+      "build WM-410 1998-03-01 1998-03-31 letters Marion",
+      "build WM-410 2008-03-01 2008-03-31 letters Marion",
+    ]
+
+    expect all_lines("WM-410 MHC??234") == bulletins + ["blank serial 4", "blank serial 5"] + builds
+    expect all_lines("WM-410 MHC?????")
+      == bulletins + ["blank serial 4", "blank serial 5", "blank serial 6"] + builds
+
+    // Only the decade is in doubt.
+    expect all_lines("WM-410 MHC1????") == bulletins + builds
+
+    // Neither of these months is in the bulletin's dates.
+    expect all_lines("WM-410 MDC?????") == [
+      "bulletin {hose}",
+      "build WM-410 1994-03-01 1994-03-31 letters Marion",
+      "build WM-410 2004-03-01 2004-03-31 letters Marion",
+    ]
   })
 }
 
