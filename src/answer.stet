@@ -58,7 +58,8 @@ pub fn answer_for(catalog: Catalog, worn: Plate, today: Day) -> Answer {
     not every_reading_needs(bulletin, catalog.runs, worn, today)
   }
 
-  // A blank is named exactly when reading it could rule out a build or settle a bulletin.
+  // A blank is named exactly when reading it could rule out a build or settle a bulletin, or when
+  // it's all that parts a reading that needs a bulletin from one that doesn't.
   spec asked = Question { catalog, worn, today }
   claim every at: Size { result.model_blanks.has(at) == asked.model_blank_matters(at) }
   claim every at: Size {

@@ -122,6 +122,16 @@ fn Answer.findings(self) -> Findings {
   }
 }
 
+// Two readings differ only in this character, and a bulletin applies to just one of them.
+fn splits_a_bulletin(readings: [Appliance], at: Int) -> Bool {
+  alike = readings.group_by(it => {
+    stamped = it.stamped()
+    "{it.model} {it.factory} {it.layout} {it.date} {stamped[..at]}?{stamped[at + 1..]}"
+  })
+
+  alike.any((_, group) => not findings_of(group).possible.is_empty())
+}
+
 fn expect_agreement(catalog: Catalog, appliances: [Appliance], worn: [u8]) {
   positions = List.filled_by(worn.size, at => at)
   readings = appliances.filter(appliance => {
@@ -133,6 +143,7 @@ fn expect_agreement(catalog: Catalog, appliances: [Appliance], worn: [u8]) {
   worth_reading = positions.filter(at => {
     groups = readings.group_by(reading => reading.stamped()[at])
     groups.any((_, group) => findings_of(group) != findings)
+      or worn[at] == '?' and splits_a_bulletin(readings, at)
   })
 
   plate = Plate { model: copy worn[..2], serial: copy worn[2..] }

@@ -89,10 +89,35 @@ pub spec fn Question.has_serial_blank(self, at: Size) -> Bool {
   at < @worn.serial.size and @worn.serial[at] == blank
 }
 
-pub spec fn Question.serial_blank_matters(self, at: Size) -> Bool {
+pub spec fn Question.serial_blank_matters_alone(self, at: Size) -> Bool {
   @has_serial_blank(at) and any char: u8 {
     plate.is_plate_char(char) and @is_changed_by(@worn.with_serial_char(at, char))
   }
+}
+
+// Two readings from `run` differ only in this character, and the bulletin applies to just one.
+pub spec fn Question.splits(self, bulletin: Bulletin, run: Run, at: Size) -> Bool {
+  run.layout.sequence_start <= at < run.layout.sequence_end and any day: Day {
+    any one: Int {
+      any other: Int {
+        is_reading(@worn, @today, run, day, one)
+          and is_reading(@worn, @today, run, day, other)
+          and sequence.differ_only_at(run.layout.sequence_end - 1 - at, one, other)
+          and applies(bulletin, run, day, one)
+          and not applies(bulletin, run, day, other)
+      }
+    }
+  }
+}
+
+pub spec fn Question.splits_a_bulletin(self, at: Size) -> Bool {
+  any bulletin in @catalog.bulletins {
+    any run in @catalog.runs { @splits(bulletin, run, at) }
+  }
+}
+
+pub spec fn Question.serial_blank_matters(self, at: Size) -> Bool {
+  @has_serial_blank(at) and (@serial_blank_matters_alone(at) or @splits_a_bulletin(at))
 }
 
 pub spec fn Question.model_blank_matters(self, at: Size) -> Bool {

@@ -83,6 +83,16 @@ fn Model.findings(self, readings: [Appliance]) -> Text {
   @bulletin_lines(readings) + @build_lines(readings)
 }
 
+fn blank_line(at: Int) -> Text {
+  if at < 2 { "blank model {at + 1}\n" } else { "blank serial {at - 1}\n" }
+}
+
+// Two readings differ only in this character, and a bulletin applies to just one of them.
+fn Model.splits_a_bulletin(self, readings: [Appliance], at: Int) -> Bool {
+  alike = readings.group_by(it => (it.run, it.day, "{it.stamped[..at]}?{it.stamped[at + 1..]}"))
+  alike.any((_, group) => @bulletin_lines(group).contains("bulletin possible "))
+}
+
 fn Model.blank_lines(self, worn: [u8], readings: [Appliance]) -> Text {
   findings = @findings(readings)
   var lines = ""
@@ -96,9 +106,7 @@ fn Model.blank_lines(self, worn: [u8], readings: [Appliance]) -> Text {
         != findings
     })
 
-    if matters {
-      lines.add(if at < 2 { "blank model {at + 1}\n" } else { "blank serial {at - 1}\n" })
-    }
+    if matters or @splits_a_bulletin(readings, at) { lines.add(blank_line(at)) }
   }
 
   lines
@@ -170,4 +178,33 @@ test "replies of every kind agree with the model" {
   kinds = ["certain", "possible", "blank model", "blank serial", "unknown-model", "no-reading"]
   for kind in kinds { expect replies.count(reply => reply.contains(kind)) >= 20 }
   expect replies.count(reply => reply.size > 1200) >= 1
+}
+
+// Returns the plate with some of its blanks read from the real one.
+fn partly_read(worn: [u8], real: [u8], is_read: fn(Int) -> Bool) -> List<u8> {
+  List.filled_by(worn.size, at => if is_read(at) { real[at] } else { worn[at] })
+}
+
+// This asks nothing of the slow model but a real plate, so it doesn't share the rule for blanks.
+fn expect_named_blanks_suffice(seed: u64) {
+  var rng = random.new(seed)
+  maker = makers.random_maker(edit rng)
+  catalog = catalog_file.parse(maker.catalog_json())
+  built = model_of(maker).appliances.filter(it => it.day <= maker.today)
+  if built.is_empty() { return }
+
+  for _ in 0..8 {
+    real = pick(edit rng, built).stamped.bytes.map(char => {
+      if char == anything { pick(edit rng, makers.alphabet) } else { char }
+    })
+
+    worn = partly_read(List.filled(real.size, u8('?')), real, _ => rng.below(3) == 0)
+    reply = whole_reply(catalog, maker, worn)
+    reread = partly_read(worn, real, at => worn[at] != '?' or reply.contains(blank_line(at)))
+    expect whole_reply(catalog, maker, reread) == whole_reply(catalog, maker, real)
+  }
+}
+
+test "once the named blanks are read, the others change nothing" (seed: u64) {
+  expect_named_blanks_suffice(seed)
 }

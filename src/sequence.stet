@@ -18,6 +18,12 @@ pub spec fn spells(pattern: [u8], number: Int) -> Bool {
     and spells(pattern[..pattern.size - 1], number / 10)
 }
 
+// All of their other digits are the same. The last digit is at place 0.
+pub spec fn differ_only_at(place: Int, one: Int, other: Int) -> Bool {
+  if place <= 0 { return one / 10 == other / 10 }
+  one % 10 == other % 10 and differ_only_at(place - 1, one / 10, other / 10)
+}
+
 pub proof fn fewer_blanks_spell_less(worn: [u8], fuller: [u8], number: Int) {
   require plate.fills_in(worn, fuller), spells(fuller, number)
   claim spells(worn, number)
