@@ -4,7 +4,6 @@
 SPEC.md is a short brief, so these were decided without the owner.
 
 - **What does a blank stand for?** Exactly one character, in the model or in the serial. A technician who can't tell how many characters are worn away has to ask once for each length.
-- **When does an unreadable character "change the answer"?** When reading that one character, as something that it could really be, would rule out a listed build or settle a possible bulletin. So two blanks that only matter together are both left out, and the technician isn't sent back. If the example's SB-204 began at sequence number 1600, `WM-410 MHC??234` would name no blank, though `00` rules the bulletin out. It stays possible, which errs on the safe side. Should such blanks be named too, at the cost of more trips for characters that settle nothing alone?
 - **Which weeks does a week code count?** ISO 8601 weeks, and the year code beside it is the week's year. A maker that counts weeks from January 1, or stamps the calendar year, would need a new kind of field. Entered as `week`, its plates get wrong dates with no warning, and can miss a bulletin: `2401` stamped on December 30, 2024 is read as January 2024.
 - **How does a bulletin say what it covers?** By models, factories, one range of build dates and one range of sequence numbers, all of which have to hold. One with several ranges has to be entered as several bulletins, and each is judged alone.
 - **Should a likely typo in the catalog stop the server?** Two kinds are accepted, and each hides a bulletin with no warning. One is a bulletin whose dates or sequence numbers fit none of its models' production, such as 2061 for 2016. The other is one factory spelled two ways in runs whose layout has no factory code, such as `Marion` and `marion`. Refusing them would also refuse a bulletin that's entered ahead of its run, and two factories with such names.
@@ -17,7 +16,7 @@ A *reading* of a plate is an appliance that could be carrying it: a model, a fac
 2. Build dates always fall within the model's production years.
 3. Supplying a missing character never adds a new possibility.
 4. My appliance's real build date is never left out, and nor is a bulletin that applies to it.
-5. I'm sent back to look at an unreadable character exactly when reading it, by itself, could change the answer.
+5. Once I've read every blank that a reply names, reading the others can't change the answer. I'm only sent back to a blank that could change it, by itself or with others.
 6. I never mistake part of an answer, or a plate that fits nothing, for "no bulletins".
 7. Nobody can use the server to flood someone else: a reply is at most three times the size of its request.
 8. However many heavy plates another address sends, my plate waits for at most one of them in its line.

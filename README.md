@@ -34,7 +34,7 @@ A reply is one datagram of at most 1,200 bytes of UTF-8 lines. It begins `PLATE 
 |-|-|
 | `bulletin certain ID TITLE` | It applies under every reading of the plate. |
 | `bulletin possible ID TITLE` | It applies under some readings, but not all. |
-| `blank model N`, `blank serial N` | Reading character N, counting from 1, could by itself change the answer. |
+| `blank model N`, `blank serial N` | Reading character N, counting from 1, could change the answer, by itself or with other blanks. Once all of these are read, the rest can't change it. |
 | `build MODEL FIRST LAST LAYOUT FACTORY` | It could have been built there on any day from FIRST to LAST. |
 
 If PAGES is over 1, ask for the other pages, in any order. CHECKSUM is the CRC-32, in hex, of all the pages without their first lines. If it differs between two pages, the catalog or the date has changed, so start again.
@@ -76,7 +76,7 @@ A *reading* is a production run, a day and a sequence number that agree with eve
 - A bulletin is certain only if it applies under every reading. It's possible if it applies under some but not all, and is left out only if it applies under none.
 - Build dates fall within the model's production runs, and never after today. They're exactly the days that fit the plate.
 - Supplying missing characters adds no build and no bulletin, and never turns a certain bulletin into a possible one.
-- A blank is named exactly when some character that it could be would rule out a build or settle a possible bulletin. Blanks that only matter together aren't named, so a reply with none doesn't mean that reading more is useless.
+- A blank is named exactly when some character that it could be would rule out a build or settle a possible bulletin, or when two readings differ only in that character and a bulletin applies to just one of them.
 
 **The reply.** It's proved that:
 

@@ -27,8 +27,7 @@ pub fn in_model(candidates: [Candidate], asked: ProofOnly<Question>) -> List<Siz
   positions
 }
 
-// Tries every character in each blank. `unsettled` has the bulletins that are only possible, since
-// no other verdict can change.
+// `unsettled` has the bulletins that are only possible, since no other verdict can change.
 pub fn in_serial(
   serial: [u8],
   candidates: [Candidate],
@@ -42,7 +41,9 @@ pub fn in_serial(
 
   var positions = List<Size>()
   for at, char in serial {
-    if char == plate.blank and is_worth_reading(at, candidates, unsettled, asked) {
+    if char != plate.blank { continue }
+    if splits_a_bulletin(serial, at, candidates, unsettled, asked)
+        or matters_alone(at, candidates, unsettled, asked) {
       positions.push(at)
     }
   }
@@ -50,7 +51,53 @@ pub fn in_serial(
   positions
 }
 
-fn is_worth_reading(
+// This finds the digits that only matter together, as well as most of those that matter alone.
+fn splits_a_bulletin(
+  serial: [u8],
+  at: Size,
+  candidates: [Candidate],
+  unsettled: [read Bulletin],
+  asked: ProofOnly<Question>,
+) -> Bool {
+  proved require serial == asked.worn.serial, asked.has_serial_blank(at)
+  proved require leaves(asked, candidates), leaves_unsettled(asked, unsettled)
+  claim result == asked.splits_a_bulletin(at)
+
+  proof candidates_split_as_runs_do(asked, candidates, unsettled, at)
+
+  // Many runs have their sequence numbers in the same place, so each place is only tried once.
+  places = Set.of(candidates.map(candidate => sequence_place(candidate)))
+  prove every candidate in candidates { places.has(sequence_place(candidate)) }
+  places.any(place => splits_in_place(place, serial, at, candidates, unsettled))
+}
+
+fn splits_in_place(
+  place: (Size, Size),
+  serial: [u8],
+  at: Size,
+  candidates: [Candidate],
+  unsettled: [read Bulletin],
+) -> Bool {
+  claim result == any bulletin in unsettled {
+    any candidate in candidates {
+      sequence_place(candidate) == place and splits_digits(bulletin, candidate, serial, at)
+    }
+  }
+
+  (start, end) = place
+  start <= at < end and unsettled.any(bulletin => {
+    bulletin.numbers.depends_on(serial[start..end], at - start) and candidates.any(candidate => {
+      sequence_place(candidate) == place and bulletins.covers_some(bulletin, candidate)
+    })
+  })
+}
+
+fn sequence_place(candidate: Candidate) -> (Size, Size) {
+  (candidate.run.layout.sequence_start, candidate.run.layout.sequence_end)
+}
+
+// Tries every character in the blank.
+fn matters_alone(
   at: Size,
   candidates: [Candidate],
   unsettled: [read Bulletin],
@@ -59,7 +106,7 @@ fn is_worth_reading(
   proved require asked.has_serial_blank(at),
     leaves(asked, candidates),
     leaves_unsettled(asked, unsettled)
-  claim result == asked.serial_blank_matters(at)
+  claim result == asked.serial_blank_matters_alone(at)
 
   // This only saves time. No guess can matter where no layout looks.
   if candidates.all(candidate => candidate.run.layout.slots[at] is :anything) {

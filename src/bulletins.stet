@@ -53,7 +53,7 @@ pub fn verdict(bulletin: Bulletin, candidates: [Candidate]) -> Verdict {
   if candidates.all(candidate => covers_all(bulletin, candidate)) { :certain } else { :possible }
 }
 
-fn covers_some(bulletin: Bulletin, candidate: Candidate) -> Bool {
+pub fn covers_some(bulletin: Bulletin, candidate: Candidate) -> Bool {
   claim result == applies_to_some(bulletin, candidate)
 
   // A span that overlaps the bulletin's dates has this day in common with them.

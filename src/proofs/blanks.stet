@@ -63,3 +63,42 @@ proof fn reading_tells_apart(
       and not fits(fuller, asked.today, lost, lost_day)
   }
 }
+
+// The days don't affect the sequence numbers, so any day that the bulletin covers will do.
+spec fn splits_digits(bulletin: Bulletin, candidate: Candidate, serial: [u8], at: Size) -> Bool {
+  (start, end) = (candidate.run.layout.sequence_start, candidate.run.layout.sequence_end)
+  start <= at < end <= serial.size
+    and bulletin.numbers.splits(serial[start..end], at - start)
+    and bulletins.applies_to_some(bulletin, candidate)
+}
+
+proof fn candidate_splits(asked: Question, bulletin: Bulletin, candidate: Candidate, at: Size) {
+  require candidate.is_left_by(asked.worn, asked.today)
+  claim asked.splits(bulletin, candidate.run, at)
+    == splits_digits(bulletin, candidate, asked.worn.serial, at)
+}
+
+proof fn candidates_split_as_runs_do(
+  asked: Question,
+  candidates: [Candidate],
+  unsettled: [read Bulletin],
+  at: Size,
+) {
+  require leaves(asked, candidates), leaves_unsettled(asked, unsettled)
+  claim asked.splits_a_bulletin(at) == any bulletin in unsettled {
+    any candidate in candidates { splits_digits(bulletin, candidate, asked.worn.serial, at) }
+  }
+
+  prove every bulletin in unsettled {
+    every candidate in candidates {
+      asked.splits(bulletin, candidate.run, at)
+        == splits_digits(bulletin, candidate, asked.worn.serial, at)
+    }
+  } by {
+    candidate_splits(asked, bulletin, candidate, at)
+  }
+
+  prove asked.splits_a_bulletin(at) == any bulletin in unsettled {
+    any candidate in candidates { asked.splits(bulletin, candidate.run, at) }
+  }
+}

@@ -1,0 +1,89 @@
+// How a number changes with one of its digits.
+part of sequence
+
+spec fn digit_at(place: Int, number: Int) -> Int {
+  claim if number >= 0 { 0 <= result <= 9 }
+
+  if place <= 0 { number % 10 } else { digit_at(place - 1, number / 10) }
+}
+
+proof fn guess_picks_a_digit(pattern: [u8], at: Int, digit: Int, number: Int) {
+  require 0 <= at < pattern.size, pattern[at] == blank, 0 <= digit <= 9
+  claim spells(pattern.with_item_at(at, u8('0' + digit)), number)
+    == (spells(pattern, number) and digit_at(pattern.size - 1 - at, number) == digit)
+
+  leading = pattern[..pattern.size - 1]
+  guess = pattern.with_item_at(at, u8('0' + digit))
+  if at < leading.size {
+    prove guess[..leading.size] == leading.with_item_at(at, u8('0' + digit))
+    guess_picks_a_digit(leading, at, digit, number / 10)
+  } else {
+    prove guess[..leading.size] == leading
+  }
+}
+
+// `number` with another digit at `place`.
+spec fn with_digit(place: Int, number: Int, digit: Int) -> Int {
+  require place >= 0
+
+  number + (digit - digit_at(place, number)) * 10.power(place)
+}
+
+proof fn blank_takes_any_digit(pattern: [u8], at: Int, number: Int, digit: Int) {
+  require 0 <= at < pattern.size, pattern[at] == blank, 0 <= digit <= 9, spells(pattern, number)
+
+  spec place = pattern.size - 1 - at
+  claim spells(pattern, with_digit(place, number, digit))
+  claim differ_only_at(place, number, with_digit(place, number, digit))
+
+  if place > 0 {
+    blank_takes_any_digit(pattern[..pattern.size - 1], at, number / 10, digit)
+    prove with_digit(place, number, digit)
+      == 10 * with_digit(place - 1, number / 10, digit) + number % 10
+  }
+}
+
+proof fn one_digit_changes(place: Int, one: Int, other: Int) {
+  require place >= 0, one >= 0, other >= 0, differ_only_at(place, one, other)
+  claim other == with_digit(place, one, digit_at(place, other))
+
+  if place > 0 { one_digit_changes(place - 1, one / 10, other / 10) }
+}
+
+// The number is in the range, and would leave it with a 0 or a 9 at `place`.
+spec fn Range.can_lose(self, place: Int, number: Int) -> Bool {
+  require place >= 0
+
+  @first <= number <= @last
+    and (with_digit(place, number, 0) < @first or with_digit(place, number, 9) > @last)
+}
+
+proof fn splits_where_it_can_lose(range: Range, pattern: [u8], at: Int) {
+  require 0 <= at < pattern.size <= max_width, pattern[at] == blank
+
+  spec place = pattern.size - 1 - at
+  claim range.splits(pattern, at)
+    == any number: Int { spells(pattern, number) and range.can_lose(place, number) }
+
+  prove 1 <= 10.power(place) <= max_number by { cases place }
+  prove every number: Int {
+    if spells(pattern, number) and range.can_lose(place, number) { range.splits(pattern, at) }
+  } by {
+    blank_takes_any_digit(pattern, at, number, 0)
+    blank_takes_any_digit(pattern, at, number, 9)
+  }
+
+  prove every inside: Int {
+    every outside: Int {
+      if spells(pattern, inside)
+          and spells(pattern, outside)
+          and differ_only_at(place, inside, outside)
+          and range.first <= inside <= range.last
+          and not (range.first <= outside <= range.last) {
+        range.can_lose(place, inside)
+      }
+    }
+  } by {
+    one_digit_changes(place, inside, outside)
+  }
+}
