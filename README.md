@@ -77,6 +77,7 @@ A *reading* is a production run, a day and a sequence number that agree with eve
 - Build dates fall within the model's production runs, and never after today. They're exactly the days that fit the plate.
 - Supplying missing characters adds no build and no bulletin, and never turns a certain bulletin into a possible one.
 - A blank is named exactly when some character that it could be would rule out a build or settle a possible bulletin, or when two readings differ only in that character and a bulletin applies to just one of them.
+- Once every named blank has been read, reading the others changes no build and no bulletin, unless a misread character leaves no reading at all.
 
 **The reply.** It's proved that:
 

@@ -129,3 +129,43 @@ pub proof fn supplying_adds_nothing(catalog: Catalog, worn: Plate, fuller: Plate
     readings.fuller_plate_reads_less(worn, fuller, today, run, day, number)
   }
 }
+
+// Once every blank that's named has been read, reading the others can't change the answer. The
+// fuller plate has to be a real one, since a misread character can always leave no reading.
+pub proof fn named_blanks_suffice(
+  catalog: Catalog,
+  worn: Plate,
+  reread: Plate,
+  fuller: Plate,
+  today: Day,
+) {
+  require plate.fills_in(worn.model, reread.model), plate.fills_in(worn.serial, reread.serial)
+  require plate.fills_in(reread.model, fuller.model), plate.fills_in(reread.serial, fuller.serial)
+  require every char in fuller.serial { char == plate.blank or plate.is_plate_char(char) }
+  require readings.has_reading(catalog.runs, fuller, today)
+
+  spec first = answer_for(catalog, worn, today)
+  spec before = answer_for(catalog, reread, today)
+  spec after = answer_for(catalog, fuller, today)
+  spec are_named_read = every at in first.model_blanks { reread.model.get(at) != plate.blank }
+    and every at in first.serial_blanks { reread.serial.get(at) != plate.blank }
+  claim if are_named_read {
+    every run: Run {
+      every day: Day { after.lists_build(run, day) == before.lists_build(run, day) }
+    }
+  }
+
+  claim if are_named_read {
+    every bulletin: Bulletin {
+      after.lists_bulletin(bulletin) == before.lists_bulletin(bulletin)
+        and after.is_certain(bulletin) == before.is_certain(bulletin)
+    }
+  }
+
+  asked = Question { catalog, worn, today }
+  prove if are_named_read { asked.leaves_idle_blanks(reread, fuller) }
+  if asked.leaves_idle_blanks(reread, fuller) {
+    readings.idle_blanks_keep_the_builds(asked, reread, fuller)
+    readings.idle_blanks_keep_the_bulletins(asked, reread, fuller)
+  }
+}

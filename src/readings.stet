@@ -1,4 +1,6 @@
 // What it means to read a plate. These are the terms of the claims, and none of it runs.
+part proofs/readings
+
 import ./catalog { Bulletin, Catalog, Run }
 import ./days { Day }
 import ./plate { Plate, blank }
@@ -124,6 +126,22 @@ pub spec fn Question.model_blank_matters(self, at: Size) -> Bool {
   at < @worn.model.size and @worn.model[at] == blank and any char: u8 {
     char != blank and @is_changed_by(@worn.with_model_char(at, char))
   }
+}
+
+// `reread` has every blank that matters filled in, and `fuller` is a real plate with more read.
+pub spec fn Question.leaves_idle_blanks(self, reread: Plate, fuller: Plate) -> Bool {
+  plate.fills_in(@worn.model, reread.model)
+    and plate.fills_in(@worn.serial, reread.serial)
+    and plate.fills_in(reread.model, fuller.model)
+    and plate.fills_in(reread.serial, fuller.serial)
+    and every at in 0..@worn.model.size {
+      reread.model[at] != blank or not @model_blank_matters(at)
+    }
+    and every at in 0..@worn.serial.size {
+      reread.serial[at] != blank or not @serial_blank_matters(at)
+    }
+    and every char in fuller.serial { char == blank or plate.is_plate_char(char) }
+    and has_reading(@catalog.runs, fuller, @today)
 }
 
 pub proof fn fuller_plate_reads_less(

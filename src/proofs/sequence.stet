@@ -35,6 +35,7 @@ proof fn blank_takes_any_digit(pattern: [u8], at: Int, number: Int, digit: Int) 
   spec place = pattern.size - 1 - at
   claim spells(pattern, with_digit(place, number, digit))
   claim differ_only_at(place, number, with_digit(place, number, digit))
+  claim digit_at(place, with_digit(place, number, digit)) == digit
 
   if place > 0 {
     blank_takes_any_digit(pattern[..pattern.size - 1], at, number / 10, digit)
@@ -85,5 +86,66 @@ proof fn splits_where_it_can_lose(range: Range, pattern: [u8], at: Int) {
     }
   } by {
     one_digit_changes(place, inside, outside)
+  }
+}
+
+proof fn spelled_numbers_are_small(pattern: [u8], number: Int) {
+  require spells(pattern, number)
+  claim 0 <= number < 10.power(pattern.size)
+
+  if pattern.size > 0 {
+    spelled_numbers_are_small(pattern[..pattern.size - 1], number / 10)
+  }
+}
+
+proof fn differing_is_mutual(place: Int, one: Int, other: Int) {
+  claim differ_only_at(place, one, other) == differ_only_at(place, other, one)
+
+  if place > 0 { differing_is_mutual(place - 1, one / 10, other / 10) }
+}
+
+// Reading digits that the range doesn't split on leaves a number on the same side of it. They're
+// read one at a time, and those before `at` have been read already.
+pub proof fn idle_digits_keep_a_side(
+  range: Range,
+  worn: [u8],
+  reread: [u8],
+  fuller: [u8],
+  at: Int,
+  number: Int,
+) {
+  require worn.size <= max_width, plate.fills_in(worn, reread), plate.fills_in(reread, fuller)
+  require 0 <= at <= worn.size, every done in 0..at { reread[done] == fuller[done] }
+  require every other in 0..worn.size {
+    reread[other] == fuller[other] or '0' <= fuller[other] <= '9' and not range.splits(worn, other)
+  }
+
+  require spells(reread, number)
+  claim any other: Int {
+    spells(fuller, other)
+      and (range.first <= other <= range.last) == (range.first <= number <= range.last)
+  }
+
+  decreases worn.size - at
+
+  prove 10.power(worn.size) <= max_number + 1 by { cases worn.size }
+
+  spelled_numbers_are_small(reread, number)
+  if at == worn.size {
+    prove reread == fuller
+  } else if reread[at] == fuller[at] {
+    idle_digits_keep_a_side(range, worn, reread, fuller, at + 1, number)
+  } else {
+    (place, digit) = (worn.size - 1 - at, Int(fuller[at]) - '0')
+    moved = with_digit(place, number, digit)
+    blank_takes_any_digit(reread, at, number, digit)
+    guess_picks_a_digit(reread, at, digit, moved)
+    spelled_numbers_are_small(reread, moved)
+    fewer_blanks_spell_less(worn, reread, number)
+    fewer_blanks_spell_less(worn, reread, moved)
+    differing_is_mutual(place, number, moved)
+    prove not range.splits(worn, at)
+    prove (range.first <= moved <= range.last) == (range.first <= number <= range.last)
+    idle_digits_keep_a_side(range, worn, reread.with_item_at(at, fuller[at]), fuller, at + 1, moved)
   }
 }
