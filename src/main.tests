@@ -356,6 +356,44 @@ test "the server says why it can't start" {
   })
 }
 
+// The example with a dryer, whose serial number has a year and a week but no factory code.
+fn with_dryer(factory: Str = "Marion") -> List<u8> {
+  layout = `
+    {"name": "yw", "fields": [
+      {"type": "year_digits", "width": 2}, {"type": "week"}, {"type": "sequence", "width": 4}
+    ]},
+    `
+  model = `
+    {"name": "DR-5", "runs": [
+      {"factory": "FACTORY", "layout": "yw", "from": "2020-01-01", "to": "2025-12-31"}
+    ]},
+    `
+  bulletin = `
+    {"id": "SB-2", "title": "Belt", "models": ["DR-5"],
+      "built_from": "2024-12-01", "built_to": "2024-12-31"},
+    `
+  example_with(`"layouts": [`, `"layouts": [` + layout)
+    .replace(`{"name": "RF-9"`, model.replace("FACTORY", factory) + `{"name": "RF-9"`)
+    .replace(`"bulletins": [`, `"bulletins": [` + bulletin)
+}
+
+test "the server doesn't start if a factory is spelled two ways" {
+  (slip, usual) = each(("marion", "Marion"), ("RamosArizpe", "Ramos Arizpe"))
+  slipped = with_dryer(slip)
+  scenarios.run(main, autostart: false, files: [("catalog.json", slipped[..])], () => {
+    since = checkpoint()
+    scenarios.start(arguments.map(word => copy word))
+    expect since.exit_codes() == [2]
+    expect since.log_lines().any(line => line.contains(slip) and line.contains(usual))
+  })
+}
+
+test "a factory's name may begin with another's" {
+  with_catalog(with_dryer("Marion 2"), () => {
+    expect all_lines("DR-5 24100001") == ["build DR-5 2024-03-04 2024-03-10 yw Marion 2"]
+  })
+}
+
 test "the server stops at once when it's told to" {
   with_server(() => {
     since = checkpoint()
