@@ -106,3 +106,45 @@ test "a name or a title can't be too long" {
 test "a title can't forge a line of a reply" {
   expect refusal_with("Pump", `Pump\nbulletin certain B9 Fire`) == "at bulletins[1].title"
 }
+
+// Letters with the same number differ only in ASCII case. Spaces, including no-break ones, have 0.
+table Glyph | text: Str | letter: Int {
+  small_m   | "m"       | 1
+  capital_m | "M"       | 1
+  small_e   | "é"       | 2
+  capital_e | "É"       | 3
+  dash      | "-"       | 4
+  space     | " "       | 0
+  no_break  | "\u{a0}"  | 0
+}
+
+fn name_of(glyphs: [Glyph]) -> Text { glyphs.map(glyph => copy glyph.text).join("") }
+
+fn letters_of(glyphs: [Glyph]) -> List<Int> {
+  glyphs.map(glyph => glyph.letter).filter(letter => letter != 0)
+}
+
+test "two factories are refused exactly when only case and spaces tell them apart" {
+  // One takes the place of W2's factory. The other is in the same model or an earlier one.
+  run = `{"factory": "OTHER", "layout": "a", "from": "1990-01-01", "to": "1990-12-31"}, `
+  next = each(`{"factory": "Clyde"`, `{"factory": "Marion", "layout": "b", "from": "2005-01-01"`)
+  source = valid.replace(next, run + next)
+  one: [Glyph] = [each(Glyph.all), :small_m, each(Glyph.all)]
+  for second in Glyph.all {
+    for third in Glyph.all {
+      other: [Glyph] = [:small_m, second, third]
+      reason = refusal(source.replace("Clyde", name_of(one)).replace("OTHER", name_of(other)))
+      if one != other and letters_of(one) == letters_of(other) {
+        expect reason.contains("'{name_of(one)}'") and reason.contains("'{name_of(other)}'")
+      } else {
+        expect reason == ""
+      }
+    }
+  }
+}
+
+test "both spellings are given, even if the slip is a mistake in other ways too" {
+  slip = `"marion", "layout": "b", "from": "2005-01-01"`
+  expect refusal_with(`"Marion", "layout": "b", "from": "2005-01-01"`, slip)
+    == "model W1: its factory 'marion' is also spelled 'Marion'"
+}
