@@ -6,7 +6,7 @@ SPEC.md is a short brief, so these were decided without the owner.
 - **What does a blank stand for?** Exactly one character, in the model or in the serial. A technician who can't tell how many characters are worn away has to ask once for each length.
 - **Which weeks does a week code count?** ISO 8601 weeks, and the year code beside it is the week's year. A maker that counts weeks from January 1, or stamps the calendar year, would need a new kind of field. Entered as `week`, its plates get wrong dates with no warning, and can miss a bulletin: `2401` stamped on December 30, 2024 is read as January 2024.
 - **How does a bulletin say what it covers?** By models, factories, one range of build dates and one range of sequence numbers, all of which have to hold. One with several ranges has to be entered as several bulletins, and each is judged alone.
-- **Should a likely typo in the catalog stop the server?** Two kinds are accepted, and each hides a bulletin with no warning. One is a bulletin whose dates or sequence numbers fit none of its models' production, such as 2061 for 2016. The other is one factory spelled two ways in runs whose layout has no factory code, such as `Marion` and `marion`. Refusing them would also refuse a bulletin that's entered ahead of its run, and two factories with such names.
+- **Should a likely typo in a bulletin stop the server?** One whose dates or sequence numbers fit none of its models' production, such as 2061 for 2016, is accepted with no warning.
 - **Who may ask?** Anyone who can reach the port. The catalog is taken to be public, and replies are neither signed nor encrypted. Nor are addresses checked, so a forger can use up someone else's quota and turns, and heavy plates from 15 addresses at full quota delay those in the same line by a second. From 50, they cost all callers about half of their replies. Checking addresses would cost each phone another round trip.
 
 ## Rules that must always hold
@@ -32,4 +32,5 @@ A *reading* of a plate is an appliance that could be carrying it: a model, a fac
 - A request is answered with `busy` if its wait and its search take over 5 seconds.
 - While 10,000 requests are waiting, no more are read, so others may get no reply.
 - A catalog is refused for an unknown field, a repeated name, a range that ends before it begins, overlapping runs of one model with the same factory and layout, a run whose layout is missing or has no code for its factory, or a bulletin that names an unknown model or a factory that built none of its models. How a layout's fields fit together is only checked once a run uses it.
+- When two factories' names are compared, a no-break space or any other Unicode space counts as a space.
 - Layout names and bulletin ids are one word of up to 64 bytes. Factory names and titles are one line of up to 200.

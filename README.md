@@ -50,7 +50,7 @@ Otherwise the reply is `ERROR ID REASON`, which says nothing about bulletins:
 | `too-short`, `bad-request`, `no-such-page` | The request isn't padded, is malformed, or asks for a page past the last. |
 
 ## The catalog
-The catalog is a JSON file with three lists, and is read once, at the start. [example/catalog.json](example/catalog.json) is a small, made-up one. If it's malformed or contradicts itself, the server says where and exits with 2. A wrong date, number or spelling may go unnoticed. Dates are written as `2006-03-01`, and every range includes both ends.
+The catalog is a JSON file with three lists, and is read once, at the start. [example/catalog.json](example/catalog.json) is a small, made-up one. If it's malformed or contradicts itself, the server says where and exits with 2. That includes two runs whose factories differ only in ASCII letter case or in spaces, such as `Marion` and `marion`. Other slips in a date, a number or a spelling go unnoticed. Dates are written as `2006-03-01`, and every range includes both ends.
 
 - **`layouts`** each have a `name`, and the `fields` of a serial number from left to right.
 - **`models`** each have a `name` and their production `runs`. A run has a `factory`, a `layout`, a `from` date and, unless it's still going, a `to` date.

@@ -2,6 +2,7 @@
 // that looks like one is refused.
 import json { Json }
 import time
+import unicode
 import ./catalog { Bulletin, Catalog, Run }
 import ./days { Span }
 import ./layout_file { LayoutEntry }
@@ -111,6 +112,7 @@ fn catalog_of(contents: Contents) -> Catalog {
   refuse_repeats("layout", contents.layouts.map(layout => copy layout.name))
   refuse_repeats("model", contents.models.map(model => copy model.name))
   refuse_repeats("bulletin", contents.bulletins.map(bulletin => copy bulletin.id))
+  refuse_respellings(contents.models)
 
   var runs = List<Run>(), factories_by_model = Map<Text, List<Text>>()
   for model in contents.models {
@@ -127,6 +129,21 @@ fn refuse_repeats(kind: Str, names: [Text]) {
   for name in names {
     if not seen.add(name) {
       fail Mistake { place: "{kind} {name}", problem: "it's listed twice" }
+    }
+  }
+}
+
+// A bulletin for one spelling of a factory would miss the runs that have the other.
+fn refuse_respellings(models: [ModelEntry]) {
+  var spellings = Map<Text, Text>()
+  for model in models {
+    for run in model.runs {
+      letters = unicode.words(run.factory).join("").lower_ascii()
+      first = spellings.get_or_insert(letters, run.factory)
+      if first != run.factory {
+        problem = "its factory '{run.factory}' is also spelled '{first}'"
+        fail Mistake { place: "model {model.name}", problem }
+      }
     }
   }
 }
