@@ -394,6 +394,36 @@ test "a factory's name may begin with another's" {
   })
 }
 
+// Starts the server at that time, and runs the scenario with what it wrote to standard error.
+fn after_starting(catalog: [u8], timestamp: Str, scenario: fn(List<Text>)) {
+  scenarios.run(main, autostart: false, files: [("catalog.json", catalog)], () => {
+    set_clock(timestamp)
+    since = checkpoint()
+    scenarios.start(arguments.map(word => copy word))
+    expect since.exit_codes() == []
+    scenario(since.log_lines())
+  })
+}
+
+fn warning(id: Str) -> Text { "plates: warning: bulletin {id} covers nothing built so far" }
+
+const noon = "2027-01-09T12:00:00Z"
+
+test "the example starts with no warning" {
+  after_starting(example, noon, logged => { expect logged == [] })
+}
+
+test "a bulletin that covers nothing gets a warning, and the server goes on" {
+  in_2061 = example_with("2016-", "2061-")
+
+  // The layout of 2016 has four digits, and the one with five ended in 2012.
+  too_wide = example_with("1600", "16000").replace("2499", "24990")
+  after_starting(each(in_2061, too_wide), noon, logged => {
+    expect logged == [warning("SB-318")]
+    expect all_lines("DW-77 C6122000") == ["build DW-77 2016-03-21 2016-03-27 weekly Clyde"]
+  })
+}
+
 test "the server stops at once when it's told to" {
   with_server(() => {
     since = checkpoint()
