@@ -1,8 +1,12 @@
 // These tests run the real main on a simulated network and clock.
 import crc
+import json
+import random
 import tasks
 import time
 import server/scenarios { checkpoint, move_clock, send_sigterm, udp_connect_to, wait, write_bytes }
+import ./makers
+import ./replies
 
 with scenarios
 
@@ -422,6 +426,25 @@ test "a bulletin that covers nothing gets a warning, and the server goes on" {
     expect logged == [warning("SB-318")]
     expect all_lines("DW-77 C6122000") == ["build DW-77 2016-03-21 2016-03-27 weekly Clyde"]
   })
+}
+
+test "the warnings are for exactly the bulletins that no appliance needs, for any maker" {
+  var rng = random.new(u64(each(0..100)))
+  maker = makers.random_maker(edit rng)
+  time_of_day = makers.pick(edit rng, ["00:00:01", "23:59:58"])
+  after_starting(
+    maker.catalog_json(),
+    "{makers.calendar[maker.today].text()}T{time_of_day}Z",
+    logged => {
+      expect logged == replies.bulletins_covering_nothing(maker).map(id => warning(id))
+    },
+  )
+}
+
+test "a warning has the bulletin's id as it's written" {
+  id = each(`SB#318`, `"SB\318"`, "B".repeat(64))
+  catalog = example_with("2016-", "2061-").replace(`"SB-318"`, json.encode(copy id))
+  after_starting(catalog, noon, logged => { expect logged == [warning(id)] })
 }
 
 test "the server stops at once when it's told to" {

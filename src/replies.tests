@@ -62,6 +62,13 @@ fn Model.bulletin_lines(self, readings: [Appliance]) -> Text {
   certain + possible
 }
 
+pub fn bulletins_covering_nothing(maker: Maker) -> List<Text> {
+  model = model_of(maker)
+  built = model.appliances.filter(it => it.day <= maker.today)
+  idle = maker.bulletins.filter(bulletin => not built.any(it => model.applies(bulletin, it)))
+  idle.map(bulletin => copy bulletin.id)
+}
+
 fn Model.build_lines(self, readings: [Appliance]) -> Text {
   builds = Set.of(readings.map(reading => (reading.run, reading.day)))
   var lines = ""
