@@ -6,7 +6,6 @@ SPEC.md is a short brief, so these were decided without the owner.
 - **What does a blank stand for?** Exactly one character, in the model or in the serial. A technician who can't tell how many characters are worn away has to ask once for each length.
 - **Which weeks does a week code count?** ISO 8601 weeks, and the year code beside it is the week's year. A maker that counts weeks from January 1, or stamps the calendar year, would need a new kind of field. Entered as `week`, its plates get wrong dates with no warning, and can miss a bulletin: `2401` stamped on December 30, 2024 is read as January 2024.
 - **How does a bulletin say what it covers?** By models, factories, one range of build dates and one range of sequence numbers, all of which have to hold. One with several ranges has to be entered as several bulletins, and each is judged alone.
-- **Should a likely typo in a bulletin stop the server?** One whose dates or sequence numbers fit none of its models' production, such as 2061 for 2016, is accepted with no warning.
 - **Who may ask?** Anyone who can reach the port. The catalog is taken to be public, and replies are neither signed nor encrypted. Nor are addresses checked, so a forger can use up someone else's quota and turns, and heavy plates from 15 addresses at full quota delay those in the same line by a second. From 50, they cost all callers about half of their replies. Checking addresses would cost each phone another round trip.
 
 ## Rules that must always hold
@@ -20,6 +19,7 @@ A *reading* of a plate is an appliance that could be carrying it: a model, a fac
 6. I never mistake part of an answer, or a plate that fits nothing, for "no bulletins".
 7. Nobody can use the server to flood someone else: a reply is at most three times the size of its request.
 8. However many heavy plates another address sends, my plate waits for at most one of them in its line.
+9. If a bulletin can reach no appliance built so far, I'm told when the server starts, and I'm never told so of one that can.
 
 ## Other rules
 - Today is the server's date in UTC. Nothing was built after it, even in a run whose `to` date is later.

@@ -50,7 +50,13 @@ Otherwise the reply is `ERROR ID REASON`, which says nothing about bulletins:
 | `too-short`, `bad-request`, `no-such-page` | The request isn't padded, is malformed, or asks for a page past the last. |
 
 ## The catalog
-The catalog is a JSON file with three lists, and is read once, at the start. [example/catalog.json](example/catalog.json) is a small, made-up one. If it's malformed or contradicts itself, the server says where and exits with 2. That includes two runs whose factories differ only in ASCII letter case or in spaces, such as `Marion` and `marion`. Other slips in a date, a number or a spelling go unnoticed. Dates are written as `2006-03-01`, and every range includes both ends.
+The catalog is a JSON file with three lists, and is read once, at the start. [example/catalog.json](example/catalog.json) is a small, made-up one. If it's malformed or contradicts itself, the server says where and exits with 2. That includes two runs whose factories differ only in ASCII letter case or in spaces, such as `Marion` and `marion`. Dates are written as `2006-03-01`, and every range includes both ends.
+
+A bulletin may be entered ahead of its run, so one that covers nothing only gets a warning. It covers nothing if it applies to no appliance that the runs could have built up to the day of the start, with a sequence number that the layout has room for. Before it listens, the server writes a line to standard error for each, in the catalog's order:
+
+    plates: warning: bulletin SB-318 covers nothing built so far
+
+Other slips go unnoticed, and can hide a bulletin: a wrong date or number that still covers something, say, or `Marrion` for `Marion`.
 
 - **`layouts`** each have a `name`, and the `fields` of a serial number from left to right.
 - **`models`** each have a `name` and their production `runs`. A run has a `factory`, a `layout`, a `from` date and, unless it's still going, a `to` date.
@@ -92,6 +98,7 @@ A *reading* is a production run, a day and a sequence number that agree with eve
 
 - No run or bulletin is lost, changed or made up.
 - On every day, a layout stamps what its fields say. That includes ISO weeks and the day of the year, which are worked out from the standard library's year, month and day.
+- The bulletins that are found to cover nothing are exactly those that do, in order. None of them is in any plate's answer on that day.
 
 **These are only tested:**
 
@@ -99,13 +106,13 @@ A *reading* is a production run, a day and a sequence number that agree with eve
 - Which datagrams are accepted as requests, and how an error's reason is spelled.
 - The order of a reply's lines, that none is repeated, that neighboring days are joined into one range, and that a page ends with a whole line.
 - That one address's heavy plates don't hold up another's, that a search is only given up when time runs out, and how many datagrams a quota allows. No test sends from a real IPv6 address.
-- Starting and stopping, and that the catalog that's served is the one in the file.
+- Starting and stopping, that the warnings are written, and for the day of the start, and that the catalog that's served is the one in the file.
 
 The tests also compare whole replies with a slow model, which stamps the plate of every appliance in random catalogs with every kind of field.
 
 That each line fits in a page is checked on every reply. The catalog's limits on names and titles are what keep it so, and they're tested.
 
 ## The code
-In src/, `main` runs the socket, `protocol` reads and writes datagrams, and `turns` shares out the helper threads. `answer` puts together the work of `decode`, `bulletins` and `blanks`. `catalog_file` and `layout_file` read the catalog.
+In src/, `main` runs the socket, `protocol` reads and writes datagrams, and `turns` shares out the helper threads. `answer` puts together the work of `decode`, `bulletins` and `blanks`. `catalog_file` and `layout_file` read the catalog, and `coverage` finds the bulletins to warn of.
 
 Three modules only define the terms of the claims: `readings` for an answer, `statements` for a reply's lines and `stamps` for a layout's fields. The slow models are in answer.tests and replies.tests, and makers.tests makes the random catalogs.

@@ -7,12 +7,14 @@ import cli
 import io
 import net
 import serving
+import system
 import tasks
 import time
 import server/rate
 import ./answer
 import ./catalog { Catalog }
 import ./catalog_file
+import ./coverage
 import ./protocol
 import ./turns
 
@@ -128,12 +130,22 @@ fn serve(socket: net.Socket, catalog: Catalog) -> Bool {
   tasks.is_canceled()
 }
 
+// Such a bulletin may be a slip, or it may have been entered ahead of its run.
+fn warn_of_idle_bulletins(catalog: Catalog) {
+  today = time.date(Clock.now()).day_number()
+  for id in coverage.ids_covering_nothing(catalog, today) {
+    Log.line("plates: warning: bulletin {system.unquoted_line(id)} covers nothing built so far")
+  }
+}
+
 // The exit code is 2 for a bad option or catalog, and 1 for any other failure.
 fn main() -> u8 {
   options = cli.read<Options>("plates") catch e { return cli.report(e) }
   catalog = catalog_file.parse(io.read(options.catalog.path())) catch e {
     return io.report(2, "plates: can't use {options.catalog}: {e}")
   }
+
+  warn_of_idle_bulletins(catalog)
 
   _serving = serving.begin()
   socket = net.listen_udp(options.listen.host, options.listen.port) catch e {

@@ -441,6 +441,16 @@ test "the warnings are for exactly the bulletins that no appliance needs, for an
   )
 }
 
+test "the warnings come before the server listens" {
+  late = example_with("2016-", "2061-")
+  files: List<(Str, [u8])> = [("catalog.json", example), ("late.json", late)]
+  scenarios.run(main, settings: arguments, files: files, () => {
+    // The first server has this port.
+    second = scenarios.run_command("--listen 0.0.0.0:8090 --catalog late.json")
+    expect second.exit_code == 1 and second.stderr.starts_with("{warning("SB-318")}\n")
+  })
+}
+
 test "a warning has the bulletin's id as it's written" {
   id = each(`SB#318`, `"SB\318"`, "B".repeat(64))
   catalog = example_with("2016-", "2061-").replace(`"SB-318"`, json.encode(copy id))

@@ -89,7 +89,7 @@ proof fn splits_where_it_can_lose(range: Range, pattern: [u8], at: Int) {
   }
 }
 
-proof fn spelled_numbers_are_small(pattern: [u8], number: Int) {
+pub proof fn spelled_numbers_are_small(pattern: [u8], number: Int) {
   require spells(pattern, number)
   claim 0 <= number < 10.power(pattern.size)
 

@@ -1,0 +1,104 @@
+// Finds the bulletins that can't reach any appliance that has been built so far.
+import ./catalog { Bulletin, Catalog, Run }
+import ./days { Day }
+import ./plate { Plate }
+import ./readings { applies, is_reading, some_reading_needs }
+import ./sequence
+
+// It applies to an appliance that the run could have built by today, and numbered with its layout.
+spec fn reaches(bulletin: Bulletin, run: Run, today: Day) -> Bool {
+  any day: Day {
+    any number: Int {
+      run.span.first <= day <= min(run.span.last, today)
+        and 0 <= number < 10.power(run.layout.sequence_end - run.layout.sequence_start)
+        and applies(bulletin, run, day, number)
+    }
+  }
+}
+
+spec fn covers_nothing(bulletin: Bulletin, runs: [Run], today: Day) -> Bool {
+  every run in runs { not reaches(bulletin, run, today) }
+}
+
+// Returns their ids, in the catalog's order.
+pub fn ids_covering_nothing(catalog: Catalog, today: Day) -> List<Text> {
+  claim result
+    == catalog.bulletins
+      .filter(bulletin => covers_nothing(bulletin, catalog.runs, today))
+      .map(bulletin => bulletin.id)
+
+  // Trying every bulletin on every run would take seconds.
+  by_model = runs_by_model(catalog.runs)
+  var ids = List<Text>()
+  for at, bulletin in catalog.bulletins {
+    invariant ids
+      == catalog.bulletins[..at]
+        .filter(done => covers_nothing(done, catalog.runs, today))
+        .map(done => done.id)
+
+    covers_some = bulletin.models.any(model => {
+      by_model.get(model) is some(runs) and runs.any(run => covers_part_of(bulletin, run, today))
+    })
+
+    prove covers_some == not covers_nothing(bulletin, catalog.runs, today)
+    if not covers_some { ids.push(bulletin.id) }
+  }
+
+  ids
+}
+
+fn runs_by_model(runs: [Run]) -> Map<Text, List<read Run>> {
+  claim every model, own in result {
+    every run in own { runs.has(run) and run.model == model }
+  }
+
+  claim every run in runs {
+    result.get(run.model) is some(own) and any listed in own { listed == run }
+  }
+
+  var by_model = Map<Text, List<read Run>>()
+  for run in runs { by_model.get_or_insert(run.model, []).push(run) }
+  by_model
+}
+
+// The run is known to be of one of the bulletin's models, which may be a long list.
+fn covers_part_of(bulletin: Bulletin, run: Run, today: Day) -> Bool {
+  claim if bulletin.models.has(run.model) { result == reaches(bulletin, run, today) }
+
+  first_day = max(run.span.first, bulletin.built.first)
+  prove if bulletin.models.has(run.model)
+      and (bulletin.factories.is_empty() or bulletin.factories.has(run.factory))
+      and first_day <= bulletin.built.last {
+    applies(bulletin, run, first_day, bulletin.numbers.first)
+  }
+
+  first_day <= min(min(run.span.last, bulletin.built.last), today)
+    and bulletin.numbers.first < 10.pow(run.layout.sequence_end - run.layout.sequence_start)
+    and (bulletin.factories.is_empty() or bulletin.factories.has(run.factory))
+}
+
+// A bulletin that any plate's reply would list is never said to cover nothing.
+pub proof fn listed_bulletins_cover_something(
+  bulletin: Bulletin,
+  runs: [Run],
+  worn: Plate,
+  today: Day,
+) {
+  require some_reading_needs(bulletin, runs, worn, today)
+  claim not covers_nothing(bulletin, runs, today)
+
+  prove every run in runs {
+    every day: Day {
+      every number: Int {
+        if is_reading(worn, today, run, day, number) and applies(bulletin, run, day, number) {
+          reaches(bulletin, run, today)
+        }
+      }
+    }
+  } by {
+    sequence.spelled_numbers_are_small(
+      worn.serial[run.layout.sequence_start..run.layout.sequence_end],
+      number,
+    )
+  }
+}
