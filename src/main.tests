@@ -381,6 +381,26 @@ fn with_dryer(factory: Str = "Marion") -> List<u8> {
     .replace(`"bulletins": [`, `"bulletins": [` + bulletin)
 }
 
+test "a maker may stamp the calendar year beside a week" {
+  catalog = with_dryer().replace(`"name": "yw",`, `"name": "yw", "calendar_year": true,`)
+  with_catalog(catalog, () => {
+    expect all_lines("DR-5 21530001") == ["build DR-5 2021-01-01 2021-01-03 yw Marion"]
+    expect all_lines("DR-5 24010001") == [
+      "bulletin possible SB-2 Belt",
+      "build DR-5 2024-01-01 2024-01-07 yw Marion",
+      "build DR-5 2024-12-30 2024-12-31 yw Marion",
+    ]
+  })
+}
+
+test "otherwise the year beside a week is the week's own" {
+  member = each("", `"calendar_year": false,`)
+  with_catalog(with_dryer().replace(`"name": "yw",`, `"name": "yw", ` + member), () => {
+    expect ask("DECODE 1 DR-5 21530001") == "ERROR 1 no-reading\n"
+    expect all_lines("DR-5 24010001") == ["build DR-5 2024-01-01 2024-01-07 yw Marion"]
+  })
+}
+
 test "the server doesn't start if a factory is spelled two ways" {
   (slip, usual) = each(("marion", "Marion"), ("RamosArizpe", "Ramos Arizpe"))
   slipped = with_dryer(slip)
