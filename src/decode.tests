@@ -1,10 +1,11 @@
 import time
 import ./catalog_file
+import ./makers
 
 // Returns the build dates of a model that has been made since 1990, as of January 9, 2027. Its
 // serial number is `fields` and then one more digit.
-fn dates(fields: Str, code: Str) -> List<Text> {
-  layout = `{"name": "a", "fields": [FIELDS, {"type": "sequence", "width": 1}]}`
+fn dates(fields: Str, code: Str, members: Str = "") -> List<Text> {
+  layout = `{"name": "a", ` + members + `"fields": [FIELDS, {"type": "sequence", "width": 1}]}`
   model = `{"name": "W", "runs": [{"factory": "F", "layout": "a", "from": "1990-01-01"}]}`
   source = `{"layouts": [`
     + layout.replace("FIELDS", fields)
@@ -37,6 +38,21 @@ test "a year beside a week is the week's year" {
   expect dates(fields, "2501") == ["2024-12-30 2025-01-05"]
   expect dates(fields, "2053") == ["2020-12-28 2021-01-03"]
   expect dates(fields, each("2153", "2100", "2154")) == []
+}
+
+test "the real build date is listed around every New Year, whichever year is beside the week" {
+  is_calendar_year = each(false, true)
+  fields = each(
+    two_digit_year,
+    `{"type": "year", "start": 2000, "codes": "00 01 02 03 04 05 06 07 08 09"}`,
+  )
+  years_per_cycle = if fields == two_digit_year { 100 } else { 10 }
+  for date in makers.calendar.filter(date => not (7 < date.day_of_year < 359)) {
+    year = if is_calendar_year { date.year } else { date.week_year }
+    code = "{(year % years_per_cycle).zero_pad(2)}{date.week.zero_pad(2)}"
+    spans = dates(fields + `, {"type": "week"}`, code, `"calendar_year": ` + "{is_calendar_year}, ")
+    expect spans.any(span => span[..10] <= date.text() <= span[11..])
+  }
 }
 
 test "a day has to be in the calendar" {

@@ -11,7 +11,7 @@ import ./stamps {
   code_for, date_code, digit_of, exactly, is_layout_of, stamp, standing, year_unit_of,
 }
 
-pub data LayoutEntry { name: Name, fields: List<Field> }
+pub data LayoutEntry { name: Name, fields: List<Field>, calendar_year: Bool = false }
 
 pub type Field =
   | text(FixedText)
@@ -70,7 +70,7 @@ pub fn LayoutEntry.at_factory(self, factory: Str) -> Layout fails Mistake {
   for at, field in @fields {
     invariant every day: Day {
       standing(slots, day)
-        == @fields[..at].flat_map(done => stamp(done, factory, year_unit_of(@fields), day))
+        == @fields[..at].flat_map(done => stamp(done, factory, year_unit_of(self), day))
     }
 
     slots.append(@slots_of(field, factory, year_unit))

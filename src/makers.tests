@@ -48,7 +48,7 @@ pub type Kind =
 // If a date field has no codes, it's a number.
 pub data Field { kind: Kind, width: Int, codes: List<Text> = [], start: Int = 0 }
 
-pub data Layout { name: Text, fields: List<Field> }
+pub data Layout { name: Text, fields: List<Field>, calendar_year: Bool? }
 
 // `factory` is a position in `factories`, and `layout` is one in the maker's layouts.
 pub data Run { model: Text, factory: Int, layout: Int, from: Int, to: Int? }
@@ -120,7 +120,8 @@ fn random_layout(edit rng: Rng, name: Str, chars: [u8]) -> Layout {
   room = 7 - fields.sum(field => field.width)
   if room > 0 and rng.below(4) > 0 { fields.push(Field { kind: :other, width: room }) }
   rng.shuffle(edit fields)
-  Layout { name, fields }
+  calendar_year = if rng.below(3) == 0 { none } else { some(rng.below(4) > 0) }
+  Layout { name, fields, calendar_year }
 }
 
 // Runs and bulletins cluster around the ends of years, and around leap days.
@@ -181,7 +182,8 @@ pub fn Layout.sequence_count(self) -> Int {
 }
 
 pub fn Layout.stamp(self, factory: Int, date: Date, number: Int) -> Text {
-  year = if @fields.any(field => field.kind is :week) { date.week_year } else { date.year }
+  is_by_week = @fields.any(field => field.kind is :week) and @calendar_year != true
+  year = if is_by_week { date.week_year } else { date.year }
   parts = @fields.map(field => match field.kind {
     :sequence => number.zero_pad(field.width)
     :text => copy field.codes[0]
@@ -230,7 +232,11 @@ fn Field.json(self) -> Text {
 }
 
 fn Layout.json(self) -> Text {
-  object_json([("name", quoted(@name)), ("fields", list_json(@fields.map(field => field.json())))])
+  object_json([
+    ("name", quoted(@name)),
+    ("fields", list_json(@fields.map(field => field.json()))),
+    ("calendar_year", @calendar_year.map(flag => "{flag}")),
+  ])
 }
 
 fn Maker.model_json(self, model: Str) -> Text {

@@ -11,7 +11,7 @@ pub spec fn is_layout_of(layout: Layout, entry: LayoutEntry, factory: Str) -> Bo
   layout.name == entry.name
     and every day: Day {
       standing(layout.slots, day)
-        == entry.fields.flat_map(field => stamp(field, factory, year_unit_of(entry.fields), day))
+        == entry.fields.flat_map(field => stamp(field, factory, year_unit_of(entry), day))
     }
     and every at, slot in layout.slots {
       (slot is :digit) == (layout.sequence_start <= at < layout.sequence_end)
@@ -56,9 +56,10 @@ pub spec fn digit_of(year: Int, place: Int) -> u8 {
   u8('0' + year.floor_div(unit).floor_mod(10))
 }
 
-// A year beside a week is the week's year.
-pub spec fn year_unit_of(fields: [Field]) -> Unit {
-  if any field in fields { field is :week(_) } { :week_year } else { :year }
+// A year beside a week is the week's year, unless the layout says that it's the calendar's.
+pub spec fn year_unit_of(entry: LayoutEntry) -> Unit {
+  if entry.calendar_year { return :year }
+  if any field in entry.fields { field is :week(_) } { :week_year } else { :year }
 }
 
 pub spec fn standing(slots: [Slot], day: Day) -> [Slot] { slots.map(slot => slot.on(day)) }
