@@ -4,7 +4,6 @@
 SPEC.md is a short brief, so these were decided without the owner.
 
 - **What does a blank stand for?** Exactly one character, in the model or in the serial. A technician who can't tell how many characters are worn away has to ask once for each length.
-- **Which weeks does a week code count?** ISO 8601 weeks, and the year code beside it is the week's year. A maker that counts weeks from January 1, or stamps the calendar year, would need a new kind of field. Entered as `week`, its plates get wrong dates with no warning, and can miss a bulletin: `2401` stamped on December 30, 2024 is read as January 2024.
 - **How does a bulletin say what it covers?** By models, factories, one range of build dates and one range of sequence numbers, all of which have to hold. One with several ranges has to be entered as several bulletins, and each is judged alone.
 - **Who may ask?** Anyone who can reach the port. The catalog is taken to be public, and replies are neither signed nor encrypted. Nor are addresses checked, so a forger can use up someone else's quota and turns, and heavy plates from 15 addresses at full quota delay those in the same line by a second. From 50, they cost all callers about half of their replies. Checking addresses would cost each phone another round trip.
 
@@ -14,7 +13,7 @@ A *reading* of a plate is an appliance that could be carrying it: a model, a fac
 1. A bulletin is marked certain only if it applies under every remaining reading of the plate.
 2. Build dates always fall within the model's production years.
 3. Supplying a missing character never adds a new possibility.
-4. My appliance's real build date is never left out, and nor is a bulletin that applies to it.
+4. My appliance's real build date is never left out, whichever year its maker stamps beside the week, and nor is a bulletin that applies to it.
 5. Once I've read every blank that a reply names, reading the others can't change the answer. I'm only sent back to a blank that could change it, by itself or with others.
 6. I never mistake part of an answer, or a plate that fits nothing, for "no bulletins".
 7. Nobody can use the server to flood someone else: a reply is at most three times the size of its request.

@@ -58,7 +58,7 @@ A bulletin may be entered ahead of its run, so one that covers nothing only gets
 
 Other slips go unnoticed, and can hide a bulletin: a wrong date or number that still covers something, say, or `Marrion` for `Marion`.
 
-- **`layouts`** each have a `name`, and the `fields` of a serial number from left to right.
+- **`layouts`** each have a `name`, and the `fields` of a serial number from left to right. One may also have `"calendar_year": true`, as described below.
 - **`models`** each have a `name` and their production `runs`. A run has a `factory`, a `layout`, a `from` date and, unless it's still going, a `to` date.
 - **`bulletins`** each have an `id`, a `title` and `models`. They may be narrowed by `factories`, `built_from`, `built_to`, `sequence_from` and `sequence_to`.
 
@@ -67,10 +67,12 @@ Other slips go unnoticed, and can hide a bulletin: a wrong date or number that s
 | `factory` | `codes`, from each factory's name to its code |
 | `year` | `codes`, such as `"A B C"`, and `start`, a year that has the first code. They repeat before and after it. |
 | `year_digits` | `width`, for the year's last 1 to 4 digits |
-| `month`, `week`, `day`, `day_of_year` | None for a number with leading zeros, or else 12, 53, 31 or 366 `codes`. Weeks are ISO weeks, and can't be combined with the other three. |
+| `month`, `week`, `day`, `day_of_year` | None for a number with leading zeros, or else 12, 53, 31 or 366 `codes`. A week can't be combined with the other three. |
 | `sequence` | `width`, up to 15 digits. Every layout has exactly one. |
 | `text` | `text`, which is always the same |
 | `other` | `width`, for characters that could be anything |
+
+`week` is only for ISO 8601 weeks, so a maker that counts its weeks from January 1 can't be entered with it. The year beside a week is the week's own, which is the year of its Thursday, so December 30, 2024 is `2501`. With `"calendar_year": true` the layout's year fields show the build day's calendar year, and that day is `2401`. In a layout with no week, they always do.
 
 With 20,000 models, a plate with a legible model takes about 2 ms, and one that fits 100 models up to 0.2 s.
 
@@ -97,7 +99,7 @@ A *reading* is a production run, a day and a sequence number that agree with eve
 **The catalog.** Once its JSON has been decoded, it's proved of any catalog that's accepted that:
 
 - No run or bulletin is lost, changed or made up.
-- On every day, a layout stamps what its fields say. That includes ISO weeks and the day of the year, which are worked out from the standard library's year, month and day.
+- On every day, a layout stamps what its fields say. That includes ISO weeks, the year beside them and the day of the year, which are worked out from the standard library's year, month and day.
 - The bulletins that are found to cover nothing are exactly those that do, in order. None of them is in any plate's answer on that day.
 
 **These are only tested:**

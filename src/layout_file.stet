@@ -65,7 +65,7 @@ pub fn LayoutEntry.at_factory(self, factory: Str) -> Layout fails Mistake {
     fail @mistake("it needs exactly one sequence")
   }
 
-  year_unit: Unit = if has_week { :week_year } else { :year }
+  year_unit: Unit = if has_week and not @calendar_year { :week_year } else { :year }
   var slots = List<Slot>()
   for at, field in @fields {
     invariant every day: Day {
