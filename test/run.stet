@@ -116,24 +116,24 @@ fn count_waiting_replies(socket: net.Socket) -> Int {
   count
 }
 
-// One address sends many heavy plates, within its quota, and then another sends a light one. Its
-// answer has to overtake all but a few, however fast the machine is.
-fn overtake_a_flood(port: net.Port, flooder: Host, heavy: Str, light: Str) {
+// One phone sends many heavy plates, within its quota, and then another sends a light one. Its
+// answer has to overtake all but a few, however fast the machine is. Returns that answer.
+fn overtake_a_flood(port: net.Port, flooder: Host, heavy: Str, asker: Host, light: Str) -> Text {
   flood = socket_at(flooder)
   for _ in 0..100 { send_to(port, flood, heavy) }
 
-  reply = ask(port, light)
+  phone = socket_at(asker)
+  send_to(port, phone, light)
+  reply = next_reply(phone, light)
   if not reply.starts_with("PLATE ") { panic("behind a flood of {heavy}, {light} got {reply}") }
   ahead = count_waiting_replies(flood)
   if ahead > 5 { panic("{light} waited for {ahead} replies to {heavy}") }
+  reply
 }
 
-fn main() {
+fn start_server(port: net.Port, catalog: [u8]) -> exec.Child {
   program = Env.get("PROGRAM") else panic("PROGRAM isn't set")
-  port = settings.port("PORT") else panic("PORT isn't set")
-  models = "{repeated(model)}, {ancient_model}"
-  lists = `"layouts": [` + layouts + `], "models": [` + models + `], "bulletins": [`
-  io.save("catalog.json", "\{{lists}{repeated(bulletin)}]}")
+  io.save("catalog.json", catalog)
 
   // A low limit on open files mustn't shrink the room for requests that are waiting.
   script = `ulimit -n 128 && exec "$0" --listen "$1" --catalog catalog.json`
@@ -141,6 +141,17 @@ fn main() {
   :started(server) = exec.start(command, exec.Start { output: :pipe, error: :inherit })
     else panic("the server didn't start")
   if Exec.stream(server, :output)?.next() is none { panic("the server didn't start") }
+  server
+}
+
+fn stop_server(take server: exec.Child) {
+  if exec.stop(server, :term, 10s) is not :exited(0) { panic("the server didn't stop cleanly") }
+}
+
+fn try_large_catalog(port: net.Port) {
+  models = "{repeated(model)}, {ancient_model}"
+  lists = `"layouts": [` + layouts + `], "models": [` + models + `], "bulletins": [`
+  server = start_server(port, "\{{lists}{repeated(bulletin)}]}")
 
   _ = tasks.map_index(100, phone => {
     name = "M{phone.zero_pad(2)}007"
@@ -159,8 +170,45 @@ fn main() {
   run_out_of_time(server, port)
 
   serial = "N512".pad_end(64, '0')
-  overtake_a_flood(port, "127.0.0.2", "DECODE f OLD {unreadable}", "DECODE g M42007 {serial}")
-  overtake_a_flood(port, "127.0.0.3", "DECODE h M42??? {unreadable}", "DECODE i M4200? {serial}")
+  vague = "DECODE h M42??? {unreadable}"
+  _ = overtake_a_flood(
+    port,
+    "127.0.0.2",
+    "DECODE f OLD {unreadable}",
+    "127.0.0.1",
+    "DECODE g M42007 {serial}",
+  )
+  _ = overtake_a_flood(port, "127.0.0.3", vague, "127.0.0.1", "DECODE i M4200? {serial}")
+  _ = overtake_a_flood(port, "127.0.0.4", vague, "127.0.0.4", "DECODE j ?42007 {serial}")
+  stop_server(server)
+}
 
-  if exec.stop(server, :term, 10s) is not :exited(0) { panic("the server didn't stop cleanly") }
+const example: [u8] = embed "../example/catalog.json"
+
+// Phones share a carrier's address, so the flood and the plate that fits one model come from one.
+fn try_shared_address(port: net.Port) {
+  layout = `
+    {"name": "ordinal", "fields": [
+      {"type": "year_digits", "width": 1}, {"type": "day_of_year"}, {"type": "sequence", "width": 6}
+    ]},
+    `
+  z_model = `
+    {"name": "NAME", "runs": [{"factory": "Marion", "layout": "ordinal", "from": "1980-01-01"}]},
+    `
+  z_models = List.filled_by(200, n => z_model.replace("NAME", "Z{n.zero_pad(3)}")).join("")
+  catalog = example
+    .replace(`"layouts": [`, `"layouts": [` + layout)
+    .replace(`{"name": "RF-9"`, z_models + `{"name": "RF-9"`)
+  server = start_server(port, catalog)
+
+  (heavy, light) = ("DECODE k Z??? ???1??????", "DECODE l WM-41? MFC01234")
+  reply = overtake_a_flood(port, "127.0.0.1", heavy, "127.0.0.1", light)
+  if reply != ask(port, "DECODE l WM-410 MFC01234") { panic("{light} got {reply}") }
+  stop_server(server)
+}
+
+fn main() {
+  port = settings.port("PORT") else panic("PORT isn't set")
+  try_shared_address(port)
+  try_large_catalog(port)
 }
