@@ -101,6 +101,11 @@ fn look_up_in_turn(catalog: Catalog, subscriber: Str, id: Str, request: Request,
     if fails reason and reason is not :busy { look_up(catalog, id, request, today) fails reason }
   }
 
+  // A plate that fits one model is never searched in the same line as those that fit several.
+  claim before turns.compute<Text>(_, line, _) {
+    (line is :several_models) == (models_fitting(catalog.runs, request.worn.model) > 1)
+  }
+
   line: turns.Line = if request.worn.model.has(plate.blank) { :worn_model } else { :legible_model }
   turns.compute(subscriber, line, () => look_up(catalog, id, request, today)) else fail :busy
 }

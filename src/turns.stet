@@ -4,7 +4,7 @@ import tasks
 import server/slots
 
 // A plate with a blank in its model can be hundreds of times the work, so those wait apart.
-pub type Line = legible_model | worn_model
+pub type Line = legible_model | worn_model | several_models
 
 // This includes the wait for a turn.
 const time_limit = 5s

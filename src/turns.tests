@@ -1,5 +1,7 @@
 // Work takes no time in a test, so these jobs sleep in their turns.
 import sim
+import ./catalog_file
+import ./protocol
 
 const job_time = 100ms
 
@@ -50,4 +52,39 @@ test "a subscriber's jobs all get their turns, until time runs out" {
 
   expect turns == List.filled_by(60, n => n <= 50)
   expect run("carrier", :worn_model)
+}
+
+const example: [u8] = embed "../example/catalog.json"
+
+// Returns the reply, and how long it took, for a plate that arrives just after `others` start.
+fn ask_behind(others: fn(), subscriber: Str, model: Str) -> (Text, Duration) {
+  sim.set_max_delay(0ms)
+  catalog = catalog_file.parse(example)
+  request = "DECODE 1 {model} MFC01234".pad_end(400)
+  (_, outcome) = tasks.all(others, () => {
+    _ = tasks.sleep(1ms)
+    start = Clock.monotonic()
+    reply = protocol.reply_to(catalog, subscriber, request, 20_000) else panic("no reply")
+    (reply, Clock.monotonic() - start)
+  })
+
+  outcome
+}
+
+// Of the example's models, only WM-420 is as long as WM-410, and it differs in one character.
+test "only a plate that fits several models waits for others that do" (
+  rivals: List<Subscriber>,
+  blanks: [Bool; 6],
+) {
+  model = List.filled_by(6, at => if blanks[at] { u8('?') } else { "WM-410"[at] }).utf8_lossy()
+  backlog: List<Subscriber> = [0] + rivals
+  (reply, waited) = ask_behind(() => {
+    _ = tasks.map(backlog, rival => run("{rival}", :several_models))
+  }, "0", model)
+
+  if blanks[4] {
+    expect waited > 0s
+  } else {
+    expect waited == 0s and reply.starts_with("PLATE 1 1/1 ")
+  }
 }
