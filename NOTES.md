@@ -19,6 +19,7 @@ A *reading* of a plate is an appliance that could be carrying it: a model, a fac
 7. Nobody can use the server to flood someone else: a reply is at most three times the size of its request.
 8. However many heavy plates another address sends, my plate waits for at most one of them in its line.
 9. If a bulletin can reach no appliance built so far, I'm told when the server starts, and I'm never told so of one that can.
+10. A plate that fits one model, with or without blanks, never waits for the searches of plates that fit several, even from its own address.
 
 ## Other rules
 - Today is the server's date in UTC. Nothing was built after it, even in a run whose `to` date is later.
@@ -27,8 +28,8 @@ A *reading* of a plate is an appliance that could be carrying it: a model, a fac
 - Bulletins of each kind are listed in the catalog's order.
 - A datagram gets no reply if it's over 1,200 bytes, or doesn't begin with `DECODE` and a valid id.
 - Each IPv4 address or IPv6 /64 may send 200 datagrams at once, and 100 a second after that. The rest get no reply.
-- Searches take turns, in one line for legible models and another for models with a blank. Each IPv4 address or IPv6 /64 has one place in each line, so its own searches there run one after another.
-- A request is answered with `busy` if its wait and its search take over 5 seconds.
+- Searches take turns, in three lines: for legible models, for models with a blank that fit at most one, and for those that fit several. Only the model's name decides which, and not the serial number. A model with a blank first takes a short turn in a fourth line, to see how many it fits. Each IPv4 address or IPv6 /64 has one place in each line, so its own searches there run one after another.
+- A request is answered with `busy` if its waits and its search take over 5 seconds in all. So a plate that fits one model can still be `busy`, behind others that do.
 - While 10,000 requests are waiting, no more are read, so others may get no reply.
 - A catalog is refused for an unknown field, a repeated name, a range that ends before it begins, overlapping runs of one model with the same factory and layout, a run whose layout is missing or has no code for its factory, or a bulletin that names an unknown model or a factory that built none of its models. How a layout's fields fit together is only checked once a run uses it.
 - When two factories' names are compared, a no-break space or any other Unicode space counts as a space.

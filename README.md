@@ -74,7 +74,7 @@ Other slips go unnoticed, and can hide a bulletin: a wrong date or number that s
 
 `week` is only for ISO 8601 weeks, so a maker that counts its weeks from January 1 can't be entered with it. The year beside a week is the week's own, which is the year of its Thursday, so December 30, 2024 is `2501`. With `"calendar_year": true` the layout's year fields show the build day's calendar year, and that day is `2401`. In a layout with no week, they always do.
 
-With 20,000 models, a plate with a legible model takes about 2 ms, and one that fits 100 models up to 0.2 s.
+With 20,000 models, a plate with a legible model takes about 2 ms, and one that fits 100 models up to 0.2 s. A plate that fits one model never waits for the searches of those that fit several, even from its own address.
 
 ## What's proved, and what's tested
 A *reading* is a production run, a day and a sequence number that agree with every legible character. The proofs are about calls that return, so they don't rule out a panic or a slow search. They take the standard library's own claims as given.
@@ -93,7 +93,7 @@ A *reading* is a production run, a day and a sequence number that agree with eve
 - Every line is true of the plate, and no bulletin, blank or build date is missing. The pages hold all of those lines, and each has the number of pages and their checksum.
 - A `PLATE` reply always comes from a finished search that found a reading. Any other reply is an `ERROR`.
 - A request that's well formed gets `busy` exactly when its search was given up. Otherwise `unknown-model` is for exactly those that fit no model, `too-vague` for those that fit over 200, and `no-reading` only for a plate with no reading.
-- The catalog is only searched in a turn, which is the sender's own. That turns are fair is only tested.
+- The catalog is only searched in a turn, which is the sender's own. A plate that fits one model is never in a line with the searches of plates that fit several. That turns are fair, and that one line doesn't hold up another, is only tested.
 - A datagram gets at most one reply, which goes to its sender and is at most three times its size, and at most 1,200 bytes. It's only sent if the sender's quota allows it, and two senders share a quota exactly when they have the same IPv4 address or IPv6 /64.
 
 **The catalog.** Once its JSON has been decoded, it's proved of any catalog that's accepted that:

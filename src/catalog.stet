@@ -23,6 +23,13 @@ pub data Catalog { runs: List<Run>, bulletins: List<Bulletin> }
 pub spec fn models_fitting(runs: [Run], worn_model: [u8]) -> Int {
   claim result >= 0
   claim (result > 0) == any run in runs { plate.fills_in(worn_model, run.model) }
+  claim (result > 1) == any one in runs {
+    any other in runs {
+      one.model != other.model
+        and plate.fills_in(worn_model, one.model)
+        and plate.fills_in(worn_model, other.model)
+    }
+  }
 
   last = runs.last() else return 0
   earlier = runs[..runs.size - 1]
@@ -47,4 +54,14 @@ pub fn Catalog.count_models(self, worn_model: [u8]) -> Size {
   }
 
   models.size
+}
+
+// This stops at the second model, so it's quick even for a plate that fits thousands.
+pub fn Catalog.fits_several(self, worn_model: [u8]) -> Bool {
+  claim result == (models_fitting(@runs, worn_model) > 1)
+
+  first = @runs.find_where(run => plate.could_be(worn_model, run.model)) else return false
+  @runs[first..].any(
+    run => plate.could_be(worn_model, run.model) and run.model != @runs[first].model
+  )
 }

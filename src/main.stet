@@ -36,6 +36,7 @@ claim never uses Udp except [net.listen_udp, Udp.receive, handle_datagram]
 
 // However light a plate looks, the catalog is only searched in a turn on a helper thread.
 claim before Catalog.count_models(_, _) inside turns.compute { true }
+claim before Catalog.fits_several(_, _) inside turns.compute { true }
 claim before answer.answer_for(_, _, _) inside turns.compute { true }
 
 data Datagram { sender: net.Peer, bytes: List<u8> }
@@ -83,8 +84,9 @@ fn handle_datagram(socket: net.Socket, catalog: Catalog, datagram: Datagram) {
     }
   }
 
-  // A datagram takes at most one turn, which is its own sender's.
-  claim turns.compute.calls.size <= 1
+  // A datagram takes at most one turn to count its models and one to search, both its own sender's.
+  claim turns.compute.calls.size <= 2
+  claim turns.compute<Text>.calls.size <= 1
   claim before turns.compute(subscriber, _, _) {
     datagram.sender.endpoint() is some(from) and subscriber == subscriber_of(from.address)
   }

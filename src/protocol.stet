@@ -1,5 +1,6 @@
 // Reads a request and writes its reply. README.md describes both.
 import crc
+import tasks
 import ./answer { answer_for }
 import ./catalog { Catalog, models_fitting }
 import ./days { Day, date_of }
@@ -95,7 +96,7 @@ fn look_up_in_turn(catalog: Catalog, subscriber: Str, id: Str, request: Request,
 
   // The reply is `busy` if there was no time, and otherwise comes from a search that ran to its
   // end.
-  claim (fails :busy) == turns.compute<Text> returned none
+  claim (fails :busy) == (turns.compute<Bool> returned none or turns.compute<Text> returned none)
   claim if succeeds { result == look_up(catalog, id, request, today) }
   claim every reason: Refusal {
     if fails reason and reason is not :busy { look_up(catalog, id, request, today) fails reason }
@@ -106,8 +107,24 @@ fn look_up_in_turn(catalog: Catalog, subscriber: Str, id: Str, request: Request,
     (line is :several_models) == (models_fitting(catalog.runs, request.worn.model) > 1)
   }
 
-  line: turns.Line = if request.worn.model.has(plate.blank) { :worn_model } else { :legible_model }
-  turns.compute(subscriber, line, () => look_up(catalog, id, request, today)) else fail :busy
+  // Nor does it wait for any search while its models are counted.
+  claim before turns.compute<Bool>(_, line, _) { line is :counting }
+  claim before turns.compute<Text>(_, line, _) { line is not :counting }
+
+  // The two turns share one time limit.
+  tasks.limit_waits(turns.time_limit, () => {
+    line = line_for(catalog, subscriber, request.worn.model) else fail Refusal.busy
+    turns.compute(subscriber, line, () => look_up(catalog, id, request, today))
+      else fail Refusal.busy
+  })
+}
+
+// Returns none if there was no time to count the models.
+fn line_for(catalog: Catalog, subscriber: Str, model: [u8]) -> turns.Line? {
+  if not model.has(plate.blank) { return :legible_model }
+
+  fits_several = try turns.compute(subscriber, :counting, () => catalog.fits_several(model))
+  if fits_several { :several_models } else { :worn_model }
 }
 
 fn look_up(catalog: Catalog, id: Str, request: Request, today: Day) -> Text fails Refusal {

@@ -3,11 +3,14 @@ import cores
 import tasks
 import server/slots
 
-// A plate with a blank in its model can be hundreds of times the work, so those wait apart.
-pub type Line = legible_model | worn_model | several_models
+pub type Line =
+  | counting  // not for searches, but to see if a model with a blank could be several
+  | legible_model
+  | worn_model      // It has a blank, but fits at most one model.
+  | several_models  // These can be hundreds of times the work.
 
 // This includes the wait for a turn.
-const time_limit = 5s
+pub const time_limit = 5s
 
 // Runs `work` on a helper thread when its turn comes. Returns none if there's no time for it.
 pub inline fn compute<R: Copy + Owned, E: Copy>(
@@ -20,7 +23,7 @@ pub inline fn compute<R: Copy + Owned, E: Copy>(
 
 // A subscriber has one place in each line, and the rest of its work waits for that place.
 inline fn in_turn<R, E>(subscriber: Str, line: Line, work: fn() -> R fails E) -> R? fails E {
-  // Each line leaves a core for the other, if there's more than one.
+  // Each line leaves a core for the others, if there's more than one.
   threads = max(cores.count() - 1, 1)
   try slots.run_when_free("{line.name} {subscriber}", () => 1, time_limit, () => {
     slots.run_when_free(line.name, () => threads, time_limit, work)

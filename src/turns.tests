@@ -88,3 +88,19 @@ test "only a plate that fits several models waits for others that do" (
     expect waited == 0s and reply.starts_with("PLATE 1 1/1 ")
   }
 }
+
+test "a plate's two turns share one time limit" {
+  search_free_at = each(4.9s, 5.1s)
+  (reply, waited) = ask_behind(() => {
+    _ = tasks.all(
+      () => in_turn("0", :counting, () => tasks.sleep(3s)),
+      () => in_turn("0", :worn_model, () => tasks.sleep(search_free_at)),
+    )
+  }, "0", "WM-41?")
+
+  if search_free_at < 5s {
+    expect reply.starts_with("PLATE 1 1/1 ")
+  } else {
+    expect reply == "ERROR 1 busy\n" and waited == 5s
+  }
+}
