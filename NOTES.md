@@ -1,11 +1,7 @@
 # Notes
 
 ## Open questions
-SPEC.md is a short brief, so these were decided without the owner.
-
-- **What does a blank stand for?** Exactly one character, in the model or in the serial. A technician who can't tell how many characters are worn away has to ask once for each length.
-- **How does a bulletin say what it covers?** By models, factories, one range of build dates and one range of sequence numbers, all of which have to hold. One with several ranges has to be entered as several bulletins, and each is judged alone.
-- **Who may ask?** Anyone who can reach the port. The catalog is taken to be public, and replies are neither signed nor encrypted. Nor are addresses checked, so a forger can use up someone else's quota and turns, and heavy plates from 15 addresses at full quota delay those in the same line by a second. From 50, they cost all callers about half of their replies. Checking addresses would cost each phone another round trip.
+There are none.
 
 ## Rules that must always hold
 A *reading* of a plate is an appliance that could be carrying it: a model, a factory, a layout, a build day and a sequence number that agree with every legible character and with the production history.

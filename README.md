@@ -76,6 +76,12 @@ Other slips go unnoticed, and can hide a bulletin: a wrong date or number that s
 
 With 20,000 models, a plate with a legible model takes about 2 ms, and one that fits 100 models up to 0.2 s. A plate that fits one model never waits for the searches of those that fit several, even from its own address.
 
+## Limits
+- A blank is exactly one character. If you can't tell how many are worn away, ask once for each length.
+- A bulletin has one range of dates and one of sequence numbers. One with more has to be entered as several bulletins, and each is judged alone.
+- Anyone who can reach the port may ask, and replies are neither signed nor encrypted.
+- Addresses aren't checked, so a forger can use up someone else's quota and turns. Heavy plates from 15 addresses at full quota delay those in the same line by a second, and from 50 they cost all callers about half of their replies.
+
 ## What's proved, and what's tested
 A *reading* is a production run, a day and a sequence number that agree with every legible character. The proofs are about calls that return, so they don't rule out a panic or a slow search. They take the standard library's own claims as given.
 
