@@ -67,7 +67,6 @@ fn splits_a_bulletin(
 
   // Many runs have their sequence numbers in the same place, so each place is only tried once.
   places = Set.of(candidates.map(candidate => sequence_place(candidate)))
-  prove every candidate in candidates { places.has(sequence_place(candidate)) }
   places.any(place => splits_in_place(place, serial, at, candidates, unsettled))
 }
 
@@ -109,13 +108,7 @@ fn matters_alone(
   claim result == asked.serial_blank_matters_alone(at)
 
   // This only saves time. No guess can matter where no layout looks.
-  if candidates.all(candidate => candidate.run.layout.slots[at] is :anything) {
-    prove every char: u8 {
-      not asked.is_changed_by(asked.worn.with_serial_char(at, char))
-    }
-
-    return false
-  }
+  if candidates.all(candidate => candidate.run.layout.slots[at] is :anything) { return false }
 
   proof plate.alphabet_is_whole()
   for tried, guess in plate.alphabet {

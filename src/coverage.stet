@@ -2,8 +2,7 @@
 import ./catalog { Bulletin, Catalog, Run }
 import ./days { Day }
 import ./plate { Plate }
-import ./readings { applies, is_reading, some_reading_needs }
-import ./sequence
+import ./readings { applies, some_reading_needs }
 
 // It applies to an appliance that the run could have built by today, and numbered with its layout.
 spec fn reaches(bulletin: Bulletin, run: Run, today: Day) -> Bool {
@@ -30,12 +29,7 @@ pub fn ids_covering_nothing(catalog: Catalog, today: Day) -> List<Text> {
   // Trying every bulletin on every run would take seconds.
   by_model = runs_by_model(catalog.runs)
   var ids = List<Text>()
-  for at, bulletin in catalog.bulletins {
-    invariant ids
-      == catalog.bulletins[..at]
-        .filter(done => covers_nothing(done, catalog.runs, today))
-        .map(done => done.id)
-
+  for bulletin in catalog.bulletins {
     covers_some = bulletin.models.any(model => {
       by_model.get(model) is some(runs) and runs.any(run => covers_part_of(bulletin, run, today))
     })
@@ -66,6 +60,8 @@ fn covers_part_of(bulletin: Bulletin, run: Run, today: Day) -> Bool {
   claim if bulletin.models.has(run.model) { result == reaches(bulletin, run, today) }
 
   first_day = max(run.span.first, bulletin.built.first)
+
+  // If it reaches any of the run's appliances, it reaches the one with its first day and number.
   prove if bulletin.models.has(run.model)
       and (bulletin.factories.is_empty() or bulletin.factories.has(run.factory))
       and first_day <= bulletin.built.last {
@@ -86,19 +82,4 @@ pub proof fn listed_bulletins_cover_something(
 ) {
   require some_reading_needs(bulletin, runs, worn, today)
   claim not covers_nothing(bulletin, runs, today)
-
-  prove every run in runs {
-    every day: Day {
-      every number: Int {
-        if is_reading(worn, today, run, day, number) and applies(bulletin, run, day, number) {
-          reaches(bulletin, run, today)
-        }
-      }
-    }
-  } by {
-    sequence.spelled_numbers_are_small(
-      worn.serial[run.layout.sequence_start..run.layout.sequence_end],
-      number,
-    )
-  }
 }

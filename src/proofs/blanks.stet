@@ -72,12 +72,6 @@ spec fn splits_digits(bulletin: Bulletin, candidate: Candidate, serial: [u8], at
     and bulletins.applies_to_some(bulletin, candidate)
 }
 
-proof fn candidate_splits(asked: Question, bulletin: Bulletin, candidate: Candidate, at: Size) {
-  require candidate.is_left_by(asked.worn, asked.today)
-  claim asked.splits(bulletin, candidate.run, at)
-    == splits_digits(bulletin, candidate, asked.worn.serial, at)
-}
-
 proof fn candidates_split_as_runs_do(
   asked: Question,
   candidates: [Candidate],
@@ -94,11 +88,5 @@ proof fn candidates_split_as_runs_do(
       asked.splits(bulletin, candidate.run, at)
         == splits_digits(bulletin, candidate, asked.worn.serial, at)
     }
-  } by {
-    candidate_splits(asked, bulletin, candidate, at)
-  }
-
-  prove asked.splits_a_bulletin(at) == any bulletin in unsettled {
-    any candidate in candidates { asked.splits(bulletin, candidate.run, at) }
   }
 }

@@ -14,36 +14,11 @@ pub proof fn idle_blanks_keep_the_builds(asked: Question, reread: Plate, fuller:
     if reread.model[at] != fuller.model[at] {
       not asked.loses_a_build(worn.with_model_char(at, fuller.model[at]))
     }
-  } by {
-    prove not asked.model_blank_matters(at)
-    prove has_reading(asked.catalog.runs, worn.with_model_char(at, fuller.model[at]), asked.today)
   }
 
   prove every at in 0..worn.serial.size {
     if reread.serial[at] != fuller.serial[at] {
       not asked.loses_a_build(worn.with_serial_char(at, fuller.serial[at]))
-    }
-  } by {
-    prove not asked.serial_blank_matters(at)
-    prove has_reading(asked.catalog.runs, worn.with_serial_char(at, fuller.serial[at]), asked.today)
-  }
-
-  prove every run in asked.catalog.runs {
-    every day: Day {
-      if fits(reread, asked.today, run, day) { fits(fuller, asked.today, run, day) }
-    }
-  } by {
-    prove fits(worn, asked.today, run, day)
-    prove every at in 0..worn.model.size {
-      if reread.model[at] != fuller.model[at] {
-        fits(worn.with_model_char(at, fuller.model[at]), asked.today, run, day)
-      }
-    }
-
-    prove every at in 0..worn.serial.size {
-      if reread.serial[at] != fuller.serial[at] {
-        fits(worn.with_serial_char(at, fuller.serial[at]), asked.today, run, day)
-      }
     }
   }
 }
@@ -69,13 +44,11 @@ proof fn idle_blanks_leave_a_twin(
   (start, end) = (run.layout.sequence_start, run.layout.sequence_end)
   digits = asked.worn.serial[start..end]
   if applies(bulletin, run, day, bulletin.numbers.first) {
-    prove fits(asked.worn, asked.today, run, day)
     prove every at in 0..digits.size {
       if reread.serial[start + at] != fuller.serial[start + at] {
         not bulletin.numbers.splits(digits, at)
       }
     } by {
-      prove not asked.serial_blank_matters(start + at)
       prove not asked.splits(bulletin, run, start + at)
     }
 
@@ -112,8 +85,6 @@ pub proof fn idle_blanks_keep_the_bulletins(asked: Question, reread: Plate, full
         }
       }
     }
-  } by {
-    fuller_plate_reads_less(reread, fuller, asked.today, run, day, number)
   }
 
   prove every bulletin in asked.catalog.bulletins {

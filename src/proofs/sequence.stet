@@ -13,13 +13,7 @@ proof fn guess_picks_a_digit(pattern: [u8], at: Int, digit: Int, number: Int) {
     == (spells(pattern, number) and digit_at(pattern.size - 1 - at, number) == digit)
 
   leading = pattern[..pattern.size - 1]
-  guess = pattern.with_item_at(at, u8('0' + digit))
-  if at < leading.size {
-    prove guess[..leading.size] == leading.with_item_at(at, u8('0' + digit))
-    guess_picks_a_digit(leading, at, digit, number / 10)
-  } else {
-    prove guess[..leading.size] == leading
-  }
+  if at < leading.size { guess_picks_a_digit(leading, at, digit, number / 10) }
 }
 
 // `number` with another digit at `place`.
@@ -39,8 +33,6 @@ proof fn blank_takes_any_digit(pattern: [u8], at: Int, number: Int, digit: Int) 
 
   if place > 0 {
     blank_takes_any_digit(pattern[..pattern.size - 1], at, number / 10, digit)
-    prove with_digit(place, number, digit)
-      == 10 * with_digit(place - 1, number / 10, digit) + number % 10
   }
 }
 
@@ -66,7 +58,7 @@ proof fn splits_where_it_can_lose(range: Range, pattern: [u8], at: Int) {
   claim range.splits(pattern, at)
     == any number: Int { spells(pattern, number) and range.can_lose(place, number) }
 
-  prove 1 <= 10.power(place) <= max_number by { cases place }
+  prove 1 <= 10.power(place) <= max_number
   prove every number: Int {
     if spells(pattern, number) and range.can_lose(place, number) { range.splits(pattern, at) }
   } by {
@@ -89,7 +81,7 @@ proof fn splits_where_it_can_lose(range: Range, pattern: [u8], at: Int) {
   }
 }
 
-pub proof fn spelled_numbers_are_small(pattern: [u8], number: Int) {
+proof fn spelled_numbers_are_small(pattern: [u8], number: Int) {
   require spells(pattern, number)
   claim 0 <= number < 10.power(pattern.size)
 
@@ -128,12 +120,11 @@ pub proof fn idle_digits_keep_a_side(
 
   decreases worn.size - at
 
-  prove 10.power(worn.size) <= max_number + 1 by { cases worn.size }
+  prove 10.power(worn.size) <= max_number + 1
 
   spelled_numbers_are_small(reread, number)
-  if at == worn.size {
-    prove reread == fuller
-  } else if reread[at] == fuller[at] {
+  if at == worn.size { return }
+  if reread[at] == fuller[at] {
     idle_digits_keep_a_side(range, worn, reread, fuller, at + 1, number)
   } else {
     (place, digit) = (worn.size - 1 - at, Int(fuller[at]) - '0')
@@ -142,10 +133,7 @@ pub proof fn idle_digits_keep_a_side(
     guess_picks_a_digit(reread, at, digit, moved)
     spelled_numbers_are_small(reread, moved)
     fewer_blanks_spell_less(worn, reread, number)
-    fewer_blanks_spell_less(worn, reread, moved)
     differing_is_mutual(place, number, moved)
-    prove not range.splits(worn, at)
-    prove (range.first <= moved <= range.last) == (range.first <= number <= range.last)
     idle_digits_keep_a_side(range, worn, reread.with_item_at(at, fuller[at]), fuller, at + 1, moved)
   }
 }
