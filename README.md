@@ -56,7 +56,7 @@ A bulletin may be entered ahead of its run, so one that covers nothing only gets
 
     plates: warning: bulletin SB-318 covers nothing built so far
 
-Other slips go unnoticed, and can hide a bulletin: a wrong date or number that still covers something, say, or `Marrion` for `Marion`.
+Other slips go unnoticed, and can hide a bulletin: a wrong date or number that still covers something, say, or a run at `Marrion` whose layout has no factory code.
 
 - **`layouts`** each have a `name`, and the `fields` of a serial number from left to right. One may also have `"calendar_year": true`, as described below.
 - **`models`** each have a `name` and their production `runs`. A run has a `factory`, a `layout`, a `from` date and, unless it's still going, a `to` date.
@@ -114,7 +114,8 @@ A *reading* is a production run, a day and a sequence number that agree with eve
 - Which datagrams are accepted as requests, and how an error's reason is spelled.
 - The order of a reply's lines, that none is repeated, that neighboring days are joined into one range, and that a page ends with a whole line.
 - That one address's heavy plates don't hold up another's, that a search is only given up when time runs out, and how many datagrams a quota allows. No test sends from a real IPv6 address.
-- Starting and stopping, that the warnings are written, and for the day of the start, and that the catalog that's served is the one in the file.
+- Starting and stopping, and that the catalog that's served is the one in the file.
+- That each bulletin found to cover nothing gets its warning, and that they're judged as of the day of the start.
 
 The tests also compare whole replies with a slow model, which stamps the plate of every appliance in random catalogs with every kind of field.
 

@@ -4,10 +4,10 @@ import tasks
 import server/slots
 
 pub type Line =
-  | counting  // not for searches, but to see if a model with a blank could be several
-  | legible_model
-  | worn_model      // It has a blank, but fits at most one model.
-  | several_models  // These can be hundreds of times the work.
+  | counting        // just to see whether a model with a blank fits several
+  | legible_model   // the searches of plates with no blank in the model
+  | worn_model      // those with a blank, which fit at most one model
+  | several_models  // the rest, which can be hundreds of times the work
 
 // This includes the wait for a turn.
 pub const time_limit = 5s
