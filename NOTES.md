@@ -4,29 +4,34 @@
 There are none.
 
 ## Rules that must always hold
-A *reading* of a plate is an appliance that could be carrying it: a model, a factory, a layout, a build day and a sequence number that agree with every legible character and with the production history.
+A *reading* of a plate is an appliance that could be carrying it: a model, a factory, a layout, a build day and a sequence number that agree with every legible character and with the production history. The *remaining* readings are those that also agree with every clue in the request.
 
 1. A bulletin is marked certain only if it applies under every remaining reading of the plate.
 2. Build dates always fall within the model's production years.
 3. Supplying a missing character never adds a new possibility.
-4. My appliance's real build date is never left out, whichever year its maker stamps beside the week, and nor is a bulletin that applies to it.
-5. Once I've read every blank that a reply names, reading the others can't change the answer. I'm only sent back to a blank that could change it, by itself or with others.
-6. I never mistake part of an answer, or a plate that fits nothing, for "no bulletins".
+4. Unless a clue of mine is wrong, my appliance's real build date is never left out, whichever year its maker stamps beside the week, and no bulletin that it needs is left out or set aside.
+5. Once I've read every blank that a reply names, reading the others can't change the answer, except to remove a set-aside bulletin or to show that a clue is wrong. I'm only sent back to a blank that could change it, by itself or with others, and never for a set-aside bulletin's sake.
+6. I never mistake part of an answer, a plate that fits nothing, or clues that leave no reading, for "no bulletins".
 7. Nobody can use the server to flood someone else: a reply is at most three times the size of its request.
 8. However many heavy plates another address sends, my plate waits for at most one of them in its line.
 9. If a bulletin can reach no appliance built so far, I'm told when the server starts, and I'm never told so of one that can.
 10. A plate that fits one model, with or without blanks, never waits for the searches of plates that fit several, even from its own address.
+11. A clue never hides a bulletin: with or without clues, a `PLATE` answer lists the same bulletins, and only their kinds differ.
+12. A clue never adds a build date.
+13. Under any remaining reading, a possible bulletin applies exactly when all of its shown conditions are met.
 
 ## Other rules
 - Today is the server's date in UTC. Nothing was built after it, even in a run whose `to` date is later.
 - A legible character is believed. An O is never taken for a 0, so send a doubtful one as a blank.
 - Builds are listed by model in the catalog's order, then by when each run began, then by date. Runs are never merged, so a date that fits two layouts is listed under each, and a blank that tells them apart is named.
 - Bulletins of each kind are listed in the catalog's order.
+- Whether a condition is shown goes by the bulletin's own models and factories, and not just by those that its `only` lines name. So its dates are shown even if they only rule out a model that has no line.
+- An `only` line has `-` just for an end that the catalog leaves out. One that's written is shown even if it rules nothing out, as in `"sequence_from": 0`.
 - A datagram gets no reply if it's over 1,200 bytes, or doesn't begin with `DECODE` and a valid id.
 - Each IPv4 address or IPv6 /64 may send 200 datagrams at once, and 100 a second after that. The rest get no reply.
-- Searches take turns, in three lines: for legible models, for models with a blank that fit at most one, and for those that fit several. Only the model's name decides which, and not the serial number. A model with a blank first takes a short turn in a fourth line, to see how many it fits. Each IPv4 address or IPv6 /64 has one place in each line, so its own searches there run one after another.
+- Searches take turns, in three lines: for legible models, for models with a blank that fit at most one, and for those that fit several. Only the model's name decides which, and not the serial number or the clues. A model with a blank first takes a short turn in a fourth line, to see how many it fits. Each IPv4 address or IPv6 /64 has one place in each line, so its own searches there run one after another.
 - A request is answered with `busy` if its waits and its search take over 5 seconds in all. So a plate that fits one model can still be `busy`, behind others that do.
 - While 10,000 requests are waiting, no more are read, so others may get no reply.
 - A catalog is refused for an unknown field, a repeated name, a range that ends before it begins, overlapping runs of one model with the same factory and layout, a run whose layout is missing or has no code for its factory, or a bulletin that names an unknown model or a factory that built none of its models. How a layout's fields fit together is only checked once a run uses it.
-- When two factories' names are compared, a no-break space or any other Unicode space counts as a space.
+- When two factories' names are compared, a no-break space or any other Unicode space counts as a space. A `factory` clue has to leave those out too.
 - Layout names and bulletin ids are one word of up to 64 bytes. Factory names and titles are one line of up to 200.
