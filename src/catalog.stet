@@ -7,6 +7,9 @@ import ./sequence
 // A stretch of time in which one factory built one model, and numbered it in one way.
 pub data Run { model: Text, factory: Text, layout: Layout, span: Span }
 
+// Which ends of a range the catalog gives. A range has no limit at an end that's left out.
+pub data Ends { has_first: Bool, has_last: Bool }
+
 // It applies to an appliance that meets all of its conditions.
 pub data Bulletin {
   id: Text,
@@ -14,7 +17,9 @@ pub data Bulletin {
   models: List<Text>,
   factories: List<Text>,  // If there are none, it's for every factory.
   built: Span,
+  built_ends: Ends,
   numbers: sequence.Range,
+  number_ends: Ends,
 }
 
 pub data Catalog { runs: List<Run>, bulletins: List<Bulletin> }

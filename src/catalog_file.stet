@@ -1,9 +1,10 @@
 // Turns the operator's JSON into a Catalog. A mistake in it could hide a bulletin, so anything
 // that looks like one is refused.
+import format
 import json { Json }
 import time
 import unicode
-import ./catalog { Bulletin, Catalog, Run }
+import ./catalog { Bulletin, Catalog, Ends, Run }
 import ./days { Span }
 import ./layout_file { LayoutEntry }
 import ./plate
@@ -42,9 +43,13 @@ data BulletinEntry {
   factories: Names?,
   built_from: time.Date?,
   built_to: time.Date?,
-  sequence_from: sequence.Number = 0,
-  sequence_to: sequence.Number = sequence.max_number,
+  numbers: format.Flat<NumbersEntry>,
 }
+
+// Either may be left out, but neither may be null.
+data NumbersEntry { sequence_from: sequence.Number?, sequence_to: sequence.Number? }
+
+NumbersEntry is Json { null_is_none = false }
 
 pub data Mistake { place: Text, problem: Text }
 
@@ -68,6 +73,7 @@ spec fn is_run_of(run: Run, model: ModelEntry, entry: RunEntry, layouts: [Layout
 }
 
 spec fn is_bulletin_of(bulletin: Bulletin, entry: BulletinEntry) -> Bool {
+  numbers = entry.numbers.value
   bulletin.id == entry.id
     and bulletin.title == entry.title
     and bulletin.models == entry.models
@@ -77,8 +83,12 @@ spec fn is_bulletin_of(bulletin: Bulletin, entry: BulletinEntry) -> Bool {
       bulletin.factories.size == 0
     })
     and is_span_of(bulletin.built, entry.built_from, entry.built_to)
-    and bulletin.numbers.first == entry.sequence_from
-    and bulletin.numbers.last == entry.sequence_to
+    and bulletin.built_ends.has_first == (entry.built_from is not none)
+    and bulletin.built_ends.has_last == (entry.built_to is not none)
+    and bulletin.numbers.first == (numbers.sequence_from else 0)
+    and bulletin.numbers.last == (numbers.sequence_to else sequence.max_number)
+    and bulletin.number_ends.has_first == (numbers.sequence_from is not none)
+    and bulletin.number_ends.has_last == (numbers.sequence_to is not none)
 }
 
 pub fn parse(source: [u8]) -> Catalog fails json.Error | Mistake {
@@ -207,11 +217,24 @@ fn bulletin_of(entry: BulletinEntry, factories_by_model: Map<Text, List<Text>>) 
     fail Mistake { place, problem: "{stranger} built none of its models" }
   }
 
-  if entry.sequence_from > entry.sequence_to {
+  NumbersEntry { sequence_from, sequence_to } = entry.numbers.value
+  (first, last) = (sequence_from else 0, sequence_to else sequence.max_number)
+  if first > last {
     fail Mistake { place, problem: "its range of sequence numbers ends before it begins" }
   }
 
-  numbers = sequence.Range { first: entry.sequence_from, last: entry.sequence_to }
-  built = span_of(place, entry.built_from, entry.built_to)
-  Bulletin { id: entry.id, title: entry.title, models: entry.models, factories, built, numbers }
+  Bulletin {
+    id: entry.id,
+    title: entry.title,
+    models: entry.models,
+    factories,
+    built: span_of(place, entry.built_from, entry.built_to),
+    built_ends: ends_of(entry.built_from, entry.built_to),
+    numbers: sequence.Range { first, last },
+    number_ends: ends_of(sequence_from, sequence_to),
+  }
+}
+
+fn ends_of<T>(from: T?, to: T?) -> Ends {
+  Ends { has_first: from is not none, has_last: to is not none }
 }

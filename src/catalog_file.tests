@@ -85,6 +85,22 @@ test "a mistake in a bulletin is refused" {
 
 test "a misspelled field isn't taken for a missing one" {
   expect refusal_with(`"to"`, `"too"`) == "at models[0].runs[0].too"
+  expect refusal_with(`"Pump"`, `"Pump", "sequence_too": 5`) == "at bulletins[1].sequence_too"
+}
+
+test "a bulletin's date may be null, but its sequence number may not" {
+  expect refusal_with(`"Pump"`, `"Pump", "built_to": null`) == ""
+  member = each("sequence_from", "sequence_to")
+  expect refusal_with(`"Pump"`, `"Pump", "` + member + `": null`) == "at bulletins[1].{member}"
+}
+
+test "an end that rules nothing out isn't taken for one that's left out" {
+  widest = `"Hose", "built_to": "9999-12-31", "sequence_from": 0`
+  bulletins = parse(valid.replace(`"Hose"`, widest)).bulletins
+  expect bulletins[0].built_ends == Ends { has_first: false, has_last: true }
+  expect bulletins[0].number_ends == Ends { has_first: true, has_last: false }
+  expect bulletins[1].built_ends == Ends { has_first: true, has_last: false }
+  expect bulletins[1].number_ends == Ends { has_first: false, has_last: false }
 }
 
 test "a name can't break a reply's lines" {
