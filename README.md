@@ -14,12 +14,14 @@ Then, in bash:
     PLATE 7 1/1 9ea50708
     bulletin certain SB-101 Replace the fill hose
     bulletin possible SB-204 Lid switch can overheat
+    only SB-204 factory Marion
+    only SB-204 built 2006-02-01 2008-12-31
     blank serial 1
     build WM-410 1996-03-01 1996-03-31 letters Marion
     build WM-410 2006-03-01 2006-03-31 letters Marion
     build WM-410 2006-03-01 2006-03-31 letters Clyde
 
-The year letter F comes around every ten years, and the model was in production in both 1996 and 2006. The first character, which is the factory's, could rule out the lid switch. The last two don't matter.
+The year letter F comes around every ten years, and the model was in production in both 1996 and 2006. The lid switch only matters if it was built at Marion, in the later year. The first character, which is the factory's, could rule that out. The last two don't matter.
 
 ## The protocol
 A request is one datagram, padded with spaces to between 400 and 1,200 bytes. The padding keeps a forged request from earning a much larger reply. If no reply comes, send it again.
@@ -34,8 +36,12 @@ A reply is one datagram of at most 1,200 bytes of UTF-8 lines. It begins `PLATE 
 |-|-|
 | `bulletin certain ID TITLE` | It applies under every reading of the plate. |
 | `bulletin possible ID TITLE` | It applies under some readings, but not all. |
+| `only ID model MODEL`, `only ID factory FACTORY` | That possible bulletin only applies to this model, or at this factory. If it has several such lines, any one of the models will do, and any one of the factories. |
+| `only ID built FIRST LAST`, `only ID sequence FIRST LAST` | It only applies to these build dates, or these sequence numbers. `-` is an end that the catalog leaves out. |
 | `blank model N`, `blank serial N` | Reading character N, counting from 1, could change the answer, by itself or with other blanks. Once all of these are read, the rest can't change it. |
 | `build MODEL FIRST LAST LAYOUT FACTORY` | It could have been built there on any day from FIRST to LAST. |
+
+A possible bulletin applies exactly when all that its `only` lines say is so. Its conditions are taken in the order model, factory, build date, sequence number, and one is shown if some reading fails it while meeting all the earlier ones. Models and factories are only named if they have a reading that needs the bulletin, in the order in which those come among the builds.
 
 If PAGES is over 1, ask for the other pages, in any order. CHECKSUM is the CRC-32, in hex, of all the pages without their first lines. If it differs between two pages, the catalog or the date has changed, so start again.
 

@@ -2,15 +2,20 @@
 import ./blanks
 import ./bulletins
 import ./catalog { Bulletin, Catalog, Run }
+import ./conditions { Condition }
 import ./days { Day }
 import ./decode { Candidate }
 import ./plate { Plate }
 import ./readings { Question, every_reading_needs, fits, is_reading, some_reading_needs }
 
+// Something that a possible bulletin depends on.
+pub data Dependency { bulletin: read Bulletin, condition: Condition }
+
 pub data Answer {
   candidates: List<Candidate>,
   certain: List<read Bulletin>,
   possible: List<read Bulletin>,
+  dependencies: List<Dependency>,
   model_blanks: List<Size>,  // the positions that could change the rest of this answer
   serial_blanks: List<Size>,
 }
@@ -95,9 +100,27 @@ pub fn answer_for(catalog: Catalog, worn: Plate, today: Day) -> Answer {
     }
   }
 
+  dependencies = dependencies_of(possible, worn.model, candidates)
   model_blanks = blanks.in_model(candidates, proof_only(asked))
   serial_blanks = blanks.in_serial(worn.serial, candidates, possible, proof_only(asked))
-  Answer { candidates, certain, possible, model_blanks, serial_blanks }
+  Answer { candidates, certain, possible, dependencies, model_blanks, serial_blanks }
+}
+
+fn dependencies_of(
+  possible: [read Bulletin],
+  worn_model: [u8],
+  candidates: [Candidate],
+) -> List<Dependency> {
+  from possible
+
+  var dependencies = List<Dependency>()
+  for bulletin in possible {
+    for condition in conditions.shown_for(bulletin, worn_model, candidates) {
+      dependencies.push(Dependency { bulletin, condition })
+    }
+  }
+
+  dependencies
 }
 
 // Supplying missing characters adds no build and no bulletin, and makes no certain bulletin

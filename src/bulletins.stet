@@ -82,6 +82,9 @@ fn covers_all(bulletin: Bulletin, candidate: Candidate) -> Bool {
 }
 
 fn names(bulletin: Bulletin, run: Run) -> Bool {
-  bulletin.models.has(run.model)
-    and (bulletin.factories.is_empty() or bulletin.factories.has(run.factory))
+  bulletin.models.has(run.model) and names_factory(bulletin, run)
+}
+
+pub fn names_factory(bulletin: Bulletin, run: Run) -> Bool {
+  bulletin.factories.is_empty() or bulletin.factories.has(run.factory)
 }

@@ -110,6 +110,7 @@ const hose = "certain SB-101 Replace the fill hose"
 const lid = "SB-204 Lid switch can overheat"
 const drum = "SB-230 Tighten the drum bolts"
 const cord = "SB-318 Replace the power cord"
+const lid_dates = "only SB-204 built 2006-02-01 2008-12-31"
 
 test "a bulletin is certain only if it covers every reading" {
   with_server(() => {
@@ -173,15 +174,17 @@ test "a blank digit is named only if a bulletin depends on it" {
 
 test "blanks that only matter together are named" {
   with_catalog(example_with(`"SB-204",`, `"SB-204", "sequence_from": 1600,`), () => {
-    bulletins: List<Text> = ["bulletin {hose}", "bulletin possible {lid}"]
+    bulletins: List<Text> = ["bulletin {hose}", "bulletin possible {lid}", lid_dates]
     builds: List<Text> = [
       "build WM-410 1998-03-01 1998-03-31 letters Marion",
       "build WM-410 2008-03-01 2008-03-31 letters Marion",
     ]
 
-    expect all_lines("WM-410 MHC??234") == bulletins + ["blank serial 4", "blank serial 5"] + builds
+    numbers: List<Text> = ["only SB-204 sequence 1600 -"]
+    expect all_lines("WM-410 MHC??234")
+      == bulletins + numbers + ["blank serial 4", "blank serial 5"] + builds
     expect all_lines("WM-410 MHC?????")
-      == bulletins + ["blank serial 4", "blank serial 5", "blank serial 6"] + builds
+      == bulletins + numbers + ["blank serial 4", "blank serial 5", "blank serial 6"] + builds
 
     // Only the decade is in doubt.
     expect all_lines("WM-410 MHC1????") == bulletins + builds
@@ -192,6 +195,66 @@ test "blanks that only matter together are named" {
       "build WM-410 1994-03-01 1994-03-31 letters Marion",
       "build WM-410 2004-03-01 2004-03-31 letters Marion",
     ]
+  })
+}
+
+test "a possible bulletin says what it depends on" {
+  with_server(() => {
+    expect all_lines("WM-410 ?FC012??") == [
+      "bulletin {hose}",
+      "bulletin possible {lid}",
+      "only SB-204 factory Marion",
+      lid_dates,
+      "blank serial 1",
+      "build WM-410 1996-03-01 1996-03-31 letters Marion",
+      "build WM-410 2006-03-01 2006-03-31 letters Marion",
+      "build WM-410 2006-03-01 2006-03-31 letters Clyde",
+    ]
+
+    expect all_lines("WM-410 MFC01234") == [
+      "bulletin {hose}",
+      "bulletin possible {lid}",
+      lid_dates,
+      "build WM-410 1996-03-01 1996-03-31 letters Marion",
+      "build WM-410 2006-03-01 2006-03-31 letters Marion",
+    ]
+
+    expect all_lines("WM-4?0 MKF01234") == [
+      "bulletin {hose}",
+      "bulletin possible {drum}",
+      "only SB-230 model WM-420",
+      "only SB-230 built 2010-01-01 2010-06-15",
+      "blank model 5",
+      "build WM-410 2000-06-01 2000-06-30 letters Marion",
+      "build WM-420 2010-06-01 2010-06-30 letters Marion",
+    ]
+  })
+}
+
+test "factories are shown once each, in the order of the runs that need the bulletin" {
+  run = `{"factory": "F", "layout": "a", "from": "YEAR-01-01", "to": "YEAR-12-31"}`
+  history = [("A", 2001), ("B", 2002), ("C", 2003), ("A", 2004), ("B", 2005), ("D", 2006)]
+  runs = history.map(((factory, year)) => run.replace("F", factory).replace("YEAR", "{year}"))
+  catalog = `
+    {
+      "layouts": [{"name": "a", "fields": [{"type": "sequence", "width": 1}]}],
+      "models": [{"name": "W", "runs": [RUNS]}],
+      "bulletins": [{"id": "S", "title": "Hose", "models": ["W"], "factories": ["D", "A", "B"],
+        "built_from": "2002-06-01", "built_to": "2005-06-01"}]
+    }
+    `
+  with_catalog(catalog.replace("RUNS", runs.join(",")), () => {
+    expect lines_of("only", "W 1")
+      == ["S factory B", "S factory A", "S built 2002-06-01 2005-06-01"]
+  })
+}
+
+test "only an end that the catalog leaves out is a dash" {
+  catalog = example_with(`"sequence_from": 1600`, `"sequence_from": 0`)
+    .replace(`"built_from": "2016-01-01", `, "")
+  with_catalog(catalog, () => {
+    expect lines_of("only", "DW-77 C?10????")
+      == ["SB-318 built - 2016-12-31", "SB-318 sequence 0 2499"]
   })
 }
 
@@ -232,7 +295,8 @@ test "a long answer comes in pages, which can be fetched in any order" {
     }
 
     expect checksums.keys() == [Int(crc.crc32(0, whole)).hex(8)]
-    expect whole.starts_with("bulletin possible {cord}\nblank serial 2\n")
+    only = "only SB-318 built 2016-01-01 2016-12-31\nonly SB-318 sequence 1600 2499\n"
+    expect whole.starts_with("bulletin possible {cord}\n{only}blank serial 2\n")
     expect whole.count(" letters Clyde\n") == 1
 
     // These are weeks 1, 11, 21, 31, 41 and 51, from April 2012 to the end of 2021.
@@ -387,6 +451,7 @@ test "a maker may stamp the calendar year beside a week" {
     expect all_lines("DR-5 21530001") == ["build DR-5 2021-01-01 2021-01-03 yw Marion"]
     expect all_lines("DR-5 24010001") == [
       "bulletin possible SB-2 Belt",
+      "only SB-2 built 2024-12-01 2024-12-31",
       "build DR-5 2024-01-01 2024-01-07 yw Marion",
       "build DR-5 2024-12-30 2024-12-31 yw Marion",
     ]

@@ -1,8 +1,8 @@
 // Reads a request and writes its reply. README.md describes both.
 import crc
 import tasks
-import ./answer { answer_for }
-import ./catalog { Catalog, models_fitting }
+import ./answer { Dependency, answer_for }
+import ./catalog { Bulletin, Catalog, Ends, models_fitting }
 import ./days { Day, date_of }
 import ./decode { Candidate }
 import ./pages
@@ -199,6 +199,7 @@ fn lines_for(catalog: Catalog, worn: Plate, today: Day) -> List<Text> fails Refu
 
   certain = answer.certain.map(bulletin => "bulletin certain {bulletin.id} {bulletin.title}\n")
   possible = answer.possible.map(bulletin => "bulletin possible {bulletin.id} {bulletin.title}\n")
+  only = answer.dependencies.map(dependency => only_line(dependency))
   in_model = answer.model_blanks.map(at => "blank model {at + 1}\n")
   in_serial = answer.serial_blanks.map(at => "blank serial {at + 1}\n")
   builds = build_lines(answer.candidates)
@@ -239,7 +240,23 @@ fn lines_for(catalog: Catalog, worn: Plate, today: Day) -> List<Text> fails Refu
   }
 
   prove statements.has_every_build(asked, builds)
-  certain + possible + in_model + in_serial + builds
+  certain + possible + only + in_model + in_serial + builds
+}
+
+fn only_line(dependency: Dependency) -> Text {
+  Bulletin { id, built, built_ends, numbers, number_ends, .. } = dependency.bulletin
+  condition = match dependency.condition {
+    :model(name) => "model {name}"
+    :factory(name) => "factory {name}"
+    :built => "built {range_text(built_ends, "{date_of(built.first)}", "{date_of(built.last)}")}"
+    :sequence => "sequence {range_text(number_ends, "{numbers.first}", "{numbers.last}")}"
+  }
+
+  "only {id} {condition}\n"
+}
+
+fn range_text(ends: Ends, first: Str, last: Str) -> Text {
+  "{if ends.has_first { first } else { "-" }} {if ends.has_last { last } else { "-" }}"
 }
 
 fn build_lines(candidates: [Candidate]) -> List<Text> {

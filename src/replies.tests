@@ -39,12 +39,19 @@ fn is_within(value: Int, from: Int?, to: Int?) -> Bool {
   (from else value) <= value <= (to else value)
 }
 
-fn Model.applies(self, bulletin: Bulletin, appliance: Appliance) -> Bool {
+type Condition = model | factory | built | sequence
+
+fn Model.first_failed(self, bulletin: Bulletin, appliance: Appliance) -> Condition? {
   run = @runs[appliance.run]
-  bulletin.models.has(run.model)
-    and (bulletin.factory is none or bulletin.factory == run.factory)
-    and is_within(appliance.day, bulletin.built_from, bulletin.built_to)
-    and is_within(appliance.number, bulletin.sequence_from, bulletin.sequence_to)
+  if not bulletin.models.has(run.model) { return :model }
+  if bulletin.factory is not none and bulletin.factory != run.factory { return :factory }
+  if not is_within(appliance.day, bulletin.built_from, bulletin.built_to) { return :built }
+  if is_within(appliance.number, bulletin.sequence_from, bulletin.sequence_to) { return none }
+  :sequence
+}
+
+fn Model.applies(self, bulletin: Bulletin, appliance: Appliance) -> Bool {
+  @first_failed(bulletin, appliance) is none
 }
 
 fn Model.bulletin_lines(self, readings: [Appliance]) -> Text {
@@ -60,6 +67,34 @@ fn Model.bulletin_lines(self, readings: [Appliance]) -> Text {
   }
 
   certain + possible
+}
+
+fn date_or_dash(day: Int?) -> Text { day.map(at => calendar[at].text()) else "-" }
+
+fn number_or_dash(number: Int?) -> Text { number.map(it => "{it}") else "-" }
+
+fn Model.only_lines(self, readings: [Appliance]) -> Text {
+  var lines = ""
+  for bulletin in @maker.bulletins {
+    needing = readings.filter(reading => @applies(bulletin, reading))
+    if needing.is_empty() { continue }
+
+    for condition in Condition.all {
+      if not readings.any(reading => @first_failed(bulletin, reading) == condition) { continue }
+
+      values = needing.map(reading => match condition {
+        :model => copy @runs[reading.run].model
+        :factory => copy factories[@runs[reading.run].factory]
+        :built => "{date_or_dash(bulletin.built_from)} {date_or_dash(bulletin.built_to)}"
+        :sequence =>
+          "{number_or_dash(bulletin.sequence_from)} {number_or_dash(bulletin.sequence_to)}"
+      })
+
+      for value in Set.of(values) { lines.add("only {bulletin.id} {condition.name} {value}\n") }
+    }
+  }
+
+  lines
 }
 
 pub fn bulletins_covering_nothing(maker: Maker) -> List<Text> {
@@ -123,7 +158,10 @@ fn Model.reply(self, worn: [u8]) -> Text {
   if not @maker.models.any(model => agrees(worn[..2], model)) { return "ERROR 1 unknown-model\n" }
   readings = @appliances.filter(it => it.day <= @maker.today and agrees(worn, it.stamped))
   if readings.is_empty() { return "ERROR 1 no-reading\n" }
-  @bulletin_lines(readings) + @blank_lines(worn, readings) + @build_lines(readings)
+  @bulletin_lines(readings)
+    + @only_lines(readings)
+    + @blank_lines(worn, readings)
+    + @build_lines(readings)
 }
 
 fn ask(catalog: Catalog, maker: Maker, worn: [u8], page: Int) -> Text {
@@ -183,6 +221,10 @@ test "replies agree with the model, for any maker" (seed: u64) { _ = expect_agre
 test "replies of every kind agree with the model" {
   replies = List.filled_by(100, seed => expect_agreement(u64(seed))).flatten()
   kinds = ["certain", "possible", "blank model", "blank serial", "unknown-model", "no-reading"]
+  for condition in Condition.all {
+    expect replies.count(reply => reply.contains("\nonly B9 {condition.name} ")) >= 10
+  }
+
   for kind in kinds { expect replies.count(reply => reply.contains(kind)) >= 20 }
   expect replies.count(reply => reply.size > 1200) >= 1
 }

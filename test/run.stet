@@ -157,6 +157,7 @@ fn try_large_catalog(port: net.Port) {
     name = "M{phone.zero_pad(2)}007"
     lines = """
       bulletin possible B-{name} Hose
+      only B-{name} built 2001-01-01 -
       build {name} 1995-03-20 1995-03-26 weekly North
       build {name} 2005-03-21 2005-03-27 weekly North
       """
