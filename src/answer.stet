@@ -12,9 +12,11 @@ import ./readings { Question, every_reading_needs, fits, is_reading, some_readin
 pub data Dependency { bulletin: read Bulletin, condition: Condition }
 
 pub data Answer {
+  has_plate_reading: Bool,  // even if the clues leave none
   candidates: List<Candidate>,
   certain: List<read Bulletin>,
   possible: List<read Bulletin>,
+  set_aside: List<read Bulletin>,
   dependencies: List<Dependency>,
   model_blanks: List<Size>,  // the positions that could change the rest of this answer
   serial_blanks: List<Size>,
@@ -71,7 +73,12 @@ pub fn answer_for(catalog: Catalog, worn: Plate, today: Day) -> Answer {
     result.serial_blanks.has(at) == asked.serial_blank_matters(at)
   }
 
-  candidates = decode.candidates_for(catalog, worn, today)
+  // The plate alone decides which bulletins are listed, since a clue can be wrong.
+  by_plate = decode.candidates_for(catalog, worn, today)
+  has_plate_reading = not by_plate.is_empty()
+  listed = bulletins.covering_some(catalog.bulletins, by_plate)
+
+  candidates = decode.with_clues(by_plate, worn.clues, proof_only(asked))
   prove every candidate in candidates {
     every span in candidate.spans {
       days.covers(candidate.spans, span.first) and days.covers(candidate.spans, span.last)
@@ -79,16 +86,17 @@ pub fn answer_for(catalog: Catalog, worn: Plate, today: Day) -> Answer {
   }
 
   var certain = List<read Bulletin>(), possible = List<read Bulletin>()
-  for at, bulletin in catalog.bulletins {
+  var set_aside = List<read Bulletin>()
+  for at, bulletin in listed {
     invariant every other: Bulletin {
-      (any listed in certain { listed == other } or any listed in possible { listed == other })
-        == (catalog.bulletins[..at].has(other)
+      (any it in certain { it == other } or any it in possible { it == other })
+        == (any it in listed[..at] { it == other }
           and some_reading_needs(other, catalog.runs, worn, today))
     }
 
     invariant every other: Bulletin {
-      (any listed in possible { listed == other })
-        == (catalog.bulletins[..at].has(other)
+      (any it in possible { it == other })
+        == (any it in listed[..at] { it == other }
           and readings.is_unsettled(other, catalog.runs, worn, today))
     }
 
@@ -96,14 +104,23 @@ pub fn answer_for(catalog: Catalog, worn: Plate, today: Day) -> Answer {
     match bulletins.verdict(bulletin, candidates) {
       :certain => certain.push(bulletin)
       :possible => possible.push(bulletin)
-      :ruled_out => {}
+      :ruled_out => set_aside.push(bulletin)
     }
   }
 
   dependencies = dependencies_of(possible, worn.model, candidates)
   model_blanks = blanks.in_model(candidates, proof_only(asked))
   serial_blanks = blanks.in_serial(worn.serial, candidates, possible, proof_only(asked))
-  Answer { candidates, certain, possible, dependencies, model_blanks, serial_blanks }
+  Answer {
+    has_plate_reading,
+    candidates,
+    certain,
+    possible,
+    set_aside,
+    dependencies,
+    model_blanks,
+    serial_blanks,
+  }
 }
 
 fn dependencies_of(

@@ -2,6 +2,8 @@
 // small maker ever built, and then looks through them all. It calls none of the server's code.
 import time
 import ./catalog_file
+import ./clues { Clues }
+import ./days
 
 const source = `
   {
@@ -132,13 +134,33 @@ fn splits_a_bulletin(readings: [Appliance], at: Int) -> Bool {
   alike.any((_, group) => not findings_of(group).possible.is_empty())
 }
 
-fn expect_agreement(catalog: Catalog, appliances: [Appliance], worn: [u8]) {
+data Known { from: Text = "0000-01-01", to: Text = "9999-12-31", factory: Text? = none }
+
+fn Known.allows(self, appliance: Appliance) -> Bool {
+  @from <= appliance.date <= @to and (@factory is none or @factory == appliance.factory)
+}
+
+fn Known.clues(self) -> Clues {
+  built = days.Span { first: date(@from).day_number(), last: date(@to).day_number() }
+  Clues { built, factory: @factory.map(name => name.lower_ascii().into_bytes()) }
+}
+
+fn expect_agreement(
+  catalog: Catalog,
+  appliances: [Appliance],
+  worn: [u8],
+  known: Known = Known {},
+) {
   positions = List.filled_by(worn.size, at => at)
-  readings = appliances.filter(appliance => {
+  by_plate = appliances.filter(appliance => {
     stamped = appliance.stamped()
     positions.all(at => worn[at] == '?' or worn[at] == stamped[at])
   })
 
+  readings = by_plate.filter(appliance => known.allows(appliance))
+  set_aside = bulletin_ids.filter(
+    id => by_plate.any(it => it.needs(id)) and not readings.any(it => it.needs(id))
+  )
   findings = findings_of(readings)
   worth_reading = positions.filter(at => {
     groups = readings.group_by(reading => reading.stamped()[at])
@@ -146,9 +168,11 @@ fn expect_agreement(catalog: Catalog, appliances: [Appliance], worn: [u8]) {
       or worn[at] == '?' and splits_a_bulletin(readings, at)
   })
 
-  plate = Plate { model: copy worn[..2], serial: copy worn[2..] }
+  plate = Plate { model: copy worn[..2], serial: copy worn[2..], clues: known.clues() }
   answer = answer_for(catalog, plate, date(today).day_number())
+  expect answer.has_plate_reading == not by_plate.is_empty()
   expect answer.findings() == findings
+  expect answer.set_aside.map(bulletin => copy bulletin.id) == set_aside.map(id => copy id)
   expect answer.model_blanks + answer.serial_blanks.map(at => at + 2) == worth_reading
 }
 
@@ -159,6 +183,23 @@ test "a real plate agrees with the model, however it's worn" {
   for mask in 0..128 {
     worn = List.filled_by(7, at => if (mask >> at) % 2 == 1 { u8('?') } else { real[at] })
     expect_agreement(catalog, appliances, worn)
+  }
+}
+
+test "a plate with clues agrees with the model, whether they're true or not" {
+  catalog = catalog_file.parse(source)
+  appliances = every_appliance()
+  known = each(
+    Known { from: "2021-01-04" },
+    Known { to: "2020-12-27" },
+    Known { factory: "South" },
+    Known { factory: "West" },
+    Known { from: "2020-12-31", to: "2020-12-31", factory: "North" },
+  )
+  real = each("W1NAD55", "W2N1101")
+  for mask in 0..128 {
+    worn = List.filled_by(7, at => if (mask >> at) % 2 == 1 { u8('?') } else { real[at] })
+    expect_agreement(catalog, appliances, worn, known)
   }
 }
 

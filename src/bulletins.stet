@@ -37,6 +37,17 @@ pub proof fn candidates_stand_for_readings(
     == every candidate in candidates { applies_to_all(bulletin, candidate) }
 }
 
+pub fn covering_some(all: [Bulletin], candidates: [Candidate]) -> List<read Bulletin> {
+  from all
+
+  var found = List<read Bulletin>()
+  for bulletin in all {
+    if candidates.any(candidate => covers_some(bulletin, candidate)) { found.push(bulletin) }
+  }
+
+  found
+}
+
 pub fn verdict(bulletin: Bulletin, candidates: [Candidate]) -> Verdict {
   claim (result is not :ruled_out)
     == any candidate in candidates { applies_to_some(bulletin, candidate) }

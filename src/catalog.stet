@@ -1,11 +1,15 @@
 // What the server knows about appliances. It doesn't change while the server runs.
+import unicode
 import ./days { Span }
 import ./layout { Layout }
 import ./plate
 import ./sequence
 
 // A stretch of time in which one factory built one model, and numbered it in one way.
-pub data Run { model: Text, factory: Text, layout: Layout, span: Span }
+pub data Run { model: Text, factory: Text, factory_key: Text, layout: Layout, span: Span }
+
+// What a clue calls the factory. No two factories in a catalog have the same key.
+pub fn factory_key(name: Str) -> Text { unicode.words(name).join("").lower_ascii() }
 
 // Which ends of a range the catalog gives. A range has no limit at an end that's left out.
 pub data Ends { has_first: Bool, has_last: Bool }

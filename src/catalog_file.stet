@@ -3,8 +3,7 @@
 import format
 import json { Json }
 import time
-import unicode
-import ./catalog { Bulletin, Catalog, Ends, Run }
+import ./catalog { Bulletin, Catalog, Ends, Run, factory_key }
 import ./days { Span }
 import ./layout_file { LayoutEntry }
 import ./plate
@@ -148,8 +147,7 @@ fn refuse_respellings(models: [ModelEntry]) {
   var spellings = Map<Text, Text>()
   for model in models {
     for run in model.runs {
-      letters = unicode.words(run.factory).join("").lower_ascii()
-      first = spellings.get_or_insert(letters, run.factory)
+      first = spellings.get_or_insert(factory_key(run.factory), run.factory)
       if first != run.factory {
         problem = "its factory '{run.factory}' is also spelled '{first}'"
         fail Mistake { place: "model {model.name}", problem }
@@ -196,7 +194,8 @@ fn runs_of(model: ModelEntry, layouts: [LayoutEntry]) -> List<Run> {
       fail Mistake { place, problem: "two of its runs at {entry.factory} overlap" }
     }
 
-    runs.push(Run { model: model.name, factory: entry.factory, layout, span })
+    key = factory_key(entry.factory)
+    runs.push(Run { model: model.name, factory: entry.factory, factory_key: key, layout, span })
   }
 
   runs

@@ -29,6 +29,15 @@ pub fn Span.overlaps(self, other: Span) -> Bool { @first <= other.last and other
 
 pub fn Span.encloses(self, other: Span) -> Bool { @first <= other.first and other.last <= @last }
 
+// Returns the parts of the spans that are inside `limits`.
+pub fn within(spans: [Span], limits: Span) -> List<Span> {
+  claim every day: Day {
+    covers(result, day) == (covers(spans, day) and limits.first <= day <= limits.last)
+  }
+
+  spans.filter_map(it => span(max(it.first, limits.first), min(it.last, limits.last)))
+}
+
 // Adds a day at the end, and joins it to the last span if it's the very next one.
 pub fn add(edit spans: List<Span>, day: Day) {
   claim every other: Day {

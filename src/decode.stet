@@ -1,5 +1,6 @@
 // Works out which appliances could be carrying a plate.
 import ./catalog { Catalog, Run }
+import ./clues { Clues }
 import ./days { Day, Span, covers }
 import ./plate { Plate }
 import ./readings { Question, fits }
@@ -41,8 +42,9 @@ pub spec fn are_left_by(candidates: [Candidate], runs: [Run], worn: Plate, today
     }
 }
 
+// This goes by the plate alone, and `with_clues` does the rest.
 pub fn candidates_for(catalog: Catalog, worn: Plate, today: Day) -> List<Candidate> {
-  claim are_left_by(result, catalog.runs, worn, today)
+  claim are_left_by(result, catalog.runs, worn.without_clues(), today)
 
   var candidates = List<Candidate>()
   for run in catalog.runs {
@@ -59,7 +61,10 @@ pub fn candidates_for(catalog: Catalog, worn: Plate, today: Day) -> List<Candida
 
 // Starts with every day of the run so far, and lets each legible character rule some out.
 fn days_fitting(run: Run, worn: Plate, today: Day) -> List<Span> {
-  claim every day: Day { covers(result, day) == fits(worn, today, run, day) }
+  claim every day: Day {
+    covers(result, day) == fits(worn.without_clues(), today, run, day)
+  }
+
   claim result.is_empty() or worn.serial.size == run.layout.slots.size
 
   if not plate.could_be(worn.model, run.model) { return [] }
@@ -72,6 +77,33 @@ fn days_fitting(run: Run, worn: Plate, today: Day) -> List<Span> {
   }
 
   spans
+}
+
+// Returns the parts of the candidates that agree with every clue.
+pub fn with_clues(
+  take candidates: List<Candidate>,
+  clues: Clues,
+  asked: ProofOnly<Question>,
+) -> List<Candidate> {
+  from candidates
+  proved require are_left_by(
+    candidates,
+    asked.catalog.runs,
+    asked.worn.without_clues(),
+    asked.today,
+  )
+  proved require clues == asked.worn.clues
+  claim are_left_by(result, asked.catalog.runs, asked.worn, asked.today)
+
+  var remaining = List<Candidate>()
+  for Candidate { run, spans, digits } in take candidates {
+    if clues.factory is some(name) and name != run.factory_key.bytes { continue }
+
+    kept = days.within(spans, clues.built)
+    if not kept.is_empty() { remaining.push(Candidate { run, spans: kept, digits }) }
+  }
+
+  remaining
 }
 
 pub spec fn total_days(candidates: [Candidate]) -> Int {

@@ -1,4 +1,5 @@
-// What a technician could read from a serial plate.
+// What a technician could read from a serial plate, and the clues that came with it.
+import ./clues { Clues }
 
 // Stands for exactly one unreadable character.
 pub const blank: u8 = '?'
@@ -15,18 +16,20 @@ pub proof fn alphabet_is_whole() {
 // The most characters in a model or a serial number.
 pub const max_size = 64
 
-pub data Plate { model: List<u8>, serial: List<u8> }
+pub data Plate { model: List<u8>, serial: List<u8>, clues: Clues = Clues {} }
+
+pub spec fn Plate.without_clues(self) -> Plate { Plate { ..self, clues: Clues {} } }
 
 pub spec fn Plate.with_model_char(self, at: Int, char: u8) -> Plate {
   require 0 <= at < @model.size
 
-  Plate { model: @model.with_item_at(at, char), serial: @serial }
+  Plate { ..self, model: @model.with_item_at(at, char) }
 }
 
 pub spec fn Plate.with_serial_char(self, at: Int, char: u8) -> Plate {
   require 0 <= at < @serial.size
 
-  Plate { model: @model, serial: @serial.with_item_at(at, char) }
+  Plate { ..self, serial: @serial.with_item_at(at, char) }
 }
 
 pub fn is_stampable(text: [u8]) -> Bool {

@@ -1,16 +1,26 @@
 // What it means to read a plate. These are the terms of the claims, and none of it runs.
+//
+// A plate comes with its clues, so its readings here are the remaining ones. `without_clues` gives
+// the plate that has them all.
 part proofs/readings
 
 import ./catalog { Bulletin, Catalog, Run }
+import ./clues { Clues }
 import ./days { Day }
 import ./plate { Plate, blank }
 import ./sequence
 
-// The run was going on `day`, and what it stamped then agrees with every legible character.
+pub spec fn agrees_with(clues: Clues, run: Run, day: Day) -> Bool {
+  clues.built.first <= day <= clues.built.last
+    and if clues.factory is some(name) { name == run.factory_key.bytes } else { true }
+}
+
+// The run was going on `day`, and what it built then agrees with every legible character and clue.
 pub spec fn fits(worn: Plate, today: Day, run: Run, day: Day) -> Bool {
   plate.fills_in(worn.model, run.model)
     and run.span.first <= day <= run.span.last
     and day <= today
+    and agrees_with(worn.clues, run, day)
     and worn.serial.size == run.layout.slots.size
     and every at in 0..worn.serial.size {
       worn.serial[at] == blank or run.layout.slots[at].could_show(worn.serial[at], day)
