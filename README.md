@@ -26,9 +26,9 @@ The year letter F comes around every ten years, and the model was in production 
 ## The protocol
 A request is one datagram, padded with spaces to between 400 and 1,200 bytes. The padding keeps a forged request from earning a much larger reply. If no reply comes, send it again.
 
-    DECODE ID MODEL SERIAL [PAGE]
+    DECODE ID MODEL SERIAL [PAGE] [CLUE ...]
 
-ID is up to 16 letters and digits of your choice, which the reply repeats. MODEL and SERIAL are each up to 64 letters, digits, `-`, `/`, `.` and `?`, in either case.
+ID is up to 16 letters and digits of your choice, which the reply repeats. MODEL and SERIAL are each up to 64 letters, digits, `-`, `/`, `.` and `?`, in either case. [Clues](#clues) are described below.
 
 A reply is one datagram of at most 1,200 bytes of UTF-8 lines. It begins `PLATE ID PAGE/PAGES CHECKSUM`, and goes on with these, in this order:
 
@@ -36,14 +36,15 @@ A reply is one datagram of at most 1,200 bytes of UTF-8 lines. It begins `PLATE 
 |-|-|
 | `bulletin certain ID TITLE` | It applies under every reading of the plate. |
 | `bulletin possible ID TITLE` | It applies under some readings, but not all. |
+| `bulletin set-aside ID TITLE` | It applies under some reading of the plate, but the clues rule out every such reading. |
 | `only ID model MODEL`, `only ID factory FACTORY` | That possible bulletin only applies to this model, or at this factory. If it has several such lines, any one of the models will do, and any one of the factories. |
 | `only ID built FIRST LAST`, `only ID sequence FIRST LAST` | It only applies to these build dates, or these sequence numbers. `-` is an end that the catalog leaves out. |
-| `blank model N`, `blank serial N` | Reading character N, counting from 1, could change the answer, by itself or with other blanks. Once all of these are read, the rest can't change it. |
+| `blank model N`, `blank serial N` | Reading character N, counting from 1, could change the answer, by itself or with other blanks. Once all of these are read, the rest can't change it, except to remove a set-aside bulletin. |
 | `build MODEL FIRST LAST LAYOUT FACTORY` | It could have been built there on any day from FIRST to LAST. |
 
 A possible bulletin applies exactly when all that its `only` lines say is so. Its conditions are taken in the order model, factory, build date, sequence number, and one is shown if some reading fails it while meeting all the earlier ones. Models and factories are only named if they have a reading that needs the bulletin, in the order in which those come among the builds.
 
-If PAGES is over 1, ask for the other pages, in any order. CHECKSUM is the CRC-32, in hex, of all the pages without their first lines. If it differs between two pages, the catalog or the date has changed, so start again.
+If PAGES is over 1, ask for the other pages, in any order and with the same clues. CHECKSUM is the CRC-32, in hex, of all the pages without their first lines. If it differs between two pages, the catalog or the date has changed, so start again.
 
 Otherwise the reply is `ERROR ID REASON`, which says nothing about bulletins:
 
@@ -51,9 +52,29 @@ Otherwise the reply is `ERROR ID REASON`, which says nothing about bulletins:
 |-|-|
 | `unknown-model` | No model in the catalog fits. |
 | `no-reading` | A model fits, but the serial number fits none of its production. Check for a misread character. |
+| `clue-conflict` | The plate has readings, but none agrees with every clue. That includes a factory that the catalog lacks. |
 | `too-vague` | Over 200 models fit. Read more of the model. |
 | `busy` | There was no time for the search. Try again, with fewer requests at once or with more of the model. |
 | `too-short`, `bad-request`, `no-such-page` | The request isn't padded, is malformed, or asks for a page past the last. |
+
+## Clues
+A request may end with clues, in any order, and each at most once:
+
+| Clue | Meaning |
+|-|-|
+| `from=DATE` | It was built on or after DATE. A part's date stamp suggests this. |
+| `to=DATE` | It was built on or before DATE. A purchase date gives this. |
+| `factory=NAME` | It was built there. Leave the spaces out of the factory's name. The case of ASCII letters doesn't matter. |
+
+DATE is like `2006`, `2006-03` or `2006-03-15`. A year or a month means its first day for `from`, and its last for `to`. An unknown, repeated or empty clue, a malformed or impossible date, or `from` after `to` gets `bad-request`.
+
+Only the readings that agree with every clue remain, and the builds, the blanks, the `only` lines and the certain and possible bulletins all go by those. So a range of build dates is cut at a clue's date. If the motor of the washer above is stamped 2005, `DECODE 7 WM-410 MFC01234 from=2005` settles the lid switch:
+
+    bulletin certain SB-101 Replace the fill hose
+    bulletin certain SB-204 Lid switch can overheat
+    build WM-410 2006-03-01 2006-03-31 letters Marion
+
+Clues can be wrong, since parts get replaced. So a clue never hides a bulletin, and one that it rules out is listed as `set-aside`. No blank is named for that bulletin's sake. `unknown-model`, `too-vague` and `no-reading` go by the plate alone.
 
 ## The catalog
 The catalog is a JSON file with three lists, and is read once, at the start. [example/catalog.json](example/catalog.json) is a small, made-up one. If it's malformed or contradicts itself, the server says where and exits with 2. That includes two runs whose factories differ only in ASCII letter case or in spaces, such as `Marion` and `marion`. Dates are written as `2006-03-01`, and every range includes both ends.

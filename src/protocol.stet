@@ -3,6 +3,7 @@ import crc
 import tasks
 import ./answer { Dependency, answer_for }
 import ./catalog { Bulletin, Catalog, Ends, models_fitting }
+import ./clues
 import ./days { Day, date_of }
 import ./decode { Candidate }
 import ./pages
@@ -31,6 +32,7 @@ type Refusal =
   | bad_request
   | unknown_model
   | no_reading
+  | clue_conflict
   | no_such_page
   | too_vague
   | busy
@@ -78,16 +80,17 @@ fn parse_id(word: [u8]) -> Str? {
 }
 
 fn parse_request(arguments: [[u8]]) -> Request? {
-  page = match arguments {
-    [_, _] => 1
-    [_, _, number] => try number.to_int()
-    else => return none
+  if arguments.size < 2 { return none }
+  (page, clue_words) = if arguments.get(2)?.to_int() is some(number) {
+    (number, arguments[3..])
+  } else {
+    (1, arguments[2..])
   }
 
   if page < 1 { return none }
   model = try plate.parse_part(arguments[0])
   serial = try plate.parse_part(arguments[1])
-  Request { worn: Plate { model, serial }, page }
+  Request { worn: Plate { model, serial, clues: try clues.parse(clue_words) }, page }
 }
 
 fn look_up_in_turn(catalog: Catalog, subscriber: Str, id: Str, request: Request, today: Day) -> Text
@@ -194,11 +197,14 @@ fn lines_for(catalog: Catalog, worn: Plate, today: Day) -> List<Text> fails Refu
   claim if succeeds { statements.has_every_build(asked, result) }
 
   answer = answer_for(catalog, worn, today)
-  if answer.candidates.is_empty() { fail :no_reading }
+  if not answer.has_plate_reading { fail :no_reading }
+  if answer.candidates.is_empty() { fail :clue_conflict }
   prove answer.lists_build(answer.candidates[0].run, answer.candidates[0].spans[0].first)
 
   certain = answer.certain.map(bulletin => "bulletin certain {bulletin.id} {bulletin.title}\n")
   possible = answer.possible.map(bulletin => "bulletin possible {bulletin.id} {bulletin.title}\n")
+  set_aside =
+    answer.set_aside.map(bulletin => "bulletin set-aside {bulletin.id} {bulletin.title}\n")
   only = answer.dependencies.map(dependency => only_line(dependency))
   in_model = answer.model_blanks.map(at => "blank model {at + 1}\n")
   in_serial = answer.serial_blanks.map(at => "blank serial {at + 1}\n")
@@ -240,7 +246,7 @@ fn lines_for(catalog: Catalog, worn: Plate, today: Day) -> List<Text> fails Refu
   }
 
   prove statements.has_every_build(asked, builds)
-  certain + possible + only + in_model + in_serial + builds
+  certain + possible + set_aside + only + in_model + in_serial + builds
 }
 
 fn only_line(dependency: Dependency) -> Text {

@@ -6,7 +6,8 @@ const example: [u8] = embed "../example/catalog.json"
 test "no datagram earns a reply of over three times its size" (rest: List<u8>, padding: u8) {
   catalog = catalog_file.parse(example)
   start = each("", "DECODE ", "DECODE 1 ", "DECODE 1 DW-77 ", "DECODE 1 DW-77 C??1???? ")
-  datagram = concat([start, rest, " ".repeat(2 * Int(padding))])
+  clue = each("", "from=", "to=2016 factory=")
+  datagram = concat([start, clue, rest, " ".repeat(2 * Int(padding))])
   reply = reply_to(catalog, "phone", datagram, 20_000) else return
   expect reply.size <= 3 * datagram.size and reply.size <= 1200
 }
@@ -40,6 +41,10 @@ test "a model with too many blanks is refused, and not searched in part" {
 
   reply = try reply_to(catalog, "phone", "DECODE 1 M??? 7".pad_end(400), 20_000)
   expect reply.starts_with(if count == 200 { "PLATE 1 1/7 " } else { "ERROR 1 too-vague\n" })
+
+  // The models are counted before any clue rules them out.
+  expect reply_to(catalog, "phone", "DECODE 1 M??? 7 to=1969".pad_end(400), 20_000)
+    == if count == 200 { "ERROR 1 clue-conflict\n" } else { "ERROR 1 too-vague\n" }
 }
 
 test "a search that runs out of time is busy, and not an empty answer" {
