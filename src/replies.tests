@@ -54,8 +54,9 @@ fn Model.applies(self, bulletin: Bulletin, appliance: Appliance) -> Bool {
   @first_failed(bulletin, appliance) is none
 }
 
-fn Model.bulletin_lines(self, readings: [Appliance]) -> Text {
-  var certain = "", possible = ""
+// `by_plate` has the readings from before any clue was used.
+fn Model.bulletin_lines(self, readings: [Appliance], by_plate: [Appliance] = []) -> Text {
+  var certain = "", possible = "", set_aside = ""
   for bulletin in @maker.bulletins {
     count = readings.count(reading => @applies(bulletin, reading))
     rest = "{bulletin.id} About {bulletin.id}\n"
@@ -63,10 +64,12 @@ fn Model.bulletin_lines(self, readings: [Appliance]) -> Text {
       certain.add("bulletin certain {rest}")
     } else if count > 0 {
       possible.add("bulletin possible {rest}")
+    } else if by_plate.any(reading => @applies(bulletin, reading)) {
+      set_aside.add("bulletin set-aside {rest}")
     }
   }
 
-  certain + possible
+  certain + possible + set_aside
 }
 
 fn date_or_dash(day: Int?) -> Text { day.map(at => calendar[at].text()) else "-" }
@@ -154,27 +157,50 @@ fn Model.blank_lines(self, worn: [u8], readings: [Appliance]) -> Text {
   lines
 }
 
-fn Model.reply(self, worn: [u8]) -> Text {
+// Each is as it's typed, and a date may be just a year or a month.
+data Clues { from: Text? = none, to: Text? = none, factory: Text? = none }
+
+fn Clues.words(self) -> Text {
+  named = [("to", @to), ("factory", @factory), ("from", @from)]
+  named.filter_map(((name, value)) => "{name}={try value}").join(" ")
+}
+
+fn Model.is_allowed(self, clues: Clues, appliance: Appliance) -> Bool {
+  date = calendar[appliance.day].text()
+  factory = factories[@runs[appliance.run].factory].replace(" ", "")
+  (if clues.from is some(from) { date[..from.size] >= from } else { true })
+    and (if clues.to is some(to) { date[..to.size] <= to } else { true })
+    and (if clues.factory is some(name) { name.equals_no_case_ascii(factory) } else { true })
+}
+
+fn Model.reply(self, worn: [u8], clues: Clues) -> Text {
+  if clues.from is some(from) and clues.to is some(to) and from.first_bytes(to.size) > to {
+    return "ERROR 1 bad-request\n"
+  }
+
   if not @maker.models.any(model => agrees(worn[..2], model)) { return "ERROR 1 unknown-model\n" }
-  readings = @appliances.filter(it => it.day <= @maker.today and agrees(worn, it.stamped))
-  if readings.is_empty() { return "ERROR 1 no-reading\n" }
-  @bulletin_lines(readings)
+  by_plate = @appliances.filter(it => it.day <= @maker.today and agrees(worn, it.stamped))
+  if by_plate.is_empty() { return "ERROR 1 no-reading\n" }
+  readings = by_plate.filter(it => @is_allowed(clues, it))
+  if readings.is_empty() { return "ERROR 1 clue-conflict\n" }
+  @bulletin_lines(readings, by_plate)
     + @only_lines(readings)
     + @blank_lines(worn, readings)
     + @build_lines(readings)
 }
 
-fn ask(catalog: Catalog, maker: Maker, worn: [u8], page: Int) -> Text {
-  request = "DECODE 1 {worn[..2].utf8_lossy()} {worn[2..].utf8_lossy()} {page}".pad_end(400)
+fn ask(catalog: Catalog, maker: Maker, worn: [u8], clues: Clues, page: Int) -> Text {
+  typed = "{worn[..2].utf8_lossy()} {worn[2..].utf8_lossy()}"
+  request = "DECODE 1 {typed} {page} {clues.words()}".pad_end(400)
   today = makers.first_day_number + maker.today
   protocol.reply_to(catalog, "phone", request, today) else panic("no reply")
 }
 
 // Returns an error's reply, or else the lines of all the pages.
-fn whole_reply(catalog: Catalog, maker: Maker, worn: [u8]) -> Text {
+fn whole_reply(catalog: Catalog, maker: Maker, worn: [u8], clues: Clues = Clues {}) -> Text {
   var headers = List<Text>(), whole = ""
   loop {
-    reply = ask(catalog, maker, worn, headers.size + 1)
+    reply = ask(catalog, maker, worn, clues, headers.size + 1)
     if headers.is_empty() and reply.starts_with("ERROR ") { return reply }
     if reply == "ERROR 1 no-such-page\n" { break }
 
@@ -202,24 +228,55 @@ fn random_plate(edit rng: Rng, appliances: [Appliance]) -> List<u8> {
   worn
 }
 
+// A day, or now and then its whole month or year.
+fn random_period(edit rng: Rng, day: Int) -> Text {
+  copy calendar[day].text()[..pick(edit rng, [4, 7, 10, 10, 10])]
+}
+
+fn Model.true_clues(self, edit rng: Rng, real: Appliance) -> Clues {
+  var clues = Clues {}
+  if rng.below(2) == 0 {
+    clues.from = random_period(edit rng, real.day - rng.below(3))
+  }
+
+  if rng.below(2) == 0 { clues.to = random_period(edit rng, real.day + rng.below(3)) }
+  if rng.below(2) == 0 {
+    name = factories[@runs[real.run].factory].replace(" ", "")
+    clues.factory = pick(edit rng, [name, name.upper_ascii(), name.lower_ascii()])
+  }
+
+  clues
+}
+
+// Each clue is true of some appliance, but they needn't be true of the same one.
+fn Model.mixed_clues(self, edit rng: Rng) -> Clues {
+  sources = List.filled_by(3, _ => @true_clues(edit rng, pick(edit rng, @appliances)))
+  Clues { from: sources[0].from, to: sources[1].to, factory: sources[2].factory }
+}
+
 // Returns the replies.
-fn expect_agreement(seed: u64) -> List<Text> {
+fn expect_agreement(seed: u64, has_clues: Bool) -> List<Text> {
   var rng = random.new(seed)
   maker = makers.random_maker(edit rng)
   catalog = catalog_file.parse(maker.catalog_json())
   model = model_of(maker)
   List.filled_by(8, _ => {
     worn = random_plate(edit rng, model.appliances)
-    reply = whole_reply(catalog, maker, worn)
-    expect reply == model.reply(worn)
+    clues = if has_clues { model.mixed_clues(edit rng) } else { Clues {} }
+    reply = whole_reply(catalog, maker, worn, clues)
+    expect reply == model.reply(worn, clues)
     reply
   })
 }
 
-test "replies agree with the model, for any maker" (seed: u64) { _ = expect_agreement(seed) }
+test "replies agree with the model, for any maker" (seed: u64) { _ = expect_agreement(seed, false) }
+
+test "replies to clues agree with the model, for any maker" (seed: u64) {
+  _ = expect_agreement(seed, true)
+}
 
 test "replies of every kind agree with the model" {
-  replies = List.filled_by(100, seed => expect_agreement(u64(seed))).flatten()
+  replies = List.filled_by(100, seed => expect_agreement(u64(seed), false)).flatten()
   kinds = ["certain", "possible", "blank model", "blank serial", "unknown-model", "no-reading"]
   for condition in Condition.all {
     expect replies.count(reply => reply.contains("\nonly B9 {condition.name} ")) >= 10
@@ -229,31 +286,114 @@ test "replies of every kind agree with the model" {
   expect replies.count(reply => reply.size > 1200) >= 1
 }
 
+test "replies to clues of every kind agree with the model" {
+  replies = List.filled_by(100, seed => expect_agreement(u64(seed), true)).flatten()
+  kinds = ["certain", "possible", "set-aside", "only", "blank", "clue-conflict", "bad-request"]
+  for kind in kinds { expect replies.count(reply => reply.contains(kind)) >= 20 }
+  expect replies.count(reply => reply.size > 1200) >= 1
+}
+
 // Returns the plate with some of its blanks read from the real one.
 fn partly_read(worn: [u8], real: [u8], is_read: fn(Int) -> Bool) -> List<u8> {
   List.filled_by(worn.size, at => if is_read(at) { real[at] } else { worn[at] })
 }
 
-// This asks nothing of the slow model but a real plate, so it doesn't share the rule for blanks.
-fn expect_named_blanks_suffice(seed: u64) {
+// An appliance, its whole plate, what's left of that, and some true clues.
+data Visit { real: Appliance, whole: List<u8>, worn: List<u8>, clues: Clues }
+
+// The tests below ask nothing of the slow model but real appliances and the bulletins that they
+// need, so they don't share its rules for blanks, clues and conditions.
+fn on_visits(seed: u64, check: fn(Catalog, Model, Visit)) {
   var rng = random.new(seed)
   maker = makers.random_maker(edit rng)
   catalog = catalog_file.parse(maker.catalog_json())
-  built = model_of(maker).appliances.filter(it => it.day <= maker.today)
+  model = model_of(maker)
+  built = model.appliances.filter(it => it.day <= maker.today)
   if built.is_empty() { return }
 
   for _ in 0..8 {
-    real = pick(edit rng, built).stamped.bytes.map(char => {
+    real = pick(edit rng, built)
+    whole = real.stamped.bytes.map(char => {
       if char == anything { pick(edit rng, makers.alphabet) } else { char }
     })
 
-    worn = partly_read(List.filled(real.size, u8('?')), real, _ => rng.below(3) == 0)
-    reply = whole_reply(catalog, maker, worn)
-    reread = partly_read(worn, real, at => worn[at] != '?' or reply.contains(blank_line(at)))
-    expect whole_reply(catalog, maker, reread) == whole_reply(catalog, maker, real)
+    worn = partly_read(List.filled(whole.size, u8('?')), whole, _ => rng.below(3) == 0)
+    clues = model.true_clues(edit rng, real)
+    check(catalog, model, Visit { real, whole, worn, clues })
   }
 }
 
+// Returns the rest of each line that begins with `start`.
+fn lines_after(start: Str, reply: Str) -> List<Text> {
+  reply.lines().filter_map(line => line.strip_prefix(start).map(rest => copy rest))
+}
+
+fn without_set_aside(reply: Str) -> List<Text> {
+  lines_after("", reply).filter(line => not line.starts_with("bulletin set-aside "))
+}
+
 test "once the named blanks are read, the others change nothing" (seed: u64) {
-  expect_named_blanks_suffice(seed)
+  on_visits(seed, (catalog, model, visit) => {
+    Visit { whole, worn, .. } = visit
+    reply = whole_reply(catalog, model.maker, worn)
+    reread = partly_read(worn, whole, at => worn[at] != '?' or reply.contains(blank_line(at)))
+    expect whole_reply(catalog, model.maker, reread) == whole_reply(catalog, model.maker, whole)
+  })
+}
+
+test "with clues, the unnamed blanks can only remove a set-aside bulletin" (seed: u64) {
+  on_visits(seed, (catalog, model, visit) => {
+    Visit { whole, worn, clues, .. } = visit
+    reply = whole_reply(catalog, model.maker, worn, clues)
+    reread = partly_read(worn, whole, at => worn[at] != '?' or reply.contains(blank_line(at)))
+    before = whole_reply(catalog, model.maker, reread, clues)
+    after = whole_reply(catalog, model.maker, whole, clues)
+    expect without_set_aside(after) == without_set_aside(before)
+    expect after.lines().all(line => before.lines().has(line))
+  })
+}
+
+fn bulletin_ids(reply: Str) -> Set<Text> {
+  Set.of(lines_after("bulletin ", reply).map(line => copy line.words().list()[1]))
+}
+
+fn Model.is_among_builds(self, appliance: Appliance, reply: Str) -> Bool {
+  run = @runs[appliance.run]
+  lines_after("build {run.model} ", reply).any(line => {
+    line[..10] <= calendar[appliance.day].text() <= line[11..21]
+      and line[22..] == "{@maker.layouts[run.layout].name} {factories[run.factory]}"
+  })
+}
+
+// Does what a technician would with a bulletin's `only` lines.
+fn Model.meets_shown(self, appliance: Appliance, id: Str, reply: Str) -> Bool {
+  run = @runs[appliance.run]
+  models = lines_after("only {id} model ", reply)
+  places = lines_after("only {id} factory ", reply)
+  date = calendar[appliance.day].text()
+  (models.is_empty() or models.has(run.model))
+    and (places.is_empty() or places.has(factories[run.factory]))
+    and lines_after("only {id} built ", reply).all(line => {
+      ends = line.words().list()
+      (ends[0] == "-" or ends[0] <= date) and (ends[1] == "-" or date <= ends[1])
+    })
+    and lines_after("only {id} sequence ", reply).all(line => {
+      ends = line.words().list()
+      is_within(appliance.number, ends[0].to_int(), ends[1].to_int())
+    })
+}
+
+test "true clues keep my build, and the reply tells me just which bulletins I need" (seed: u64) {
+  on_visits(seed, (catalog, model, visit) => {
+    Visit { real, worn, clues, .. } = visit
+    reply = whole_reply(catalog, model.maker, worn, clues)
+    expect model.is_among_builds(real, reply)
+    expect bulletin_ids(reply) == bulletin_ids(whole_reply(catalog, model.maker, worn))
+    for bulletin in model.maker.bulletins {
+      is_told = reply.contains("bulletin certain {bulletin.id} ")
+        or reply.contains("bulletin possible {bulletin.id} ")
+          and model.meets_shown(real, bulletin.id, reply)
+      expect is_told == model.applies(bulletin, real)
+    }
+  })
 }
