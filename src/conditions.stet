@@ -1,6 +1,7 @@
 // Works out what a possible bulletin depends on.
 import ./bulletins
 import ./catalog { Bulletin }
+import ./days { Span }
 import ./decode { Candidate }
 import ./plate
 
@@ -13,21 +14,19 @@ pub fn shown_for(bulletin: Bulletin, worn_model: [u8], candidates: [Candidate]) 
   right_model = of_its_models(bulletin, worn_model, candidates)
   right_factory = right_model.filter(it => bulletins.names_factory(bulletin, it.run))
   right_dates = right_factory.filter(it => it.spans.any(span => bulletin.built.overlaps(span)))
-  needing = right_dates.filter(it => bulletin.numbers.has_some(it.digits))
 
   var shown = List<Condition>()
   if right_model.size < candidates.size {
+    needing = with_its_numbers(bulletin, right_dates)
     for name in Set.of(needing.map(it => copy it.run.model)) { shown.push(:model(name)) }
   }
 
   if right_factory.size < right_model.size {
+    needing = with_its_numbers(bulletin, right_dates)
     for name in Set.of(needing.map(it => copy it.run.factory)) { shown.push(:factory(name)) }
   }
 
-  if right_factory.any(it => it.spans.any(span => not bulletin.built.encloses(span))) {
-    shown.push(:built)
-  }
-
+  if right_factory.any(it => has_day_outside(bulletin.built, it)) { shown.push(:built) }
   if right_dates.any(it => not bulletin.numbers.has_all(it.digits)) { shown.push(:sequence) }
   shown
 }
@@ -45,4 +44,13 @@ fn of_its_models(
   }
 
   kept
+}
+
+fn with_its_numbers(bulletin: Bulletin, candidates: [read Candidate]) -> List<read Candidate> {
+  candidates.filter(it => bulletin.numbers.has_some(it.digits))
+}
+
+// The first test only saves time, since a worn plate can leave thousands of spans.
+fn has_day_outside(built: Span, candidate: Candidate) -> Bool {
+  not built.encloses(candidate.run.span) and candidate.spans.any(span => not built.encloses(span))
 }
