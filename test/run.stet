@@ -167,6 +167,17 @@ fn try_large_catalog(port: net.Port) {
   unreadable = "?".repeat(64)
   expect_reply(port, "DECODE a M42??? {unreadable}", "PLATE a 1/")
   expect_reply(port, "DECODE b M42??? {"????1".pad_end(64, '?')} 5000", "PLATE b 5000/")
+  expect_reply(port, "DECODE m M42??? {"????1".pad_end(64, '?')} 5000 from=1991", "PLATE m 5000/")
+  expect_reply(
+    port,
+    "DECODE n M42??? {unreadable} to=2000 factory=north",
+    "\nbulletin set-aside B-M42000 Hose\n",
+  )
+  expect_reply(
+    port,
+    "DECODE o M42??? {unreadable} factory={"x".repeat(1111)}",
+    "ERROR o clue-conflict\n",
+  )
   expect_reply(port, "DECODE c ?????? {unreadable}", "ERROR c too-vague\n")
   run_out_of_time(server, port)
 
