@@ -30,12 +30,59 @@ pub spec fn Answer.is_certain(self, bulletin: Bulletin) -> Bool {
   any listed in @certain { listed == bulletin }
 }
 
+pub spec fn Answer.is_possible(self, bulletin: Bulletin) -> Bool {
+  any listed in @possible { listed == bulletin }
+}
+
+pub spec fn Answer.is_set_aside(self, bulletin: Bulletin) -> Bool {
+  any listed in @set_aside { listed == bulletin }
+}
+
+pub spec fn Answer.keeps_bulletin(self, bulletin: Bulletin) -> Bool {
+  @is_certain(bulletin) or @is_possible(bulletin)
+}
+
 pub spec fn Answer.lists_bulletin(self, bulletin: Bulletin) -> Bool {
-  @is_certain(bulletin) or any listed in @possible { listed == bulletin }
+  @keeps_bulletin(bulletin) or @is_set_aside(bulletin)
+}
+
+pub spec fn Answer.has_bulletins_of(self, asked: Question) -> Bool {
+  runs = asked.catalog.runs
+  every bulletin: Bulletin {
+    @keeps_bulletin(bulletin)
+      == (asked.catalog.bulletins.has(bulletin)
+        and some_reading_needs(bulletin, runs, asked.worn, asked.today))
+  }
+    and every bulletin: Bulletin {
+      @is_set_aside(bulletin)
+        == (asked.catalog.bulletins.has(bulletin)
+          and some_reading_needs(bulletin, runs, asked.worn.without_clues(), asked.today)
+          and not some_reading_needs(bulletin, runs, asked.worn, asked.today))
+    }
+    and every bulletin in @certain { every_reading_needs(bulletin, runs, asked.worn, asked.today) }
+    and every bulletin in @possible {
+      not every_reading_needs(bulletin, runs, asked.worn, asked.today)
+    }
+}
+
+pub spec fn Answer.shows(self, bulletin: Bulletin, condition: Condition) -> Bool {
+  has_dependency(@dependencies, bulletin, condition)
+}
+
+spec fn has_dependency(
+  dependencies: [Dependency],
+  bulletin: Bulletin,
+  condition: Condition,
+) -> Bool {
+  any listed in dependencies {
+    listed.bulletin == bulletin and listed.condition == condition
+  }
 }
 
 pub fn answer_for(catalog: Catalog, worn: Plate, today: Day) -> Answer {
-  // The builds are exactly those that fit the plate.
+  claim result.has_plate_reading == readings.has_reading(catalog.runs, worn.without_clues(), today)
+
+  // The builds are exactly those that fit the plate and its clues.
   claim every run: Run {
     every day: Day {
       result.lists_build(run, day) == (catalog.runs.has(run) and fits(worn, today, run, day))
@@ -49,11 +96,19 @@ pub fn answer_for(catalog: Catalog, worn: Plate, today: Day) -> Answer {
     }
   }
 
-  // A bulletin is listed exactly when it applies under some reading.
+  // A bulletin is certain or possible exactly when it applies under some remaining reading.
   claim every bulletin: Bulletin {
-    result.lists_bulletin(bulletin)
+    result.keeps_bulletin(bulletin)
       == (catalog.bulletins.has(bulletin)
         and some_reading_needs(bulletin, catalog.runs, worn, today))
+  }
+
+  // It's set aside exactly when it only applies under readings that the clues rule out.
+  claim every bulletin: Bulletin {
+    result.is_set_aside(bulletin)
+      == (catalog.bulletins.has(bulletin)
+        and some_reading_needs(bulletin, catalog.runs, worn.without_clues(), today)
+        and not some_reading_needs(bulletin, catalog.runs, worn, today))
   }
 
   // It's certain if it applies under every reading, and otherwise only possible.
@@ -73,10 +128,35 @@ pub fn answer_for(catalog: Catalog, worn: Plate, today: Day) -> Answer {
     result.serial_blanks.has(at) == asked.serial_blank_matters(at)
   }
 
+  // Only a possible bulletin has conditions, and they're those that it turns on.
+  claim every bulletin: Bulletin {
+    every condition: Condition {
+      result.shows(bulletin, condition)
+        == (result.is_possible(bulletin) and asked.turns_on(bulletin, condition))
+    }
+  }
+
   // The plate alone decides which bulletins are listed, since a clue can be wrong.
   by_plate = decode.candidates_for(catalog, worn, today)
   has_plate_reading = not by_plate.is_empty()
+  prove if has_plate_reading {
+    fits(worn.without_clues(), today, by_plate[0].run, by_plate[0].spans[0].first)
+  }
+
   listed = bulletins.covering_some(catalog.bulletins, by_plate)
+  prove every bulletin: Bulletin {
+    (any it in listed { it == bulletin })
+      == (catalog.bulletins.has(bulletin)
+        and some_reading_needs(bulletin, catalog.runs, worn.without_clues(), today))
+  } by {
+    bulletins.candidates_stand_for_readings(
+      bulletin,
+      by_plate,
+      catalog.runs,
+      worn.without_clues(),
+      today,
+    )
+  }
 
   candidates = decode.with_clues(by_plate, worn.clues, proof_only(asked))
   prove every candidate in candidates {
@@ -100,6 +180,12 @@ pub fn answer_for(catalog: Catalog, worn: Plate, today: Day) -> Answer {
           and readings.is_unsettled(other, catalog.runs, worn, today))
     }
 
+    invariant every other: Bulletin {
+      (any it in set_aside { it == other })
+        == (any it in listed[..at] { it == other }
+          and not some_reading_needs(other, catalog.runs, worn, today))
+    }
+
     proof bulletins.candidates_stand_for_readings(bulletin, candidates, catalog.runs, worn, today)
     match bulletins.verdict(bulletin, candidates) {
       :certain => certain.push(bulletin)
@@ -108,7 +194,7 @@ pub fn answer_for(catalog: Catalog, worn: Plate, today: Day) -> Answer {
     }
   }
 
-  dependencies = dependencies_of(possible, worn.model, candidates)
+  dependencies = dependencies_of(possible, worn.model, candidates, proof_only(asked))
   model_blanks = blanks.in_model(candidates, proof_only(asked))
   serial_blanks = blanks.in_serial(worn.serial, candidates, possible, proof_only(asked))
   Answer {
@@ -127,14 +213,29 @@ fn dependencies_of(
   possible: [read Bulletin],
   worn_model: [u8],
   candidates: [Candidate],
+  asked: ProofOnly<Question>,
 ) -> List<Dependency> {
   from possible
+  proved require worn_model == asked.worn.model
+  proved require decode.are_left_by(candidates, asked.catalog.runs, asked.worn, asked.today)
+  claim every bulletin: Bulletin {
+    every condition: Condition {
+      has_dependency(result, bulletin, condition)
+        == (any listed in possible { listed == bulletin } and asked.turns_on(bulletin, condition))
+    }
+  }
 
   var dependencies = List<Dependency>()
-  for bulletin in possible {
-    for condition in conditions.shown_for(bulletin, worn_model, candidates) {
-      dependencies.push(Dependency { bulletin, condition })
+  for at, bulletin in possible {
+    invariant every other: Bulletin {
+      every condition: Condition {
+        has_dependency(dependencies, other, condition)
+          == (any listed in possible[..at] { listed == other } and asked.turns_on(other, condition))
+      }
     }
+
+    shown = conditions.shown_for(bulletin, worn_model, candidates, asked)
+    dependencies.append(shown.map(condition => Dependency { bulletin, condition }))
   }
 
   dependencies
@@ -144,6 +245,7 @@ fn dependencies_of(
 // doubtful.
 pub proof fn supplying_adds_nothing(catalog: Catalog, worn: Plate, fuller: Plate, today: Day) {
   require plate.fills_in(worn.model, fuller.model), plate.fills_in(worn.serial, fuller.serial)
+  require fuller.clues == worn.clues
 
   spec before = answer_for(catalog, worn, today)
   spec after = answer_for(catalog, fuller, today)
@@ -157,6 +259,10 @@ pub proof fn supplying_adds_nothing(catalog: Catalog, worn: Plate, fuller: Plate
     if after.lists_bulletin(bulletin) { before.lists_bulletin(bulletin) }
   }
 
+  claim every bulletin: Bulletin {
+    if after.keeps_bulletin(bulletin) { before.keeps_bulletin(bulletin) }
+  }
+
   claim every bulletin in after.possible { not before.is_certain(bulletin) }
 
   prove every run: Run {
@@ -168,10 +274,30 @@ pub proof fn supplying_adds_nothing(catalog: Catalog, worn: Plate, fuller: Plate
   } by {
     readings.fuller_plate_reads_less(worn, fuller, today, run, day, number)
   }
+
+  prove every run: Run {
+    every day: Day {
+      every number: Int {
+        if is_reading(fuller.without_clues(), today, run, day, number) {
+          is_reading(worn.without_clues(), today, run, day, number)
+        }
+      }
+    }
+  } by {
+    readings.fuller_plate_reads_less(
+      worn.without_clues(),
+      fuller.without_clues(),
+      today,
+      run,
+      day,
+      number,
+    )
+  }
 }
 
-// Once every blank that's named has been read, reading the others can't change the answer. The
-// fuller plate has to be a real one, since a misread character can always leave no reading.
+// Once every blank that's named has been read, reading the others can't change the answer, but for
+// what's set aside. The fuller plate has to be a real one that agrees with the clues, since a
+// misread character or a wrong clue can always leave no reading.
 pub proof fn named_blanks_suffice(
   catalog: Catalog,
   worn: Plate,
@@ -181,6 +307,7 @@ pub proof fn named_blanks_suffice(
 ) {
   require plate.fills_in(worn.model, reread.model), plate.fills_in(worn.serial, reread.serial)
   require plate.fills_in(reread.model, fuller.model), plate.fills_in(reread.serial, fuller.serial)
+  require reread.clues == worn.clues, fuller.clues == worn.clues
   require every char in fuller.serial { char == plate.blank or plate.is_plate_char(char) }
   require readings.has_reading(catalog.runs, fuller, today)
 
@@ -197,7 +324,7 @@ pub proof fn named_blanks_suffice(
 
   claim if are_named_read {
     every bulletin: Bulletin {
-      after.lists_bulletin(bulletin) == before.lists_bulletin(bulletin)
+      after.keeps_bulletin(bulletin) == before.keeps_bulletin(bulletin)
         and after.is_certain(bulletin) == before.is_certain(bulletin)
     }
   }
@@ -207,5 +334,105 @@ pub proof fn named_blanks_suffice(
   if asked.leaves_idle_blanks(reread, fuller) {
     readings.idle_blanks_keep_the_builds(asked, reread, fuller)
     readings.idle_blanks_keep_the_bulletins(asked, reread, fuller)
+  }
+}
+
+// Whether or not they're true, clues hide no bulletin and add no build.
+pub proof fn clues_hide_nothing(catalog: Catalog, alone: Plate, helped: Plate, today: Day) {
+  require alone == helped.without_clues()
+
+  spec before = answer_for(catalog, alone, today)
+  spec after = answer_for(catalog, helped, today)
+  claim every bulletin: Bulletin {
+    after.lists_bulletin(bulletin) == before.lists_bulletin(bulletin)
+  }
+
+  claim every bulletin: Bulletin { not before.is_set_aside(bulletin) }
+  claim every run: Run {
+    every day: Day {
+      if after.lists_build(run, day) { before.lists_build(run, day) }
+    }
+  }
+}
+
+// Say that my appliance is this one, and that my clues are true of it.
+pub proof fn true_clues_lose_nothing(
+  catalog: Catalog,
+  worn: Plate,
+  today: Day,
+  run: Run,
+  day: Day,
+  number: Int,
+) {
+  require catalog.runs.has(run), is_reading(worn.without_clues(), today, run, day, number)
+  require worn.clues.built.first <= day <= worn.clues.built.last
+  require if worn.clues.factory is some(name) { name == run.factory_key.bytes }
+
+  spec answer = answer_for(catalog, worn, today)
+  claim answer.lists_build(run, day)
+  claim every bulletin in catalog.bulletins {
+    if readings.applies(bulletin, run, day, number) {
+      answer.keeps_bulletin(bulletin) and not answer.is_set_aside(bulletin)
+    }
+  }
+
+  prove is_reading(worn, today, run, day, number)
+}
+
+// If the answer shows any model for the bulletin, it shows this run's. So too with factories.
+spec fn Answer.has_room_for(self, bulletin: Bulletin, run: Run) -> Bool {
+  (every name: Text { not @shows(bulletin, :model(name)) } or @shows(bulletin, :model(run.model)))
+    and (every name: Text { not @shows(bulletin, :factory(name)) }
+      or @shows(bulletin, :factory(run.factory)))
+}
+
+// Under any remaining reading, a possible bulletin applies exactly when all that's shown is met.
+pub proof fn shown_conditions_decide(
+  catalog: Catalog,
+  worn: Plate,
+  today: Day,
+  run: Run,
+  day: Day,
+  number: Int,
+) {
+  require catalog.runs.has(run), is_reading(worn, today, run, day, number)
+
+  spec answer = answer_for(catalog, worn, today)
+  claim every bulletin in answer.possible {
+    readings.applies(bulletin, run, day, number)
+      == (answer.has_room_for(bulletin, run)
+        and (not answer.shows(bulletin, :built)
+          or bulletin.built.first <= day <= bulletin.built.last)
+        and (not answer.shows(bulletin, :sequence)
+          or bulletin.numbers.first <= number <= bulletin.numbers.last))
+  }
+
+  asked = Question { catalog, worn, today }
+  prove every bulletin: Bulletin {
+    if readings.applies(bulletin, run, day, number) {
+      asked.turns_on(bulletin, :model(run.model)) == asked.fails_model(bulletin)
+        and asked.turns_on(bulletin, :factory(run.factory)) == asked.fails_factory(bulletin)
+    }
+  }
+
+  prove every bulletin in answer.possible {
+    answer.shows(bulletin, :built) == asked.fails_dates(bulletin)
+      and answer.shows(bulletin, :sequence) == asked.fails_numbers(bulletin)
+  }
+
+  prove every bulletin in answer.possible {
+    if readings.applies(bulletin, run, day, number) { answer.has_room_for(bulletin, run) }
+  }
+
+  prove every bulletin in answer.possible {
+    any other in catalog.runs {
+      asked.needs_in(other, bulletin)
+        and answer.shows(bulletin, :model(other.model)) == asked.fails_model(bulletin)
+        and answer.shows(bulletin, :factory(other.factory)) == asked.fails_factory(bulletin)
+    }
+  }
+
+  prove every bulletin in answer.possible {
+    if answer.has_room_for(bulletin, run) { readings.is_for_run(bulletin, run) }
   }
 }

@@ -39,6 +39,11 @@ pub proof fn candidates_stand_for_readings(
 
 pub fn covering_some(all: [Bulletin], candidates: [Candidate]) -> List<read Bulletin> {
   from all
+  claim every bulletin: Bulletin {
+    (any listed in result { listed == bulletin })
+      == (all.has(bulletin)
+        and any candidate in candidates { applies_to_some(bulletin, candidate) })
+  }
 
   var found = List<read Bulletin>()
   for bulletin in all {

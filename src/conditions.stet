@@ -1,33 +1,52 @@
 // Works out what a possible bulletin depends on.
+part proofs/conditions
+
 import ./bulletins
 import ./catalog { Bulletin }
-import ./days { Span }
+import ./days { Day }
 import ./decode { Candidate }
 import ./plate
+import ./readings { Question, fits }
 
 // Any one of the models that are shown will do, and so will any one of the factories. The dates
 // and the numbers are the bulletin's own.
 pub type Condition = model(Text) | factory(Text) | built | sequence
 
 // Returns the conditions that some reading fails while it meets the earlier ones, in their order.
-pub fn shown_for(bulletin: Bulletin, worn_model: [u8], candidates: [Candidate]) -> List<Condition> {
-  right_model = of_its_models(bulletin, worn_model, candidates)
-  right_factory = right_model.filter(it => bulletins.names_factory(bulletin, it.run))
-  right_dates = right_factory.filter(it => it.spans.any(span => bulletin.built.overlaps(span)))
+pub fn shown_for(
+  bulletin: Bulletin,
+  worn_model: [u8],
+  candidates: [Candidate],
+  asked: ProofOnly<Question>,
+) -> List<Condition> {
+  proved require worn_model == asked.worn.model
+  proved require decode.are_left_by(candidates, asked.catalog.runs, asked.worn, asked.today)
+  claim every condition: Condition { result.has(condition) == asked.turns_on(bulletin, condition) }
+
+  prove every it in candidates { fits(asked.worn, asked.today, it.run, it.spans[0].first) }
+  named = of_its_models(bulletin, worn_model, candidates)
+  proof candidates_fail_as_readings_do(bulletin, candidates, named, asked)
 
   var shown = List<Condition>()
-  if right_model.size < candidates.size {
-    needing = with_its_numbers(bulletin, right_dates)
-    for name in Set.of(needing.map(it => copy it.run.model)) { shown.push(:model(name)) }
+  if named.size < candidates.size { shown.append(models_needing(bulletin, named, asked)) }
+  prove every it: Condition {
+    shown.has(it) == (it is :model(_) and asked.turns_on(bulletin, it))
   }
 
-  if right_factory.size < right_model.size {
-    needing = with_its_numbers(bulletin, right_dates)
-    for name in Set.of(needing.map(it => copy it.run.factory)) { shown.push(:factory(name)) }
+  if named.any(it => not bulletins.names_factory(bulletin, it.run)) {
+    shown.append(factories_needing(bulletin, named, asked))
   }
 
-  if right_factory.any(it => has_day_outside(bulletin.built, it)) { shown.push(:built) }
-  if right_dates.any(it => not bulletin.numbers.has_all(it.digits)) { shown.push(:sequence) }
+  prove every it: Condition {
+    shown.has(it) == (it is :model(_) | :factory(_) and asked.turns_on(bulletin, it))
+  }
+
+  if named.any(it => fails_dates(bulletin, it, asked)) { shown.push(:built) }
+  prove every it: Condition {
+    shown.has(it) == (it is not :sequence and asked.turns_on(bulletin, it))
+  }
+
+  if named.any(it => fails_numbers(bulletin, it, asked)) { shown.push(:sequence) }
   shown
 }
 
@@ -36,21 +55,108 @@ fn of_its_models(
   worn_model: [u8],
   candidates: [Candidate],
 ) -> List<read Candidate> {
+  proved require every candidate in candidates { plate.fills_in(worn_model, candidate.run.model) }
+  claim every candidate: Candidate {
+    (any it in result { it == candidate })
+      == (candidates.has(candidate) and bulletin.models.has(candidate.run.model))
+  }
+
+  claim (result.size < candidates.size)
+    == any candidate in candidates { not bulletin.models.has(candidate.run.model) }
+
   // A bulletin may name thousands of models, which is too many to search for each candidate.
   models = Set.of(bulletin.models.filter(model => plate.could_be(worn_model, model)))
   var kept = List<read Candidate>()
-  for candidate in candidates {
+  for at, candidate in candidates {
+    invariant kept.size <= at
+    invariant (kept.size < at)
+      == any earlier in candidates[..at] { not bulletin.models.has(earlier.run.model) }
+
     if models.has(candidate.run.model) { kept.push(candidate) }
   }
 
   kept
 }
 
-fn with_its_numbers(bulletin: Bulletin, candidates: [read Candidate]) -> List<read Candidate> {
-  candidates.filter(it => bulletin.numbers.has_some(it.digits))
+fn models_needing(
+  bulletin: Bulletin,
+  named: [read Candidate],
+  asked: ProofOnly<Question>,
+) -> List<Condition> {
+  proved require every it in named { is_named(bulletin, it, asked) }
+  claim every condition: Condition {
+    result.has(condition)
+      == (condition is :model(name)
+        and any it in named { it.run.model == name and asked.needs_in(it.run, bulletin) })
+  }
+
+  var found = Set<Condition>()
+  for at, candidate in named {
+    invariant every condition: Condition {
+      found.has(condition)
+        == (condition is :model(name)
+          and any it in named[..at] { it.run.model == name and asked.needs_in(it.run, bulletin) })
+    }
+
+    if needs(bulletin, candidate, asked) { found.add(:model(candidate.run.model)) }
+  }
+
+  found.keys()
 }
 
-// The first test only saves time, since a worn plate can leave thousands of spans.
-fn has_day_outside(built: Span, candidate: Candidate) -> Bool {
-  not built.encloses(candidate.run.span) and candidate.spans.any(span => not built.encloses(span))
+fn factories_needing(
+  bulletin: Bulletin,
+  named: [read Candidate],
+  asked: ProofOnly<Question>,
+) -> List<Condition> {
+  proved require every it in named { is_named(bulletin, it, asked) }
+  claim every condition: Condition {
+    result.has(condition)
+      == (condition is :factory(name)
+        and any it in named { it.run.factory == name and asked.needs_in(it.run, bulletin) })
+  }
+
+  var found = Set<Condition>()
+  for at, candidate in named {
+    invariant every condition: Condition {
+      found.has(condition)
+        == (condition is :factory(name)
+          and any it in named[..at] { it.run.factory == name and asked.needs_in(it.run, bulletin) })
+    }
+
+    if needs(bulletin, candidate, asked) { found.add(:factory(candidate.run.factory)) }
+  }
+
+  found.keys()
+}
+
+fn needs(bulletin: Bulletin, candidate: Candidate, asked: ProofOnly<Question>) -> Bool {
+  proved require is_named(bulletin, candidate, asked)
+  claim result == asked.needs_in(candidate.run, bulletin)
+
+  proof spans_hold_readings(bulletin, candidate, asked)
+  bulletins.names_factory(bulletin, candidate.run)
+    and candidate.spans.any(span => bulletin.built.overlaps(span))
+    and bulletin.numbers.has_some(candidate.digits)
+}
+
+// Looking at the whole run first only saves time, since a worn plate can leave thousands of spans.
+fn fails_dates(bulletin: Bulletin, candidate: Candidate, asked: ProofOnly<Question>) -> Bool {
+  proved require is_named(bulletin, candidate, asked)
+  claim result == asked.fails_dates_in(candidate.run, bulletin)
+
+  proof spans_hold_readings(bulletin, candidate, asked)
+  bulletins.names_factory(bulletin, candidate.run)
+    and not bulletin.built.encloses(candidate.run.span)
+    and candidate.spans.any(span => not bulletin.built.encloses(span))
+}
+
+fn fails_numbers(bulletin: Bulletin, candidate: Candidate, asked: ProofOnly<Question>) -> Bool {
+  proved require is_named(bulletin, candidate, asked)
+  claim result == asked.fails_numbers_in(candidate.run, bulletin)
+
+  proof spans_hold_readings(bulletin, candidate, asked)
+  bulletins.names_factory(bulletin, candidate.run)
+    and not bulletin.numbers.has_all(candidate.digits)
+    and candidate.spans.any(span => bulletin.built.overlaps(span))
 }

@@ -95,8 +95,28 @@ pub fn with_clues(
   proved require clues == asked.worn.clues
   claim are_left_by(result, asked.catalog.runs, asked.worn, asked.today)
 
+  prove every run: Run {
+    every day: Day {
+      fits(asked.worn, asked.today, run, day)
+        == (fits(asked.worn.without_clues(), asked.today, run, day)
+          and readings.agrees_with(clues, run, day))
+    }
+  }
+
   var remaining = List<Candidate>()
-  for Candidate { run, spans, digits } in take candidates {
+  for done, Candidate { run, spans, digits } in take candidates {
+    invariant every left in remaining {
+      asked.catalog.runs.has(left.run) and left.is_left_by(asked.worn, asked.today)
+    }
+
+    invariant every earlier in (old candidates)[..done] {
+      every day: Day {
+        if fits(asked.worn, asked.today, earlier.run, day) {
+          any left in remaining { left.run == earlier.run }
+        }
+      }
+    }
+
     if clues.factory is some(name) and name != run.factory_key.bytes { continue }
 
     kept = days.within(spans, clues.built)

@@ -1,9 +1,10 @@
 // Reads a request and writes its reply. README.md describes both.
 import crc
 import tasks
-import ./answer { Dependency, answer_for }
-import ./catalog { Bulletin, Catalog, Ends, models_fitting }
+import ./answer { Answer, Dependency, answer_for }
+import ./catalog { Bulletin, Catalog, Ends, Run, models_fitting }
 import ./clues
+import ./conditions { Condition }
 import ./days { Day, date_of }
 import ./decode { Candidate }
 import ./pages
@@ -41,11 +42,15 @@ type Refusal =
 data Request { worn: Plate, page: Int } where page >= 1
 
 spec fn asks_for(words: [List<u8>], id: [u8], request: Request) -> Bool {
-  4 <= words.size <= 5
+  words.size >= 4
     and words[1] == id
     and request.worn.model == words[2].map(char => char.upper_ascii())
     and request.worn.serial == words[3].map(char => char.upper_ascii())
-    and if words.size == 4 { request.page == 1 } else { parsed_int(words[4]) == request.page }
+    and if words.size > 4 and parsed_int(words[4]) is some(page) {
+      request.page == page and request.worn.clues.are_stated_by(words[5..])
+    } else {
+      request.page == 1 and request.worn.clues.are_stated_by(words[4..])
+    }
 }
 
 // Returns none for a datagram that isn't a request. Replying to those could set two servers
@@ -145,6 +150,10 @@ fn look_up(catalog: Catalog, id: Str, request: Request, today: Day) -> Text fail
     page_of_answer(catalog, id, request, today) fails :no_reading
   }
 
+  claim if fails :clue_conflict {
+    page_of_answer(catalog, id, request, today) fails :clue_conflict
+  }
+
   claim if fails :no_such_page {
     page_of_answer(catalog, id, request, today) fails :no_such_page
   }
@@ -156,11 +165,19 @@ fn look_up(catalog: Catalog, id: Str, request: Request, today: Day) -> Text fail
 }
 
 fn page_of_answer(catalog: Catalog, id: Str, request: Request, today: Day) -> Text fails Refusal {
-  claim if fails { fails :no_reading or fails :no_such_page }
+  claim if fails {
+    fails :no_reading or fails :clue_conflict or fails :no_such_page
+  }
+
   claim if succeeds and id.size <= max_id_size { result.size <= max_datagram_size }
 
   // A plate that fits nothing never gets a page, which could be read as "no bulletins".
-  claim (fails :no_reading) == not has_reading(catalog.runs, request.worn, today)
+  spec plate_fits = has_reading(catalog.runs, request.worn.without_clues(), today)
+  claim (fails :no_reading) == not plate_fits
+
+  // Nor does one whose clues leave no reading.
+  claim (fails :clue_conflict)
+    == (plate_fits and not has_reading(catalog.runs, request.worn, today))
 
   // Otherwise each page can be had, and says how many there are.
   claim if lines_for(catalog, request.worn, today) returns lines {
@@ -184,15 +201,22 @@ fn page_of_answer(catalog: Catalog, id: Str, request: Request, today: Day) -> Te
 
 // The most urgent lines come first.
 fn lines_for(catalog: Catalog, worn: Plate, today: Day) -> List<Text> fails Refusal {
-  claim if has_reading(catalog.runs, worn, today) { succeeds } else { fails :no_reading }
+  claim if has_reading(catalog.runs, worn, today) {
+    succeeds
+  } else if has_reading(catalog.runs, worn.without_clues(), today) {
+    fails :clue_conflict
+  } else {
+    fails :no_reading
+  }
 
-  // Each line is true of the plate, and no bulletin, blank or build date is left out.
+  // Each line is true of the plate, and no bulletin, condition, blank or build date is left out.
   spec asked = Question { catalog, worn, today }
   claim if succeeds {
     every line in result { statements.is_true(asked, line) }
   }
 
   claim if succeeds { statements.has_every_bulletin(asked, result) }
+  claim if succeeds { statements.has_every_condition(asked, result) }
   claim if succeeds { statements.has_every_blank(asked, result) }
   claim if succeeds { statements.has_every_build(asked, result) }
 
@@ -201,17 +225,24 @@ fn lines_for(catalog: Catalog, worn: Plate, today: Day) -> List<Text> fails Refu
   if answer.candidates.is_empty() { fail :clue_conflict }
   prove answer.lists_build(answer.candidates[0].run, answer.candidates[0].spans[0].first)
 
+  listed = bulletin_lines(answer, proof_only(asked))
+  only = only_lines(answer, proof_only(asked))
+  blanks = blank_lines(answer, proof_only(asked))
+  builds = build_lines(answer.candidates)
+  proof builds_are_told(asked, answer, builds)
+  proof statements.parts_add_up(asked, listed, only, blanks, builds)
+  listed + only + blanks + builds
+}
+
+fn bulletin_lines(answer: Answer, asked: ProofOnly<Question>) -> List<Text> {
+  proved require answer.has_bulletins_of(asked)
+  claim statements.are_true(asked, result), statements.has_every_bulletin(asked, result)
+
   certain = answer.certain.map(bulletin => "bulletin certain {bulletin.id} {bulletin.title}\n")
   possible = answer.possible.map(bulletin => "bulletin possible {bulletin.id} {bulletin.title}\n")
   set_aside =
     answer.set_aside.map(bulletin => "bulletin set-aside {bulletin.id} {bulletin.title}\n")
-  only = answer.dependencies.map(dependency => only_line(dependency))
-  in_model = answer.model_blanks.map(at => "blank model {at + 1}\n")
-  in_serial = answer.serial_blanks.map(at => "blank serial {at + 1}\n")
-  builds = build_lines(answer.candidates)
 
-  // These steps take each kind of line in turn, and show first that it's true and then that none
-  // is missing.
   prove every at, line in certain {
     line.bytes == statements.bulletin_line(asked, answer.certain[at])
   }
@@ -220,36 +251,43 @@ fn lines_for(catalog: Catalog, worn: Plate, today: Day) -> List<Text> fails Refu
     line.bytes == statements.bulletin_line(asked, answer.possible[at])
   }
 
+  prove every at, line in set_aside {
+    line.bytes == statements.bulletin_line(asked, answer.set_aside[at])
+  }
+
   prove every line in certain { statements.is_true(asked, line) }
   prove every line in possible { statements.is_true(asked, line) }
-  prove every at in answer.model_blanks {
-    answer.model_blanks.has(at) and asked.model_blank_matters(at)
-  }
-
-  prove every line in in_model { statements.is_true(asked, line) }
-  prove every line in in_serial { statements.is_true(asked, line) }
-
-  prove every candidate in answer.candidates {
-    every span in candidate.spans { statements.fits_throughout(asked, candidate.run, span) }
-  }
-
-  prove every line in builds { statements.is_true(asked, line) }
-  prove every bulletin in catalog.bulletins {
+  prove every line in set_aside { statements.is_true(asked, line) }
+  prove every bulletin in asked.catalog.bulletins {
     if statements.could_apply(asked, bulletin) { answer.lists_bulletin(bulletin) }
   }
 
-  prove statements.has_every_bulletin(asked, certain + possible)
-  prove every run in catalog.runs {
-    every day: Day {
-      if readings.fits(worn, today, run, day) { answer.lists_build(run, day) }
+  certain + possible + set_aside
+}
+
+fn only_lines(answer: Answer, asked: ProofOnly<Question>) -> List<Text> {
+  proved require every bulletin: Bulletin {
+    every condition: Condition {
+      answer.shows(bulletin, condition)
+        == (asked.catalog.bulletins.has(bulletin)
+          and statements.is_shown(asked, bulletin, condition))
     }
   }
 
-  prove statements.has_every_build(asked, builds)
-  certain + possible + set_aside + only + in_model + in_serial + builds
+  claim statements.are_true(asked, result), statements.has_every_condition(asked, result)
+
+  prove every it in answer.dependencies {
+    answer.shows(it.bulletin, it.condition)
+      and asked.catalog.bulletins.has(it.bulletin)
+      and statements.is_shown(asked, it.bulletin, it.condition)
+  }
+
+  answer.dependencies.map(dependency => only_line(dependency))
 }
 
 fn only_line(dependency: Dependency) -> Text {
+  claim result.bytes == statements.only_line(dependency.bulletin, dependency.condition)
+
   Bulletin { id, built, built_ends, numbers, number_ends, .. } = dependency.bulletin
   condition = match dependency.condition {
     :model(name) => "model {name}"
@@ -265,18 +303,66 @@ fn range_text(ends: Ends, first: Str, last: Str) -> Text {
   "{if ends.has_first { first } else { "-" }} {if ends.has_last { last } else { "-" }}"
 }
 
-fn build_lines(candidates: [Candidate]) -> List<Text> {
-  claim every candidate in candidates {
+fn blank_lines(answer: Answer, asked: ProofOnly<Question>) -> List<Text> {
+  proved require every at: Size { answer.model_blanks.has(at) == asked.model_blank_matters(at) }
+  proved require every at: Size {
+    answer.serial_blanks.has(at) == asked.serial_blank_matters(at)
+  }
+
+  claim statements.are_true(asked, result), statements.has_every_blank(asked, result)
+
+  in_model = answer.model_blanks.map(at => "blank model {at + 1}\n")
+  in_serial = answer.serial_blanks.map(at => "blank serial {at + 1}\n")
+  prove every at in answer.model_blanks {
+    answer.model_blanks.has(at) and asked.model_blank_matters(at)
+  }
+
+  prove every line in in_model { statements.is_true(asked, line) }
+  prove every line in in_serial { statements.is_true(asked, line) }
+  in_model + in_serial
+}
+
+spec fn are_lines_of(candidates: [Candidate], lines: [Text]) -> Bool {
+  every candidate in candidates {
     every span in candidate.spans {
-      statements.says(result, statements.build_line(candidate.run, span))
+      statements.says(lines, statements.build_line(candidate.run, span))
+    }
+  }
+    and every line in lines {
+      any candidate in candidates {
+        any span in candidate.spans { line.bytes == statements.build_line(candidate.run, span) }
+      }
+    }
+}
+
+proof fn builds_are_told(asked: Question, answer: Answer, lines: [Text]) {
+  require are_lines_of(answer.candidates, lines)
+  require every run: Run {
+    every day: Day {
+      answer.lists_build(run, day)
+        == (asked.catalog.runs.has(run) and readings.fits(asked.worn, asked.today, run, day))
     }
   }
 
-  claim every line in result {
-    any candidate in candidates {
-      any span in candidate.spans { line.bytes == statements.build_line(candidate.run, span) }
+  claim statements.are_true(asked, lines), statements.has_every_build(asked, lines)
+
+  prove every candidate in answer.candidates {
+    every span in candidate.spans {
+      answer.lists_build(candidate.run, span.first)
+        and asked.catalog.runs.has(candidate.run)
+        and statements.fits_throughout(asked, candidate.run, span)
     }
   }
+
+  prove every run in asked.catalog.runs {
+    every day: Day {
+      if readings.fits(asked.worn, asked.today, run, day) { answer.lists_build(run, day) }
+    }
+  }
+}
+
+fn build_lines(candidates: [Candidate]) -> List<Text> {
+  claim are_lines_of(candidates, result)
 
   var lines = List<Text>()
   for Candidate { run, spans, digits: _ } in candidates {

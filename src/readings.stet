@@ -6,6 +6,7 @@ part proofs/readings
 
 import ./catalog { Bulletin, Catalog, Run }
 import ./clues { Clues }
+import ./conditions { Condition }
 import ./days { Day }
 import ./plate { Plate, blank }
 import ./sequence
@@ -33,9 +34,13 @@ pub spec fn is_reading(worn: Plate, today: Day, run: Run, day: Day, number: Int)
     and sequence.spells(worn.serial[run.layout.sequence_start..run.layout.sequence_end], number)
 }
 
-pub spec fn applies(bulletin: Bulletin, run: Run, day: Day, number: Int) -> Bool {
+pub spec fn is_for_run(bulletin: Bulletin, run: Run) -> Bool {
   bulletin.models.has(run.model)
     and (bulletin.factories.size == 0 or bulletin.factories.has(run.factory))
+}
+
+pub spec fn applies(bulletin: Bulletin, run: Run, day: Day, number: Int) -> Bool {
+  is_for_run(bulletin, run)
     and bulletin.built.first <= day <= bulletin.built.last
     and bulletin.numbers.first <= number <= bulletin.numbers.last
 }
@@ -73,6 +78,83 @@ pub spec fn is_unsettled(bulletin: Bulletin, runs: [Run], worn: Plate, today: Da
 
 // All that an answer depends on.
 pub spec data Question { catalog: Catalog, worn: Plate, today: Day }
+
+// A reading from `run` needs the bulletin.
+pub spec fn Question.needs_in(self, run: Run, bulletin: Bulletin) -> Bool {
+  opaque
+
+  claim if result {
+    bulletin.models.has(run.model) and any day: Day { fits(@worn, @today, run, day) }
+  }
+
+  any day: Day {
+    any number: Int {
+      is_reading(@worn, @today, run, day, number) and applies(bulletin, run, day, number)
+    }
+  }
+}
+
+// Each of these four says that some reading fails one condition, and meets all the earlier ones.
+pub spec fn Question.fails_model(self, bulletin: Bulletin) -> Bool {
+  any run in @catalog.runs {
+    not bulletin.models.has(run.model) and any day: Day { fits(@worn, @today, run, day) }
+  }
+}
+
+pub spec fn Question.fails_factory(self, bulletin: Bulletin) -> Bool {
+  any run in @catalog.runs {
+    bulletin.models.has(run.model)
+      and not is_for_run(bulletin, run)
+      and any day: Day { fits(@worn, @today, run, day) }
+  }
+}
+
+pub spec fn Question.fails_dates(self, bulletin: Bulletin) -> Bool {
+  any run in @catalog.runs { @fails_dates_in(run, bulletin) }
+}
+
+pub spec fn Question.fails_numbers(self, bulletin: Bulletin) -> Bool {
+  any run in @catalog.runs { @fails_numbers_in(run, bulletin) }
+}
+
+pub spec fn Question.fails_dates_in(self, run: Run, bulletin: Bulletin) -> Bool {
+  opaque
+
+  claim if result {
+    bulletin.models.has(run.model) and any day: Day { fits(@worn, @today, run, day) }
+  }
+
+  is_for_run(bulletin, run) and any day: Day {
+    fits(@worn, @today, run, day) and not (bulletin.built.first <= day <= bulletin.built.last)
+  }
+}
+
+pub spec fn Question.fails_numbers_in(self, run: Run, bulletin: Bulletin) -> Bool {
+  opaque
+
+  claim if result {
+    bulletin.models.has(run.model) and any day: Day { fits(@worn, @today, run, day) }
+  }
+
+  is_for_run(bulletin, run) and any day: Day {
+    any number: Int {
+      is_reading(@worn, @today, run, day, number)
+        and bulletin.built.first <= day <= bulletin.built.last
+        and not (bulletin.numbers.first <= number <= bulletin.numbers.last)
+    }
+  }
+}
+
+pub spec fn Question.turns_on(self, bulletin: Bulletin, condition: Condition) -> Bool {
+  match condition {
+    :model(name) => @fails_model(bulletin)
+      and any run in @catalog.runs { run.model == name and @needs_in(run, bulletin) }
+    :factory(name) => @fails_factory(bulletin)
+      and any run in @catalog.runs { run.factory == name and @needs_in(run, bulletin) }
+    :built => @fails_dates(bulletin)
+    :sequence => @fails_numbers(bulletin)
+  }
+}
 
 pub spec fn Question.loses_a_day(self, run: Run, fuller: Plate) -> Bool {
   any day: Day {
@@ -140,7 +222,9 @@ pub spec fn Question.model_blank_matters(self, at: Size) -> Bool {
 
 // `reread` has every blank that matters filled in, and `fuller` is a real plate with more read.
 pub spec fn Question.leaves_idle_blanks(self, reread: Plate, fuller: Plate) -> Bool {
-  plate.fills_in(@worn.model, reread.model)
+  reread.clues == @worn.clues
+    and fuller.clues == @worn.clues
+    and plate.fills_in(@worn.model, reread.model)
     and plate.fills_in(@worn.serial, reread.serial)
     and plate.fills_in(reread.model, fuller.model)
     and plate.fills_in(reread.serial, fuller.serial)
@@ -163,6 +247,7 @@ pub proof fn fuller_plate_reads_less(
   number: Int,
 ) {
   require plate.fills_in(worn.model, fuller.model), plate.fills_in(worn.serial, fuller.serial)
+  require fuller.clues == worn.clues
   claim if is_reading(fuller, today, run, day, number) { is_reading(worn, today, run, day, number) }
 
   if is_reading(fuller, today, run, day, number) {

@@ -1,15 +1,50 @@
 // When a line of a reply is true, and which lines have to be there. These are the terms of
 // protocol's claims, and none of it runs.
 import time
-import ./catalog { Bulletin, Run }
+import ./catalog { Bulletin, Ends, Run }
+import ./conditions { Condition }
 import ./days { Day, Span }
 import ./readings { Question, every_reading_needs, fits, some_reading_needs }
 
 pub spec fn bulletin_line(asked: Question, bulletin: Bulletin) -> [u8] {
   is_certain = every_reading_needs(bulletin, asked.catalog.runs, asked.worn, asked.today)
-  start = if is_certain { "bulletin certain ".bytes } else { "bulletin possible ".bytes }
+  start = if not some_reading_needs(bulletin, asked.catalog.runs, asked.worn, asked.today) {
+    "bulletin set-aside ".bytes
+  } else if is_certain {
+    "bulletin certain ".bytes
+  } else {
+    "bulletin possible ".bytes
+  }
+
   start + bulletin.id.bytes + " " + bulletin.title.bytes + "\n"
 }
+
+spec fn range_text(ends: Ends, first: [u8], last: [u8]) -> [u8] {
+  (if ends.has_first { first } else { "-".bytes })
+    + " "
+    + (if ends.has_last { last } else { "-".bytes })
+}
+
+pub spec fn only_line(bulletin: Bulletin, condition: Condition) -> [u8] {
+  opaque
+
+  Bulletin { built, numbers, .. } = bulletin
+  rest = match condition {
+    :model(name) => "model " + name.bytes
+    :factory(name) => "factory " + name.bytes
+    :built =>
+      "built " + range_text(bulletin.built_ends, day_text(built.first), day_text(built.last))
+    :sequence => "sequence " + range_text(
+      bulletin.number_ends,
+      signed_decimal(numbers.first),
+      signed_decimal(numbers.last),
+    )
+  }
+
+  "only " + bulletin.id.bytes + " " + rest + "\n"
+}
+
+spec fn day_text(day: Day) -> [u8] { time.date_text(time.date_of_epoch_day(day)) }
 
 pub spec fn model_blank_line(at: Int) -> [u8] { "blank model " + signed_decimal(at + 1) + "\n" }
 
@@ -31,8 +66,14 @@ pub spec fn build_line(run: Run, span: Span) -> [u8] {
     + "\n"
 }
 
+// This goes by the plate alone, since a clue can be wrong.
 pub spec fn could_apply(asked: Question, bulletin: Bulletin) -> Bool {
-  some_reading_needs(bulletin, asked.catalog.runs, asked.worn, asked.today)
+  some_reading_needs(bulletin, asked.catalog.runs, asked.worn.without_clues(), asked.today)
+}
+
+pub spec fn is_shown(asked: Question, bulletin: Bulletin, condition: Condition) -> Bool {
+  readings.is_unsettled(bulletin, asked.catalog.runs, asked.worn, asked.today)
+    and asked.turns_on(bulletin, condition)
 }
 
 pub spec fn fits_throughout(asked: Question, run: Run, span: Span) -> Bool {
@@ -45,6 +86,11 @@ pub spec fn is_true(asked: Question, line: [u8]) -> Bool {
   any bulletin in asked.catalog.bulletins {
     could_apply(asked, bulletin) and line == bulletin_line(asked, bulletin)
   }
+    or any bulletin in asked.catalog.bulletins {
+      any condition: Condition {
+        is_shown(asked, bulletin, condition) and line == only_line(bulletin, condition)
+      }
+    }
     or any at: Size {
       asked.model_blank_matters(at) and line == model_blank_line(at)
     }
@@ -58,6 +104,10 @@ pub spec fn is_true(asked: Question, line: [u8]) -> Bool {
     }
 }
 
+pub spec fn are_true(asked: Question, lines: [Text]) -> Bool {
+  every line in lines { is_true(asked, line) }
+}
+
 pub spec fn says(lines: [Text], wanted: [u8]) -> Bool {
   any line in lines { line.bytes == wanted }
 }
@@ -65,6 +115,14 @@ pub spec fn says(lines: [Text], wanted: [u8]) -> Bool {
 pub spec fn has_every_bulletin(asked: Question, lines: [Text]) -> Bool {
   every bulletin in asked.catalog.bulletins {
     if could_apply(asked, bulletin) { says(lines, bulletin_line(asked, bulletin)) }
+  }
+}
+
+pub spec fn has_every_condition(asked: Question, lines: [Text]) -> Bool {
+  every bulletin in asked.catalog.bulletins {
+    every condition: Condition {
+      if is_shown(asked, bulletin, condition) { says(lines, only_line(bulletin, condition)) }
+    }
   }
 }
 
@@ -87,4 +145,19 @@ pub spec fn has_every_build(asked: Question, lines: [Text]) -> Bool {
       }
     }
   }
+}
+
+pub proof fn parts_add_up(
+  asked: Question,
+  listed: [Text],
+  only: [Text],
+  blanks: [Text],
+  builds: [Text],
+) {
+  require has_every_bulletin(asked, listed), has_every_condition(asked, only)
+  require has_every_blank(asked, blanks), has_every_build(asked, builds)
+
+  spec whole = listed + only + blanks + builds
+  claim has_every_bulletin(asked, whole), has_every_condition(asked, whole)
+  claim has_every_blank(asked, whole), has_every_build(asked, whole)
 }
