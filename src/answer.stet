@@ -329,11 +329,20 @@ pub proof fn named_blanks_suffice(
     }
   }
 
+  claim if are_named_read {
+    every bulletin: Bulletin {
+      every condition: Condition {
+        after.shows(bulletin, condition) == before.shows(bulletin, condition)
+      }
+    }
+  }
+
   asked = Question { catalog, worn, today }
   prove if are_named_read { asked.leaves_idle_blanks(reread, fuller) }
   if asked.leaves_idle_blanks(reread, fuller) {
     readings.idle_blanks_keep_the_builds(asked, reread, fuller)
     readings.idle_blanks_keep_the_bulletins(asked, reread, fuller)
+    readings.idle_blanks_keep_the_conditions(asked, reread, fuller)
   }
 }
 

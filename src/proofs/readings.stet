@@ -104,3 +104,76 @@ pub proof fn idle_blanks_keep_the_bulletins(asked: Question, reread: Plate, full
     idle_blanks_leave_a_twin(asked, reread, fuller, bulletin, run, day, number)
   }
 }
+
+proof fn idle_blanks_keep_a_run_alike(
+  asked: Question,
+  reread: Plate,
+  fuller: Plate,
+  bulletin: Bulletin,
+  run: Run,
+) {
+  require asked.leaves_idle_blanks(reread, fuller)
+  require asked.catalog.bulletins.has(bulletin), asked.catalog.runs.has(run)
+  require every day: Day {
+    fits(reread, asked.today, run, day) == fits(fuller, asked.today, run, day)
+  }
+
+  spec before = Question { ..asked, worn: reread }
+  spec after = Question { ..asked, worn: fuller }
+  claim after.needs_in(run, bulletin) == before.needs_in(run, bulletin)
+  claim after.fails_dates_in(run, bulletin) == before.fails_dates_in(run, bulletin)
+  claim after.fails_numbers_in(run, bulletin) == before.fails_numbers_in(run, bulletin)
+
+  prove every day: Day {
+    every number: Int {
+      if is_reading(fuller, asked.today, run, day, number) {
+        is_reading(reread, asked.today, run, day, number)
+      }
+    }
+  } by {
+    fuller_plate_reads_less(reread, fuller, asked.today, run, day, number)
+  }
+
+  prove every day: Day {
+    every number: Int {
+      if is_reading(reread, asked.today, run, day, number) {
+        any twin: Int {
+          is_reading(fuller, asked.today, run, day, twin)
+            and applies(bulletin, run, day, twin) == applies(bulletin, run, day, number)
+        }
+      }
+    }
+  } by {
+    idle_blanks_leave_a_twin(asked, reread, fuller, bulletin, run, day, number)
+  }
+}
+
+pub proof fn idle_blanks_keep_the_conditions(asked: Question, reread: Plate, fuller: Plate) {
+  require asked.leaves_idle_blanks(reread, fuller)
+
+  spec before = Question { ..asked, worn: reread }
+  spec after = Question { ..asked, worn: fuller }
+  claim every bulletin in asked.catalog.bulletins {
+    every condition: Condition {
+      after.turns_on(bulletin, condition) == before.turns_on(bulletin, condition)
+    }
+  }
+
+  idle_blanks_keep_the_builds(asked, reread, fuller)
+  prove every bulletin in asked.catalog.bulletins {
+    every run in asked.catalog.runs {
+      after.needs_in(run, bulletin) == before.needs_in(run, bulletin)
+        and after.fails_dates_in(run, bulletin) == before.fails_dates_in(run, bulletin)
+        and after.fails_numbers_in(run, bulletin) == before.fails_numbers_in(run, bulletin)
+    }
+  } by {
+    idle_blanks_keep_a_run_alike(asked, reread, fuller, bulletin, run)
+  }
+
+  prove every bulletin in asked.catalog.bulletins {
+    after.fails_model(bulletin) == before.fails_model(bulletin)
+      and after.fails_factory(bulletin) == before.fails_factory(bulletin)
+      and after.fails_dates(bulletin) == before.fails_dates(bulletin)
+      and after.fails_numbers(bulletin) == before.fails_numbers(bulletin)
+  }
+}
