@@ -226,14 +226,7 @@ fn dependencies_of(
   }
 
   var dependencies = List<Dependency>()
-  for at, bulletin in possible {
-    invariant every other: Bulletin {
-      every condition: Condition {
-        has_dependency(dependencies, other, condition)
-          == (any listed in possible[..at] { listed == other } and asked.turns_on(other, condition))
-      }
-    }
-
+  for bulletin in possible {
     shown = conditions.shown_for(bulletin, worn_model, candidates, asked)
     dependencies.append(shown.map(condition => Dependency { bulletin, condition }))
   }
@@ -283,15 +276,6 @@ pub proof fn supplying_adds_nothing(catalog: Catalog, worn: Plate, fuller: Plate
         }
       }
     }
-  } by {
-    readings.fuller_plate_reads_less(
-      worn.without_clues(),
-      fuller.without_clues(),
-      today,
-      run,
-      day,
-      number,
-    )
   }
 }
 
@@ -384,8 +368,6 @@ pub proof fn true_clues_lose_nothing(
       answer.keeps_bulletin(bulletin) and not answer.is_set_aside(bulletin)
     }
   }
-
-  prove is_reading(worn, today, run, day, number)
 }
 
 // If the answer shows any model for the bulletin, it shows this run's. So too with factories.
@@ -422,11 +404,6 @@ pub proof fn shown_conditions_decide(
       asked.turns_on(bulletin, :model(run.model)) == asked.fails_model(bulletin)
         and asked.turns_on(bulletin, :factory(run.factory)) == asked.fails_factory(bulletin)
     }
-  }
-
-  prove every bulletin in answer.possible {
-    answer.shows(bulletin, :built) == asked.fails_dates(bulletin)
-      and answer.shows(bulletin, :sequence) == asked.fails_numbers(bulletin)
   }
 
   prove every bulletin in answer.possible {

@@ -69,8 +69,6 @@ fn of_its_models(
   var kept = List<read Candidate>()
   for at, candidate in candidates {
     invariant kept.size <= at
-    invariant (kept.size < at)
-      == any earlier in candidates[..at] { not bulletin.models.has(earlier.run.model) }
 
     if models.has(candidate.run.model) { kept.push(candidate) }
   }
@@ -134,7 +132,6 @@ fn needs(bulletin: Bulletin, candidate: Candidate, asked: ProofOnly<Question>) -
   proved require is_named(bulletin, candidate, asked)
   claim result == asked.needs_in(candidate.run, bulletin)
 
-  proof spans_hold_readings(bulletin, candidate, asked)
   bulletins.names_factory(bulletin, candidate.run)
     and candidate.spans.any(span => bulletin.built.overlaps(span))
     and bulletin.numbers.has_some(candidate.digits)
@@ -145,7 +142,6 @@ fn fails_dates(bulletin: Bulletin, candidate: Candidate, asked: ProofOnly<Questi
   proved require is_named(bulletin, candidate, asked)
   claim result == asked.fails_dates_in(candidate.run, bulletin)
 
-  proof spans_hold_readings(bulletin, candidate, asked)
   bulletins.names_factory(bulletin, candidate.run)
     and not bulletin.built.encloses(candidate.run.span)
     and candidate.spans.any(span => not bulletin.built.encloses(span))
@@ -155,7 +151,6 @@ fn fails_numbers(bulletin: Bulletin, candidate: Candidate, asked: ProofOnly<Ques
   proved require is_named(bulletin, candidate, asked)
   claim result == asked.fails_numbers_in(candidate.run, bulletin)
 
-  proof spans_hold_readings(bulletin, candidate, asked)
   bulletins.names_factory(bulletin, candidate.run)
     and not bulletin.numbers.has_all(candidate.digits)
     and candidate.spans.any(span => bulletin.built.overlaps(span))

@@ -95,14 +95,6 @@ pub fn with_clues(
   proved require clues == asked.worn.clues
   claim are_left_by(result, asked.catalog.runs, asked.worn, asked.today)
 
-  prove every run: Run {
-    every day: Day {
-      fits(asked.worn, asked.today, run, day)
-        == (fits(asked.worn.without_clues(), asked.today, run, day)
-          and readings.agrees_with(clues, run, day))
-    }
-  }
-
   var remaining = List<Candidate>()
   for done, Candidate { run, spans, digits } in take candidates {
     invariant every left in remaining {

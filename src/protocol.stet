@@ -5,7 +5,7 @@ import ./answer { Answer, Dependency, answer_for }
 import ./catalog { Bulletin, Catalog, Ends, Run, models_fitting }
 import ./clues
 import ./conditions { Condition }
-import ./days { Day, date_of }
+import ./days { Day, Span, date_of }
 import ./decode { Candidate }
 import ./pages
 import ./plate { Plate }
@@ -58,7 +58,7 @@ spec fn asks_for(words: [List<u8>], id: [u8], request: Request) -> Bool {
 pub fn reply_to(catalog: Catalog, subscriber: Str, datagram: [u8], today: Day) -> Text? {
   claim if result is some(reply) { reply.size <= min(3 * datagram.size, 1200) }
 
-  // What's looked up is what was asked for, with nothing changed but its letters' case.
+  // What's looked up is what was asked for, clues and all, with the plate in capitals.
   claim before look_up_in_turn(searched, _, id, request, day) {
     identical(searched, catalog) and day == today and asks_for(datagram.word_list(), id, request)
   }
@@ -243,6 +243,7 @@ fn bulletin_lines(answer: Answer, asked: ProofOnly<Question>) -> List<Text> {
   set_aside =
     answer.set_aside.map(bulletin => "bulletin set-aside {bulletin.id} {bulletin.title}\n")
 
+  // Each kind of line is the one that its bulletin should have, and so it's true.
   prove every at, line in certain {
     line.bytes == statements.bulletin_line(asked, answer.certain[at])
   }
@@ -258,9 +259,6 @@ fn bulletin_lines(answer: Answer, asked: ProofOnly<Question>) -> List<Text> {
   prove every line in certain { statements.is_true(asked, line) }
   prove every line in possible { statements.is_true(asked, line) }
   prove every line in set_aside { statements.is_true(asked, line) }
-  prove every bulletin in asked.catalog.bulletins {
-    if statements.could_apply(asked, bulletin) { answer.lists_bulletin(bulletin) }
-  }
 
   certain + possible + set_aside
 }
@@ -275,12 +273,6 @@ fn only_lines(answer: Answer, asked: ProofOnly<Question>) -> List<Text> {
   }
 
   claim statements.are_true(asked, result), statements.has_every_condition(asked, result)
-
-  prove every it in answer.dependencies {
-    answer.shows(it.bulletin, it.condition)
-      and asked.catalog.bulletins.has(it.bulletin)
-      and statements.is_shown(asked, it.bulletin, it.condition)
-  }
 
   answer.dependencies.map(dependency => only_line(dependency))
 }
@@ -313,12 +305,6 @@ fn blank_lines(answer: Answer, asked: ProofOnly<Question>) -> List<Text> {
 
   in_model = answer.model_blanks.map(at => "blank model {at + 1}\n")
   in_serial = answer.serial_blanks.map(at => "blank serial {at + 1}\n")
-  prove every at in answer.model_blanks {
-    answer.model_blanks.has(at) and asked.model_blank_matters(at)
-  }
-
-  prove every line in in_model { statements.is_true(asked, line) }
-  prove every line in in_serial { statements.is_true(asked, line) }
   in_model + in_serial
 }
 
@@ -366,11 +352,15 @@ fn build_lines(candidates: [Candidate]) -> List<Text> {
 
   var lines = List<Text>()
   for Candidate { run, spans, digits: _ } in candidates {
-    for span in spans {
-      dates = "{date_of(span.first)} {date_of(span.last)}"
-      lines.push("build {run.model} {dates} {run.layout.name} {run.factory}\n")
-    }
+    for span in spans { lines.push(build_line(run, span)) }
   }
 
   lines
+}
+
+fn build_line(run: Run, span: Span) -> Text {
+  claim result.bytes == statements.build_line(run, span)
+
+  dates = "{date_of(span.first)} {date_of(span.last)}"
+  "build {run.model} {dates} {run.layout.name} {run.factory}\n"
 }

@@ -51,8 +51,10 @@ pub spec fn model_blank_line(at: Int) -> [u8] { "blank model " + signed_decimal(
 pub spec fn serial_blank_line(at: Int) -> [u8] { "blank serial " + signed_decimal(at + 1) + "\n" }
 
 pub spec fn build_line(run: Run, span: Span) -> [u8] {
-  first = time.date_text(time.date_of_epoch_day(span.first))
-  last = time.date_text(time.date_of_epoch_day(span.last))
+  opaque
+
+  first = day_text(span.first)
+  last = day_text(span.last)
   "build "
     + run.model.bytes
     + " "

@@ -6,21 +6,6 @@ spec fn is_named(bulletin: Bulletin, candidate: Candidate, asked: Question) -> B
   candidate.is_left_by(asked.worn, asked.today) and bulletin.models.has(candidate.run.model)
 }
 
-// These are the days that decide whether a span is inside the bulletin's dates, or outside them.
-proof fn spans_hold_readings(bulletin: Bulletin, it: Candidate, asked: Question) {
-  require it.is_left_by(asked.worn, asked.today)
-  claim every span in it.spans {
-    fits(asked.worn, asked.today, it.run, span.first)
-      and fits(asked.worn, asked.today, it.run, span.last)
-  }
-
-  claim every span in it.spans {
-    if bulletin.built.overlaps(span) {
-      fits(asked.worn, asked.today, it.run, max(span.first, bulletin.built.first))
-    }
-  }
-}
-
 proof fn candidates_fail_as_readings_do(
   bulletin: Bulletin,
   candidates: [Candidate],
@@ -54,12 +39,10 @@ proof fn candidates_fail_as_readings_do(
   }
 
   prove every it in candidates { fits(asked.worn, asked.today, it.run, it.spans[0].first) }
-  prove every it in named { candidates.has(it) and bulletin.models.has(it.run.model) }
   prove every it in named {
     asked.catalog.runs.has(it.run) and it.is_left_by(asked.worn, asked.today)
   }
 
-  prove every it in named { fits(asked.worn, asked.today, it.run, it.spans[0].first) }
   prove every run in asked.catalog.runs {
     every day: Day {
       if fits(asked.worn, asked.today, run, day) and bulletin.models.has(run.model) {

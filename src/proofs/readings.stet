@@ -130,8 +130,6 @@ proof fn idle_blanks_keep_a_run_alike(
         is_reading(reread, asked.today, run, day, number)
       }
     }
-  } by {
-    fuller_plate_reads_less(reread, fuller, asked.today, run, day, number)
   }
 
   prove every day: Day {
@@ -168,12 +166,5 @@ pub proof fn idle_blanks_keep_the_conditions(asked: Question, reread: Plate, ful
     }
   } by {
     idle_blanks_keep_a_run_alike(asked, reread, fuller, bulletin, run)
-  }
-
-  prove every bulletin in asked.catalog.bulletins {
-    after.fails_model(bulletin) == before.fails_model(bulletin)
-      and after.fails_factory(bulletin) == before.fails_factory(bulletin)
-      and after.fails_dates(bulletin) == before.fails_dates(bulletin)
-      and after.fails_numbers(bulletin) == before.fails_numbers(bulletin)
   }
 }
