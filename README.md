@@ -34,15 +34,15 @@ A reply is one datagram of at most 1,200 bytes of UTF-8 lines. It begins `PLATE 
 
 | Line | Meaning |
 |-|-|
-| `bulletin certain ID TITLE` | It applies under every reading of the plate. |
-| `bulletin possible ID TITLE` | It applies under some readings, but not all. |
+| `bulletin certain ID TITLE` | It applies under every remaining reading of the plate. Without clues, they all remain. |
+| `bulletin possible ID TITLE` | It applies under some remaining readings, but not all. |
 | `bulletin set-aside ID TITLE` | It applies under some reading of the plate, but the clues rule out every such reading. |
 | `only ID model MODEL`, `only ID factory FACTORY` | That possible bulletin only applies to this model, or at this factory. If it has several such lines, any one of the models will do, and any one of the factories. |
 | `only ID built FIRST LAST`, `only ID sequence FIRST LAST` | It only applies to these build dates, or these sequence numbers. `-` is an end that the catalog leaves out. |
-| `blank model N`, `blank serial N` | Reading character N, counting from 1, could change the answer, by itself or with other blanks. Once all of these are read, the rest can't change it, except to remove a set-aside bulletin. |
+| `blank model N`, `blank serial N` | Reading character N, counting from 1, could change the answer, by itself or with other blanks. Once all of these are read, the rest can't change it, except to remove a set-aside bulletin or to show that a clue is wrong. |
 | `build MODEL FIRST LAST LAYOUT FACTORY` | It could have been built there on any day from FIRST to LAST. |
 
-A possible bulletin applies exactly when all that its `only` lines say is so. Its conditions are taken in the order model, factory, build date, sequence number, and one is shown if some reading fails it while meeting all the earlier ones. Models and factories are only named if they have a reading that needs the bulletin, in the order in which those come among the builds.
+A possible bulletin applies exactly when all that its `only` lines say is so. Its conditions are taken in the order model, factory, build date, sequence number, and one is shown if some remaining reading fails it while meeting all the earlier ones. Models and factories are only named if they have a remaining reading that needs the bulletin, in the order in which those come among the builds.
 
 If PAGES is over 1, ask for the other pages, in any order and with the same clues. CHECKSUM is the CRC-32, in hex, of all the pages without their first lines. If it differs between two pages, the catalog or the date has changed, so start again.
 
@@ -110,35 +110,38 @@ With 20,000 models, a plate with a legible model takes about 2 ms, and one that 
 - Addresses aren't checked, so a forger can use up someone else's quota and turns. Heavy plates from 15 addresses at full quota delay those in the same line by a second, and from 50 they cost all callers about half of their replies.
 
 ## What's proved, and what's tested
-A *reading* is a production run, a day and a sequence number that agree with every legible character. The proofs are about calls that return, so they don't rule out a panic or a slow search. They take the standard library's own claims as given.
+A *reading* is a production run, a day and a sequence number that agree with every legible character. It *remains* if it also agrees with every clue. The proofs are about calls that return, so they don't rule out a panic or a slow search. They take the standard library's own claims as given.
 
-**The answer.** For any catalog and any plate, it's proved that:
+**The answer.** For any catalog, plate and clues, it's proved that:
 
-- A bulletin is certain only if it applies under every reading. It's possible if it applies under some but not all, and is left out only if it applies under none.
-- Build dates fall within the model's production runs, and never after today. They're exactly the days that fit the plate.
-- Supplying missing characters adds no build and no bulletin, and never turns a certain bulletin into a possible one.
-- A blank is named exactly when some character that it could be would rule out a build or settle a possible bulletin, or when two readings differ only in that character and a bulletin applies to just one of them.
-- Once every named blank has been read, reading the others changes no build and no bulletin, unless a misread character leaves no reading at all.
+- A bulletin is certain only if it applies under every remaining reading, and possible if it applies under some but not all. It's set aside if it only applies under readings that don't remain, and left out only if it applies under none.
+- Build dates fall within the model's production runs, and never after today. They're exactly the days that fit the plate and the clues.
+- With or without clues, the same bulletins are listed, and clues add no build date. True clues keep the appliance's real build date, and set aside no bulletin that it needs.
+- A possible bulletin's condition is shown exactly when some remaining reading fails it while meeting the earlier ones, with just the models and factories that have a remaining reading that needs it. Under any remaining reading, it applies exactly when all that's shown is met.
+- With the same clues, supplying missing characters adds no build and no bulletin, and never turns a certain bulletin into a possible one.
+- A blank is named exactly when some character that it could be would rule out a build or settle a possible bulletin, or when two remaining readings differ only in that character and a bulletin applies to just one of them.
+- Once every named blank has been read, reading the others changes no build, no certain or possible bulletin and no condition, unless a misread character or a wrong clue leaves no reading at all.
 
 **The reply.** It's proved that:
 
-- The plate and the page that are looked up are the ones in the request, and today is the clock's date in UTC when the request is handled.
-- Every line is true of the plate, and no bulletin, blank or build date is missing. The pages hold all of those lines, and each has the number of pages and their checksum.
-- A `PLATE` reply always comes from a finished search that found a reading. Any other reply is an `ERROR`.
-- A request that's well formed gets `busy` exactly when its search was given up. Otherwise `unknown-model` is for exactly those that fit no model, `too-vague` for those that fit over 200, and `no-reading` only for a plate with no reading.
+- The plate, the clues and the page that are looked up are the ones in the request, with a year or a month standing for its first or last day, and today is the clock's date in UTC when the request is handled.
+- Every line is true of the plate, and no bulletin, condition, blank or build date is missing. The pages hold all of those lines, and each has the number of pages and their checksum.
+- A `PLATE` reply always comes from a finished search that found a remaining reading. Any other reply is an `ERROR`.
+- A request that's well formed gets `busy` exactly when its search was given up. Otherwise `unknown-model` is for exactly those that fit no model, `too-vague` for those that fit over 200, `no-reading` only for a plate with no reading, and `clue-conflict` only for one that has readings but none that remains.
 - The catalog is only searched in a turn, which is the sender's own. A plate that fits one model is never in a line with the searches of plates that fit several. That turns are fair, and that one line doesn't hold up another, is only tested.
 - A datagram gets at most one reply, which goes to its sender and is at most three times its size, and at most 1,200 bytes. It's only sent if the sender's quota allows it, and two senders share a quota exactly when they have the same IPv4 address or IPv6 /64.
 
 **The catalog.** Once its JSON has been decoded, it's proved of any catalog that's accepted that:
 
-- No run or bulletin is lost, changed or made up.
+- No run or bulletin is lost, changed or made up, and a bulletin keeps which ends of its ranges were left out.
 - On every day, a layout stamps what its fields say. That includes ISO weeks, the year beside them and the day of the year, which are worked out from the standard library's year, month and day.
 - The bulletins that are found to cover nothing are exactly those that do, in order. None of them is in any plate's answer on that day.
 
 **These are only tested:**
 
 - Decoding the JSON, and which catalogs are refused.
-- Which datagrams are accepted as requests, and how an error's reason is spelled.
+- Which datagrams are accepted as requests, including which clues are refused, and how an error's reason is spelled.
+- Leaving the spaces and the capitals out of a factory's name, which gives what a `factory` clue is compared with.
 - The order of a reply's lines, that none is repeated, that neighboring days are joined into one range, and that a page ends with a whole line.
 - That one address's heavy plates don't hold up another's, that a search is only given up when time runs out, and how many datagrams a quota allows. No test sends from a real IPv6 address.
 - Starting and stopping, and that the catalog that's served is the one in the file.
@@ -149,6 +152,6 @@ The tests also compare whole replies with a slow model, which stamps the plate o
 That each line fits in a page is checked on every reply. The catalog's limits on names and titles are what keep it so, and they're tested.
 
 ## The code
-In src/, `main` runs the socket, `protocol` reads and writes datagrams, and `turns` shares out the helper threads. `answer` puts together the work of `decode`, `bulletins` and `blanks`. `catalog_file` and `layout_file` read the catalog, and `coverage` finds the bulletins to warn of.
+In src/, `main` runs the socket, `protocol` reads and writes datagrams, `clues` reads a request's clues, and `turns` shares out the helper threads. `answer` puts together the work of `decode`, `bulletins`, `conditions` and `blanks`. `catalog_file` and `layout_file` read the catalog, and `coverage` finds the bulletins to warn of.
 
 Three modules only define the terms of the claims: `readings` for an answer, `statements` for a reply's lines and `stamps` for a layout's fields. The slow models are in answer.tests and replies.tests, and makers.tests makes the random catalogs.
