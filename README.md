@@ -11,7 +11,7 @@ Then, in bash:
     printf '%-400s' 'DECODE 7 WM-410 ?FC012??' >&3
     dd bs=1200 count=1 status=none <&3
 
-    PLATE 7 1/1 9ea50708
+    PLATE 7 1/1 2eca6111
     bulletin certain SB-101 Replace the fill hose
     bulletin possible SB-204 Lid switch can overheat
     only SB-204 factory Marion
