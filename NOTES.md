@@ -1,10 +1,13 @@
 # Notes
 
 ## Open questions
-There are none.
+**Should rules 3 and 4 give way where an O or an I could be real?** The ticket on forgiving them doesn't name those rules, so they're kept, and the plates that would break them still get `no-reading`. That takes a catalog in which a serial number can hold an O or an I, which the example isn't. Give its layout `letters` the month codes `A` to `L`:
+
+- `DW-77 C?I21800` has readings as typed, in Septembers up to 2011. Correcting `DW-77 C6I21800` would add a build in 2016 and a bulletin, by supplying a missing character. So it isn't corrected.
+- A model's characters can be missing too, so the I in one model's layout also counts against other models whose names are as long. With many layouts, this may leave a lot of slips unforgiven.
 
 ## Rules that must always hold
-A *reading* of a plate is an appliance that could be carrying it: a model, a factory, a layout, a build day and a sequence number that agree with every legible character and with the production history. The *remaining* readings are those that also agree with every clue in the request.
+A *reading* of a plate is an appliance that could be carrying it: a model, a factory, a layout, a build day and a sequence number that agree with every legible character and with the production history. The *remaining* readings are those that also agree with every clue in the request. If a reply has `misread` lines, its readings are those of the corrected plate.
 
 1. A bulletin is marked certain only if it applies under every remaining reading of the plate.
 2. Build dates always fall within the model's production years.
@@ -19,10 +22,13 @@ A *reading* of a plate is an appliance that could be carrying it: a model, a fac
 11. A clue never hides a bulletin: with or without clues, a `PLATE` answer lists the same bulletins, and only their kinds differ.
 12. A clue never adds a build date.
 13. Under any remaining reading, a possible bulletin applies exactly when all of its shown conditions are met.
+14. A plate that has a reading as I typed it is never corrected.
+15. An answer tells me of every character that was changed to get it.
 
 ## Other rules
 - Today is the server's date in UTC. Nothing was built after it, even in a run whose `to` date is later.
-- A legible character is believed. An O is never taken for a 0, so send a doubtful one as a blank.
+- A legible character is believed, unless the plate has no reading. Then it's tried once more, with every O in its serial number taken as 0 and every I as 1. Clues play no part in whether it is.
+- That second try isn't made where it would break rule 3, or rule 4 by changing a real letter. This goes by the appliances built so far whose model names and serial numbers are as long as the plate's, even if the model with blanks would be `too-vague`. Some O or I of the plate has to be in a place where none of them can have that letter. And if one of them can have the digit there, changing any letter that could be real has to make no difference to whether it fits.
 - Builds are listed by model in the catalog's order, then by when each run began, then by date. Runs are never merged, so a date that fits two layouts is listed under each, and a blank that tells them apart is named.
 - Bulletins of each kind are listed in the catalog's order.
 - Whether a condition is shown goes by the bulletin's own models and factories, and not just by those that its `only` lines name. So its dates are shown even if they only rule out a model that has no line.
