@@ -327,7 +327,7 @@ test "clues that leave no reading are an error, unless the plate is one by itsel
 
     not_utf8 = concat(["DECODE 1 WM-410 MFC01234 factory=", [255], " ".repeat(400)])
     expect send("phone", not_utf8) == "ERROR 1 clue-conflict\n"
-    expect ask("DECODE 1 WM-410 MFCO1234 from=2005") == "ERROR 1 no-reading\n"
+    expect ask("DECODE 1 WM-410 MFCB1234 from=2005") == "ERROR 1 no-reading\n"
     expect ask("DECODE 1 WM-999 MFC01234 factory=Nowhere") == "ERROR 1 unknown-model\n"
   })
 }
@@ -352,6 +352,87 @@ test "a plate that fits nothing is an error, and not an empty answer" {
     for serial in ["CHC01234", "MHC0123", "MHC012345", "MHI01234", "MHC0123A"] {
       expect ask("DECODE 2 WM-410 {serial}") == "ERROR 2 no-reading\n"
     }
+  })
+}
+
+test "an O or an I that was typed for a digit is forgiven, and the reply says so" {
+  with_server(() => {
+    with_zero: List<Text> = [
+      "bulletin {hose}",
+      "bulletin possible {lid}",
+      lid_dates,
+      "build WM-410 1996-03-01 1996-03-31 letters Marion",
+      "build WM-410 2006-03-01 2006-03-31 letters Marion",
+    ]
+
+    expect all_lines("WM-410 MFC01234") == with_zero
+    for typed in ["WM-410 MFCO1234", "wm-410 mfco1234"] {
+      expect all_lines(typed) == ["misread serial 4 0"] + with_zero
+    }
+
+    for typed in ["WM-410 MFCO1234", "wm-410 mfco1234", "WM-410 MFC01234"] {
+      expect ask("DECODE 1 {typed} 2") == "ERROR 1 no-such-page\n"
+    }
+
+    expect all_lines("DW-77 C6I2I8OO") == [
+      "misread serial 3 1",
+      "misread serial 5 1",
+      "misread serial 7 0",
+      "misread serial 8 0",
+      "bulletin certain {cord}",
+      "build DW-77 2016-03-21 2016-03-27 weekly Clyde",
+    ]
+
+    expect all_lines("WM-410 ?FC0I2??") == [
+      "misread serial 5 1",
+      "bulletin {hose}",
+      "bulletin possible {lid}",
+      "only SB-204 factory Marion",
+      lid_dates,
+      "blank serial 1",
+      "build WM-410 1996-03-01 1996-03-31 letters Marion",
+      "build WM-410 2006-03-01 2006-03-31 letters Marion",
+      "build WM-410 2006-03-01 2006-03-31 letters Clyde",
+    ]
+  })
+}
+
+test "clues apply to the corrected plate" {
+  with_server(() => {
+    expect all_lines("WM-410 MFCO1234 from=2005") == [
+      "misread serial 4 0",
+      "bulletin {hose}",
+      "bulletin certain {lid}",
+      "build WM-410 2006-03-01 2006-03-31 letters Marion",
+    ]
+
+    expect ask("DECODE 1 WM-410 MFCO1234 from=1997 to=2005") == "ERROR 1 clue-conflict\n"
+  })
+}
+
+test "no other slip is forgiven" {
+  with_server(() => {
+    for typed in ["WM-410 MFO01234", "WM-410 MFCO123", "DW-77 C6I21B00"] {
+      expect ask("DECODE 1 {typed}") == "ERROR 1 no-reading\n"
+    }
+
+    expect ask("DECODE 1 WM-41O MFC01234") == "ERROR 1 unknown-model\n"
+  })
+}
+
+fn with_i_for_september() -> List<u8> {
+  example_with("A B C D E F G H J K L M", "A B C D E F G H I J K L")
+}
+
+test "a letter that fits is believed, and it's all the letters or none" {
+  with_catalog(with_i_for_september(), () => {
+    expect all_lines("WM-420 MJI01234")
+      == ["bulletin {hose}", "build WM-420 2009-09-01 2009-09-30 letters Marion"]
+    expect ask("DECODE 1 WM-420 MJIO1234") == "ERROR 1 no-reading\n"
+    expect ask("DECODE 1 WM-420 MJ101234") == "ERROR 1 no-reading\n"
+
+    // With a 1 it would agree with this clue, but clues don't bring on a second try.
+    expect ask("DECODE 1 DW-77 C?I21800 from=2016") == "ERROR 1 clue-conflict\n"
   })
 }
 

@@ -150,9 +150,10 @@ fn random_bulletin(edit rng: Rng, id: Str, runs: [Run]) -> Bulletin {
   }
 }
 
-pub fn random_maker(edit rng: Rng) -> Maker {
+// Its codes are made of 0, 1 and two of `others`.
+pub fn random_maker(edit rng: Rng, others: Str = alphabet) -> Maker {
   // With few characters, codes often coincide.
-  chars: List<u8> = ['0', '1', pick(edit rng, alphabet), pick(edit rng, alphabet)]
+  chars: List<u8> = ['0', '1', pick(edit rng, others), pick(edit rng, others)]
   layouts = List.filled_by(1 + rng.below(3), n => random_layout(edit rng, "layout-{n}", chars))
   landmarks = List.filled_by(2, _ => random_landmark(edit rng))
   latest = max(landmarks[0], landmarks[1])

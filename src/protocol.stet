@@ -7,6 +7,7 @@ import ./clues
 import ./conditions { Condition }
 import ./days { Day, Span, date_of }
 import ./decode { Candidate }
+import ./misreads
 import ./pages
 import ./plate { Plate }
 import ./readings { Question, has_reading }
@@ -191,12 +192,25 @@ fn page_of_answer(catalog: Catalog, id: Str, request: Request, today: Day) -> Te
     }
   }
 
-  bodies = pages.split(lines_for(catalog, request.worn, today), max_datagram_size - max_header_size)
+  bodies =
+    pages.split(reply_lines(catalog, request.worn, today), max_datagram_size - max_header_size)
   body = bodies.get(request.page - 1) else fail :no_such_page
 
   // Each page is worked out afresh, so the catalog or the date may change between two of them.
   checksum = Int(crc.crc32(0, bodies.join("")))
   "PLATE {id} {request.page}/{bodies.size} {checksum.hex(8)}\n{body}"
+}
+
+// A plate that has no reading as it was typed gets one more try.
+fn reply_lines(catalog: Catalog, typed: Plate, today: Day) -> List<Text> fails Refusal {
+  lines_for(catalog, typed, today) catch :no_reading {
+    corrected = misreads.correct(typed) else fail :no_reading
+    misread_lines(typed.serial, corrected.serial) + lines_for(catalog, corrected, today)
+  }
+}
+
+fn misread_lines(typed: [u8], corrected: [u8]) -> List<Text> {
+  misreads.places_in(typed).map(at => "misread serial {at + 1} {Char(corrected[at])}\n")
 }
 
 // The most urgent lines come first.

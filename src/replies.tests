@@ -173,7 +173,7 @@ fn Model.is_allowed(self, clues: Clues, appliance: Appliance) -> Bool {
     and (if clues.factory is some(name) { name.equals_no_case_ascii(factory) } else { true })
 }
 
-fn Model.reply(self, worn: [u8], clues: Clues) -> Text {
+fn Model.reply_as_typed(self, worn: [u8], clues: Clues) -> Text {
   if clues.from is some(from) and clues.to is some(to) and from.first_bytes(to.size) > to {
     return "ERROR 1 bad-request\n"
   }
@@ -187,6 +187,26 @@ fn Model.reply(self, worn: [u8], clues: Clues) -> Text {
     + @only_lines(readings)
     + @blank_lines(worn, readings)
     + @build_lines(readings)
+}
+
+fn with_digits(typed: [u8]) -> List<u8> {
+  concat([typed[..2], typed[2..].replace("O", "0").replace("I", "1")])
+}
+
+fn Model.reply(self, typed: [u8], clues: Clues) -> Text {
+  first = @reply_as_typed(typed, clues)
+  if first != "ERROR 1 no-reading\n" { return first }
+
+  corrected = with_digits(typed)
+  second = @reply_as_typed(corrected, clues)
+  if second.starts_with("ERROR ") { return second }
+
+  var misreads = ""
+  for at, char in corrected {
+    if char != typed[at] { misreads.add("misread serial {at - 1} {Char(char)}\n") }
+  }
+
+  misreads + second
 }
 
 fn ask(catalog: Catalog, maker: Maker, worn: [u8], clues: Clues, page: Int) -> Text {
@@ -291,6 +311,45 @@ test "replies to clues of every kind agree with the model" {
   kinds = ["certain", "possible", "set-aside", "only", "blank", "clue-conflict", "bad-request"]
   for kind in kinds { expect replies.count(reply => reply.contains(kind)) >= 20 }
   expect replies.count(reply => reply.size > 1200) >= 1
+}
+
+// Types O for some of the serial number's zeros, and I for some of its ones.
+fn with_slips(edit rng: Rng, worn: [u8]) -> List<u8> {
+  var typed = copy worn
+  for edit char in typed[2..] {
+    if char == '0' and rng.below(2) == 0 { char = 'O' }
+    if char == '1' and rng.below(2) == 0 { char = 'I' }
+  }
+
+  typed
+}
+
+// Returns the replies. This maker's own codes are often O or I.
+fn expect_agreement_on_slips(seed: u64) -> List<Text> {
+  var rng = random.new(seed)
+  maker = makers.random_maker(edit rng, "OIA")
+  catalog = catalog_file.parse(maker.catalog_json())
+  model = model_of(maker)
+  List.filled_by(8, _ => {
+    worn = random_plate(edit rng, model.appliances)
+    typed = with_slips(edit rng, worn)
+    clues = if rng.below(3) == 0 { model.mixed_clues(edit rng) } else { Clues {} }
+    reply = whole_reply(catalog, maker, typed, clues)
+    expect reply == model.reply(typed, clues)
+    reply
+  })
+}
+
+test "replies to slips agree with the model, for any maker" (seed: u64) {
+  _ = expect_agreement_on_slips(seed)
+}
+
+test "corrected replies of every kind agree with the model" {
+  replies = List.filled_by(300, seed => expect_agreement_on_slips(u64(seed))).flatten()
+  corrected = replies.filter(reply => reply.starts_with("misread "))
+  kinds = ["\nmisread", "certain", "possible", "set-aside", "only", "blank"]
+  for kind in kinds { expect corrected.count(reply => reply.contains(kind)) >= 2 }
+  expect corrected.count(reply => reply.size > 1200) >= 1
 }
 
 // Returns the plate with some of its blanks read from the real one.
