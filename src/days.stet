@@ -53,7 +53,26 @@ pub fn add(edit spans: List<Span>, day: Day) {
   }
 }
 
+// Returns the same days, with none of them twice.
+pub fn merged(spans: [Span]) -> List<Span> {
+  claim every day: Day { covers(result, day) == covers(spans, day) }
+
+  var joined = List<Span>()
+  for next in spans.sorted_by(it => it.first) {
+    if joined.last() is some(latest) and latest.first <= next.first <= latest.last {
+      joined[joined.size - 1] = Span { first: latest.first, last: max(latest.last, next.last) }
+    } else {
+      joined.push(next)
+    }
+  }
+
+  joined
+}
+
 pub fn date_of(day: Day) -> time.Date { time.Date.from_day_number(day) }
+
+expect merged([(8, 9), (3, 6), (1, 4), (2, 3)].map(((first, last)) => Span { first, last }))
+  == [Span { first: 1, last: 6 }, Span { first: 8, last: 9 }]
 
 expect "{date_of(start_of_time)}" == "0000-01-01"
 expect "{date_of(end_of_time)}" == "9999-12-31"

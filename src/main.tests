@@ -436,6 +436,60 @@ test "a letter that fits is believed, and it's all the letters or none" {
   })
 }
 
+test "a letter that could be real isn't corrected, since a blank's answer would grow" {
+  with_catalog(with_i_for_september(), () => {
+    expect lines_of("build", "DW-77 C?I21800").all(line => line.ends_with("-09-30 letters Clyde"))
+    expect ask("DECODE 1 DW-77 C6I21800") == "ERROR 1 no-reading\n"
+    expect ask("DECODE 1 DW-77 C6I218OO from=2020") == "ERROR 1 no-reading\n"
+
+    // No layout has a letter in these places, and no model as short as RF-9 has used the I.
+    expect lines_of("misread", "DW-77 C612I8O0") == ["serial 5 1", "serial 7 0"]
+    expect lines_of("misread", "RF-9 R6I21800") == ["serial 3 1"]
+  })
+
+  // The missing character may be the model's.
+  with_catalog(with_i_for_september().replace("RF-9", "RF-900"), () => {
+    expect lines_of("build", "?????? ??I21800 from=2012")
+      == ["WM-420 2012-09-01 2012-09-30 letters Marion"]
+    expect ask("DECODE 1 RF-900 R6I21800 from=2012") == "ERROR 1 no-reading\n"
+  })
+}
+
+test "a letter can't be real until it has been stamped" {
+  catalog = with_i_for_september()
+    .replace(`"from": "2009-01-01", "to": "2012-06-30"`, `"from": "2027-01-01"`)
+  with_catalog(catalog, () => {
+    set_clock("2027-08-31T23:59:58Z")
+    expect lines_of("misread", "DW-77 C6I21800") == ["serial 3 1"]
+    wait(2s)
+    expect ask("DECODE 1 DW-77 C6I21800") == "ERROR 1 no-reading\n"
+  })
+}
+
+test "a letter that could be anything is corrected with the rest, unless that hides a build" {
+  catalog = `
+    {
+      "layouts": [
+        {"name": "a", "fields": [{"type": "other", "width": 1}, {"type": "sequence", "width": 1}]},
+        {"name": "b", "fields": [{"type": "text", "text": "O"}, {"type": "sequence", "width": 1}]}
+      ],
+      "models": [{"name": "W", "runs": [
+        {"factory": "F", "layout": "a", "from": "2001-01-01", "to": "2001-12-31"},
+        {"factory": "F", "layout": "b", "from": "2002-01-01", "to": "2002-12-31"}
+      ]}],
+      "bulletins": []
+    }
+    `
+  with_catalog(catalog, () => {
+    build = "build W 2001-01-01 2001-12-31 a F"
+    expect all_lines("W I0") == [build]
+    expect all_lines("W IO") == ["misread serial 1 1", "misread serial 2 0", build]
+
+    // This may be the O0 of 2002, which 00 would leave out.
+    expect ask("DECODE 1 W OO") == "ERROR 1 no-reading\n"
+  })
+}
+
 test "a malformed request is refused" {
   with_server(() => {
     for rest in ["", "WM-410", "WM-410 MHC_1234", "WM-410 É", "W M 0", "W M x", "W M 1 1"] {

@@ -204,7 +204,7 @@ fn page_of_answer(catalog: Catalog, id: Str, request: Request, today: Day) -> Te
 // A plate that has no reading as it was typed gets one more try.
 fn reply_lines(catalog: Catalog, typed: Plate, today: Day) -> List<Text> fails Refusal {
   lines_for(catalog, typed, today) catch :no_reading {
-    corrected = misreads.correct(typed) else fail :no_reading
+    corrected = misreads.correct(catalog, typed, today) else fail :no_reading
     misread_lines(typed.serial, corrected.serial) + lines_for(catalog, corrected, today)
   }
 }

@@ -193,12 +193,53 @@ fn with_digits(typed: [u8]) -> List<u8> {
   concat([typed[..2], typed[2..].replace("O", "0").replace("I", "1")])
 }
 
+// The legible characters that an appliance agrees with, as typed and as corrected. Each is a bit.
+data Likeness { typed: Int, corrected: Int }
+
+fn agreeing(worn: [u8], legible: [Int], stamped: [u8]) -> Int {
+  var bits = 0
+  for bit, at in legible {
+    if stamped[at] == worn[at] or stamped[at] == anything { bits += 1 << bit }
+  }
+
+  bits
+}
+
+// This knows only rules 3 and 4 in NOTES.md. It supplies the characters one at a time, in every
+// order, and corrects each plate on the way unless that would break one of them.
+fn Model.can_correct(self, typed: [u8]) -> Bool {
+  corrected = with_digits(typed)
+  legible = List.filled_by(typed.size, at => at).filter(at => typed[at] != '?')
+  built = @appliances.filter(it => it.day <= @maker.today and it.stamped.size == typed.size)
+  all = Set.of(built.map(it => Likeness {
+    typed: agreeing(typed, legible, it.stamped),
+    corrected: agreeing(corrected, legible, it.stamped),
+  })).keys()
+
+  var answers = List<List<Likeness>>()
+  for supplied in 0..(1 << legible.size) {
+    as_typed = all.filter(it => (supplied & it.typed) == supplied)
+    as_corrected = all.filter(it => (supplied & it.corrected) == supplied)
+    could_be_mine = all.filter(it => (supplied & (it.typed | it.corrected)) == supplied)
+    adds_nothing = every bit in 0..legible.size {
+      before = supplied & ~(1 << bit)
+      before == supplied or as_corrected.all(it => answers[before].has(it))
+    }
+
+    is_corrected = as_typed.is_empty() and adds_nothing and as_corrected == could_be_mine
+    answers.push(if is_corrected { as_corrected } else { as_typed })
+  }
+
+  not answers[answers.size - 1].is_empty()
+}
+
 fn Model.reply(self, typed: [u8], clues: Clues) -> Text {
   first = @reply_as_typed(typed, clues)
   if first != "ERROR 1 no-reading\n" { return first }
 
   corrected = with_digits(typed)
   second = @reply_as_typed(corrected, clues)
+  if second == first or not @can_correct(typed) { return first }
   if second.starts_with("ERROR ") { return second }
 
   var misreads = ""
@@ -362,9 +403,9 @@ data Visit { real: Appliance, whole: List<u8>, worn: List<u8>, clues: Clues }
 
 // The tests below ask nothing of the slow model but real appliances and the bulletins that they
 // need, so they don't share its rules for blanks, clues and conditions.
-fn on_visits(seed: u64, check: fn(Catalog, Model, Visit)) {
+fn on_visits(seed: u64, others: Str = makers.alphabet, check: fn(Catalog, Model, Visit)) {
   var rng = random.new(seed)
-  maker = makers.random_maker(edit rng)
+  maker = makers.random_maker(edit rng, others)
   catalog = catalog_file.parse(maker.catalog_json())
   model = model_of(maker)
   built = model.appliances.filter(it => it.day <= maker.today)
@@ -453,6 +494,36 @@ test "true clues keep my build, and the reply tells me just which bulletins I ne
         or reply.contains("bulletin possible {bulletin.id} ")
           and model.meets_shown(real, bulletin.id, reply)
       expect is_told == model.applies(bulletin, real)
+    }
+  })
+}
+
+test "a corrected answer has my build and my bulletins, if I only typed letters for digits" (
+  seed: u64,
+) {
+  var rng = random.new(seed)
+  on_visits(seed, others: "OIA", (catalog, model, visit) => {
+    Visit { real, worn, clues, .. } = visit
+    reply = whole_reply(catalog, model.maker, with_slips(edit rng, worn), clues)
+    if reply.starts_with("misread ") {
+      expect model.is_among_builds(real, reply)
+      for bulletin in model.maker.bulletins {
+        if model.applies(bulletin, real) { expect bulletin_ids(reply).has(bulletin.id) }
+      }
+    }
+  })
+}
+
+test "supplying characters adds no build and no bulletin, even with slips" (seed: u64) {
+  var rng = random.new(seed)
+  on_visits(seed, others: "OIA", (catalog, model, visit) => {
+    fuller = with_slips(edit rng, visit.whole)
+    worn = partly_read(visit.worn, fuller, at => visit.worn[at] != '?')
+    before = whole_reply(catalog, model.maker, worn)
+    after = whole_reply(catalog, model.maker, fuller)
+    expect bulletin_ids(before).has_all(bulletin_ids(after))
+    for it in model.appliances.filter(it => it.number == 0) {
+      if model.is_among_builds(it, after) { expect model.is_among_builds(it, before) }
     }
   })
 }
