@@ -3,6 +3,7 @@ import ./blanks
 import ./bulletins
 import ./catalog { Bulletin, Catalog, Run }
 import ./conditions { Condition }
+import ./corrections
 import ./days { Day }
 import ./decode { Candidate }
 import ./plate { Plate }
@@ -273,6 +274,64 @@ pub proof fn supplying_adds_nothing(catalog: Catalog, worn: Plate, fuller: Plate
       every number: Int {
         if is_reading(fuller.without_clues(), today, run, day, number) {
           is_reading(worn.without_clues(), today, run, day, number)
+        }
+      }
+    }
+  }
+}
+
+// That's still so when either plate, or both, is corrected before it's answered for.
+pub proof fn correcting_adds_nothing(catalog: Catalog, worn: Plate, fuller: Plate, today: Day) {
+  require plate.fills_in(worn.model, fuller.model), plate.fills_in(worn.serial, fuller.serial)
+  require fuller.clues == worn.clues
+
+  spec first = Question { catalog, worn, today }
+  spec second = Question { catalog, worn: fuller, today }
+  spec before = answer_for(catalog, corrections.answered(first), today)
+  spec after = answer_for(catalog, corrections.answered(second), today)
+  claim every run: Run {
+    every day: Day {
+      if after.lists_build(run, day) { before.lists_build(run, day) }
+    }
+  }
+
+  claim every bulletin: Bulletin {
+    if after.lists_bulletin(bulletin) { before.lists_bulletin(bulletin) }
+  }
+
+  claim every bulletin: Bulletin {
+    if after.keeps_bulletin(bulletin) { before.keeps_bulletin(bulletin) }
+  }
+
+  claim every bulletin in after.possible { not before.is_certain(bulletin) }
+
+  prove every run in catalog.runs {
+    every day: Day {
+      if fits(corrections.answered(second), today, run, day) {
+        fits(corrections.answered(first), today, run, day)
+      }
+    }
+  } by {
+    corrections.fuller_plate_is_answered_with_less(first, second, run, day, 0)
+  }
+
+  prove every run in catalog.runs {
+    every day: Day {
+      every number: Int {
+        if is_reading(corrections.answered(second).without_clues(), today, run, day, number) {
+          is_reading(corrections.answered(first).without_clues(), today, run, day, number)
+        }
+      }
+    }
+  } by {
+    corrections.fuller_plate_is_answered_with_less(first, second, run, day, number)
+  }
+
+  prove every run in catalog.runs {
+    every day: Day {
+      every number: Int {
+        if is_reading(corrections.answered(second), today, run, day, number) {
+          is_reading(corrections.answered(first), today, run, day, number)
         }
       }
     }

@@ -58,7 +58,10 @@ pub fn merged(spans: [Span]) -> List<Span> {
   claim every day: Day { covers(result, day) == covers(spans, day) }
 
   var joined = List<Span>()
-  for next in spans.sorted_by(it => it.first) {
+  sorted = spans.sorted_by(it => it.first)
+  for at, next in sorted {
+    invariant every day: Day { covers(joined, day) == covers(sorted[..at], day) }
+
     if joined.last() is some(latest) and latest.first <= next.first <= latest.last {
       joined[joined.size - 1] = Span { first: latest.first, last: max(latest.last, next.last) }
     } else {

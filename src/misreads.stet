@@ -1,8 +1,10 @@
 // Forgives an O or an I that was typed for a digit of a serial number.
 import ./catalog { Catalog }
+import ./corrections
 import ./days { Day, Span }
 import ./layout { Slot }
 import ./plate { Plate }
+import ./readings { Question }
 
 table intended(typed: u8) -> u8 {
   'O'  => '0'
@@ -12,6 +14,10 @@ table intended(typed: u8) -> u8 {
 
 // Returns the positions of the O's and the I's, from left to right.
 pub fn places_in(serial: [u8]) -> List<Size> {
+  claim every at: Size {
+    result.has(at) == (at < serial.size and serial[at] is 'O' | 'I')
+  }
+
   var places = List<Size>()
   for at, char in serial {
     if intended(char) != char { places.push(at) }
@@ -22,14 +28,23 @@ pub fn places_in(serial: [u8]) -> List<Size> {
 
 // Returns the plate to try when `typed` has no reading, or none if there's no second try.
 pub fn correct(catalog: Catalog, typed: Plate, today: Day) -> Plate? {
+  spec asked = Question { catalog, worn: typed, today }
+  claim (result is not none) == corrections.may_correct(asked)
+  claim if result is some(corrected) { corrected == corrections.with_digits(typed) }
+
   places = places_in(typed.serial)
   if places.is_empty() { return none }
 
   histories = histories_like(catalog, typed, today)
-  doubtful = places.filter(at => histories.any(it => it.has_shown(at, typed.serial[at])))
+  doubtful =
+    places.filter(at => histories.any(it => ever_shows(it.slots[at], typed.serial[at], it.spans)))
   slips = places.filter(at => not doubtful.has(at))
+  prove every at: Size { doubtful.has(at) == corrections.is_doubtful(asked, at) }
+  prove every at: Size { slips.has(at) == corrections.is_slip(asked, at) }
   if slips.is_empty() { return none }
-  if histories.any(it => it.tells_apart(typed.serial, doubtful, slips)) { return none }
+  for history in histories {
+    if history.tells_apart(typed.serial, doubtful, slips, proof_only(asked)) { return none }
+  }
 
   Plate { ..typed, serial: typed.serial.map(char => intended(char)) }
 }
@@ -40,8 +55,48 @@ data History { slots: List<Slot>, spans: List<Span> }
 // These are for the runs that the plate would fit if it were all blanks. Thousands may share a
 // layout, and it would take seconds to go through the days of each.
 fn histories_like(catalog: Catalog, typed: Plate, today: Day) -> List<History> {
+  spec asked = Question { catalog, worn: typed, today }
+  claim every history in result {
+    history.slots.size == typed.serial.size and every day: Day {
+      if days.covers(history.spans, day) {
+        any run in catalog.runs {
+          run.layout.slots == history.slots and corrections.is_alike(asked, run, day)
+        }
+      }
+    }
+  }
+
+  claim every run in catalog.runs {
+    every day: Day {
+      if corrections.is_alike(asked, run, day) {
+        any history in result {
+          history.slots == run.layout.slots and days.covers(history.spans, day)
+        }
+      }
+    }
+  }
+
   var by_slots = Map<List<Slot>, List<Span>>()
-  for run in catalog.runs {
+  for done, run in catalog.runs {
+    invariant every slots, spans in by_slots {
+      slots.size == typed.serial.size and every span in spans {
+        any earlier in catalog.runs {
+          earlier.layout.slots == slots
+            and earlier.model.size == typed.model.size
+            and span.first == earlier.span.first
+            and span.last == min(earlier.span.last, today)
+        }
+      }
+    }
+
+    invariant every earlier in catalog.runs[..done] {
+      every day: Day {
+        if corrections.is_alike(asked, earlier, day) {
+          by_slots.get(earlier.layout.slots) is some(spans) and days.covers(spans, day)
+        }
+      }
+    }
+
     if run.model.size != typed.model.size or run.layout.slots.size != typed.serial.size { continue }
     so_far = days.span(run.span.first, min(run.span.last, today)) else continue
     by_slots.get_or_insert(run.layout.slots, []).push(so_far)
@@ -50,16 +105,31 @@ fn histories_like(catalog: Catalog, typed: Plate, today: Day) -> List<History> {
   by_slots.map((slots, spans) => History { slots, spans: days.merged(spans) })
 }
 
-fn History.has_shown(self, at: Size, char: u8) -> Bool {
-  not @slots[at].days_showing(char, @spans).is_empty()
+fn ever_shows(slot: Slot, char: u8, spans: [Span]) -> Bool {
+  claim result == any day: Day { days.covers(spans, day) and slot.could_show(char, day) }
+
+  not slot.days_showing(char, spans).is_empty()
 }
 
 // On some day it had a slip's digit, and it mattered whether a doubtful letter was a digit too.
-fn History.tells_apart(self, serial: [u8], doubtful: [Size], slips: [Size]) -> Bool {
+fn History.tells_apart(
+  self,
+  serial: [u8],
+  doubtful: [Size],
+  slips: [Size],
+  asked: ProofOnly<Question>,
+) -> Bool {
+  proved require serial == asked.worn.serial, @slots.size == serial.size
+  proved require every at: Size { doubtful.has(at) == corrections.is_doubtful(asked, at) }
+  proved require every at: Size { slips.has(at) == corrections.is_slip(asked, at) }
+  claim result == any day: Day {
+    days.covers(@spans, day) and corrections.tells_apart(asked, @slots, day)
+  }
+
   doubtful.any(at => {
     @slots[at] is not :anything and [serial[at], intended(serial[at])].any(char => {
       spans = @slots[at].days_showing(char, @spans)
-      slips.any(slip => not @slots[slip].days_showing(intended(serial[slip]), spans).is_empty())
+      slips.any(slip => ever_shows(@slots[slip], intended(serial[slip]), spans))
     })
   })
 }

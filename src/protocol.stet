@@ -5,6 +5,7 @@ import ./answer { Answer, Dependency, answer_for }
 import ./catalog { Bulletin, Catalog, Ends, Run, models_fitting }
 import ./clues
 import ./conditions { Condition }
+import ./corrections
 import ./days { Day, Span, date_of }
 import ./decode { Candidate }
 import ./misreads
@@ -173,15 +174,15 @@ fn page_of_answer(catalog: Catalog, id: Str, request: Request, today: Day) -> Te
   claim if succeeds and id.size <= max_id_size { result.size <= max_datagram_size }
 
   // A plate that fits nothing never gets a page, which could be read as "no bulletins".
-  spec plate_fits = has_reading(catalog.runs, request.worn.without_clues(), today)
+  spec answered = corrections.answered(Question { catalog, worn: request.worn, today })
+  spec plate_fits = has_reading(catalog.runs, answered.without_clues(), today)
   claim (fails :no_reading) == not plate_fits
 
   // Nor does one whose clues leave no reading.
-  claim (fails :clue_conflict)
-    == (plate_fits and not has_reading(catalog.runs, request.worn, today))
+  claim (fails :clue_conflict) == (plate_fits and not has_reading(catalog.runs, answered, today))
 
   // Otherwise each page can be had, and says how many there are.
-  claim if lines_for(catalog, request.worn, today) returns lines {
+  claim if reply_lines(catalog, request.worn, today) returns lines {
     all = pages.split(lines, max_datagram_size - max_header_size)
     if request.page > all.size {
       fails :no_such_page
@@ -203,6 +204,29 @@ fn page_of_answer(catalog: Catalog, id: Str, request: Request, today: Day) -> Te
 
 // A plate that has no reading as it was typed gets one more try.
 fn reply_lines(catalog: Catalog, typed: Plate, today: Day) -> List<Text> fails Refusal {
+  spec answered = corrections.answered(Question { catalog, worn: typed, today })
+  claim if has_reading(catalog.runs, answered, today) {
+    succeeds
+  } else if has_reading(catalog.runs, answered.without_clues(), today) {
+    fails :clue_conflict
+  } else {
+    fails :no_reading
+  }
+
+  // A plate that has a reading as it was typed is never corrected, whatever its clues.
+  claim if has_reading(catalog.runs, typed.without_clues(), today) {
+    if succeeds { result == lines_for(catalog, typed, today) } else { fails :clue_conflict }
+  }
+
+  // The lines are those of the plate that's answered for, after one for each change to get it.
+  claim if succeeds {
+    rest = lines_for(catalog, answered, today)
+    count = result.size - rest.size
+    count >= 0
+      and result[count..] == rest
+      and statements.tells_changes(result[..count], typed.serial, answered.serial)
+  }
+
   lines_for(catalog, typed, today) catch :no_reading {
     corrected = misreads.correct(catalog, typed, today) else fail :no_reading
     misread_lines(typed.serial, corrected.serial) + lines_for(catalog, corrected, today)
@@ -210,6 +234,9 @@ fn reply_lines(catalog: Catalog, typed: Plate, today: Day) -> List<Text> fails R
 }
 
 fn misread_lines(typed: [u8], corrected: [u8]) -> List<Text> {
+  proved require corrected == typed.map(char => corrections.as_digit(char))
+  claim statements.tells_changes(result, typed, corrected)
+
   misreads.places_in(typed).map(at => "misread serial {at + 1} {Char(corrected[at])}\n")
 }
 

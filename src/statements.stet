@@ -6,6 +6,23 @@ import ./conditions { Condition }
 import ./days { Day, Span }
 import ./readings { Question, every_reading_needs, fits, some_reading_needs }
 
+pub spec fn misread_line(at: Int, digit: u8) -> [u8] {
+  "misread serial " + signed_decimal(at + 1) + " " + [digit] + "\n"
+}
+
+// There's a line for each character that was changed, and no other line.
+pub spec fn tells_changes(lines: [Text], typed: [u8], answered: [u8]) -> Bool {
+  answered.size == typed.size
+    and every at in 0..typed.size {
+      if answered[at] != typed[at] { says(lines, misread_line(at, answered[at])) }
+    }
+    and every line in lines {
+      any at in 0..typed.size {
+        answered[at] != typed[at] and line.bytes == misread_line(at, answered[at])
+      }
+    }
+}
+
 pub spec fn bulletin_line(asked: Question, bulletin: Bulletin) -> [u8] {
   is_certain = every_reading_needs(bulletin, asked.catalog.runs, asked.worn, asked.today)
   start = if not some_reading_needs(bulletin, asked.catalog.runs, asked.worn, asked.today) {
