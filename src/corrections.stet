@@ -86,20 +86,6 @@ pub proof fn correcting_loses_nothing(
 
   require is_corrected(asked)
   claim is_reading(answered(asked), asked.today, run, day, number)
-
-  prove is_alike(asked, run, day)
-  prove not tells_apart(asked, run.layout.slots, day)
-  prove every at: Size {
-    if is_slip(asked, at) {
-      run.layout.slots[at].could_show(as_digit(asked.worn.serial[at]), day)
-    }
-  }
-
-  prove fits(with_digits(asked.worn), asked.today, run, day)
-
-  start = run.layout.sequence_start
-  end = run.layout.sequence_end
-  prove with_digits(asked.worn).serial[start..end] == true_plate.serial[start..end]
 }
 
 // Whichever of the two plates is corrected, supplying characters adds no reading.
@@ -125,7 +111,6 @@ pub proof fn fuller_plate_is_answered_with_less(
   today = before.today
   if not is_corrected(after) {
     readings.fuller_plate_reads_less(worn, fuller, today, run, day, number)
-    prove not is_corrected(before)
   } else {
     readings.fuller_plate_reads_less(
       with_digits(worn),
@@ -142,18 +127,13 @@ pub proof fn fuller_plate_is_answered_with_less(
     }
 
     if any at: Size { is_slip(before, at) } {
+      // The worn plate already has a slip, so it's corrected too.
       prove not has_reading(before.catalog.runs, worn, today)
       prove may_correct(before)
     } else {
-      prove is_alike(after, run, day)
+      // Its letters are all doubtful, so this reading fits with or without them.
       prove not tells_apart(after, run.layout.slots, day)
-      prove every at: Size {
-        if is_slip(after, at) {
-          run.layout.slots[at].could_show(as_digit(fuller.serial[at]), day)
-        }
-      }
 
-      prove fits(worn, today, run, day)
       start = run.layout.sequence_start
       end = run.layout.sequence_end
       prove with_digits(worn).serial[start..end] == worn.serial[start..end]

@@ -35,6 +35,8 @@ pub fn correct(catalog: Catalog, typed: Plate, today: Day) -> Plate? {
   places = places_in(typed.serial)
   if places.is_empty() { return none }
 
+  // With more blanks, a letter that could be real has readings of its own. Correcting it here
+  // mustn't add to those, or leave out an appliance that really has it.
   histories = histories_like(catalog, typed, today)
   doubtful =
     places.filter(at => histories.any(it => ever_shows(it.slots[at], typed.serial[at], it.spans)))
