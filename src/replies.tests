@@ -527,3 +527,21 @@ test "supplying characters adds no build and no bulletin, even with slips" (seed
     }
   })
 }
+
+fn without_misreads(reply: Str) -> List<Text> {
+  lines_after("", reply).filter(line => not line.starts_with("misread "))
+}
+
+test "with slips, the unnamed blanks can only show that a character was misread" (seed: u64) {
+  var rng = random.new(seed)
+  on_visits(seed, others: "OIA", (catalog, model, visit) => {
+    fuller = with_slips(edit rng, visit.whole)
+    worn = partly_read(visit.worn, fuller, at => visit.worn[at] != '?')
+    reply = whole_reply(catalog, model.maker, worn)
+    reread = partly_read(worn, fuller, at => worn[at] != '?' or reply.contains(blank_line(at)))
+    after = whole_reply(catalog, model.maker, fuller)
+    if after != "ERROR 1 no-reading\n" {
+      expect without_misreads(after) == without_misreads(whole_reply(catalog, model.maker, reread))
+    }
+  })
+}
