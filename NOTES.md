@@ -1,7 +1,7 @@
 # Notes
 
 ## Open questions
-**Should rules 3 and 4 give way where an O or an I could be real?** The ticket on forgiving them doesn't name those rules, so they're kept, and the plates that would break them still get `no-reading`. That takes a catalog in which a serial number can hold an O or an I, which the example isn't. Give its layout `letters` the month codes `A` to `L`:
+**Should rules 3 and 4 give way where an O or an I could be real?** The ticket on forgiving them doesn't name those rules, so they're kept, and the plates that would break them still get `no-reading`. That takes a catalog in which a serial number can hold an O or an I, as a code or in an `other` field, and the example has neither. Give its layout `letters` the month codes `A` to `L`:
 
 - `DW-77 C?I21800` has readings as typed, in Septembers up to 2011. Correcting `DW-77 C6I21800` would add a build in 2016 and a bulletin, by supplying a missing character. So it isn't corrected.
 - A model's characters can be missing too, so the I in one model's layout also counts against other models whose names are as long. With many layouts, this may leave a lot of slips unforgiven.

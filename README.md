@@ -34,6 +34,7 @@ A reply is one datagram of at most 1,200 bytes of UTF-8 lines. It begins `PLATE 
 
 | Line | Meaning |
 |-|-|
+| `misread serial N DIGIT` | Character N, counting from 1, was typed as O or I and [taken as this digit](#an-o-or-an-i-typed-for-a-digit). The other lines are for the corrected plate. |
 | `bulletin certain ID TITLE` | It applies under every remaining reading of the plate. Without clues, they all remain. |
 | `bulletin possible ID TITLE` | It applies under some remaining readings, but not all. |
 | `bulletin set-aside ID TITLE` | It applies under some reading of the plate, but the clues rule out every such reading. |
@@ -44,18 +45,35 @@ A reply is one datagram of at most 1,200 bytes of UTF-8 lines. It begins `PLATE 
 
 A possible bulletin applies exactly when all that its `only` lines say is so. Its conditions are taken in the order model, factory, build date, sequence number, and one is shown if some remaining reading fails it while meeting all the earlier ones. Models and factories are only named if they have a remaining reading that needs the bulletin, in the order in which those come among the builds.
 
-If PAGES is over 1, ask for the other pages, in any order and with the same clues. CHECKSUM is the CRC-32, in hex, of all the pages without their first lines. If it differs between two pages, the catalog or the date has changed, so start again.
+If PAGES is over 1, ask for the other pages, in any order, with the plate as you typed it and the same clues. CHECKSUM is the CRC-32, in hex, of all the pages without their first lines. If it differs between two pages, the catalog or the date has changed, so start again.
 
 Otherwise the reply is `ERROR ID REASON`, which says nothing about bulletins:
 
 | Reason | Meaning |
 |-|-|
 | `unknown-model` | No model in the catalog fits. |
-| `no-reading` | A model fits, but the serial number fits none of its production. Check for a misread character. |
+| `no-reading` | A model fits, but the serial number fits none of its production, and no correction was made. Check for a misread character. |
 | `clue-conflict` | The plate has readings, but none agrees with every clue. That includes a factory that the catalog lacks. |
 | `too-vague` | Over 200 models fit. Read more of the model. |
 | `busy` | There was no time for the search. Try again, with fewer requests at once or with more of the model. |
 | `too-short`, `bad-request`, `no-such-page` | The request isn't padded, is malformed, or asks for a page past the last. |
+
+## An O or an I typed for a digit
+A plate that has no reading is tried once more, with every O in its serial number taken as 0 and every I as 1, in either case. If that has a reading, the reply is for the corrected plate, and begins with a line for each change, from left to right. So `DECODE 7 DW-77 C6I218O0` gets:
+
+    misread serial 3 1
+    misread serial 7 0
+    bulletin certain SB-318 Replace the power cord
+    build DW-77 2016-03-21 2016-03-27 weekly Clyde
+
+The plate alone decides whether it's tried again. Clues then apply to the corrected plate, and can get `clue-conflict`. An error has no `misread` lines.
+
+These slips aren't forgiven, so send a doubtful character as a blank:
+
+- Any slip that leaves the plate with a reading as it was typed. That plate is believed.
+- A slip in the model, a digit typed for a letter, or another look-alike such as B for 8.
+- A slip in a serial number that also has a real O or I among its codes. It's all of the letters or none.
+- An O or an I in a place where it could be real, as a code or in an `other` field. That goes by every appliance built so far whose model name and serial number are as long as yours. If I stands for September, `DW-77 C?I21800` is answered with Septembers, so `DW-77 C6I21800` gets `no-reading`, since supplying a character must never add a build. Such a letter is only changed along with one that can't be real, and only if that makes no difference. [NOTES.md](NOTES.md) has the exact rule.
 
 ## Clues
 A request may end with clues, in any order, and each at most once:
@@ -101,7 +119,7 @@ Other slips go unnoticed, and can hide a bulletin: a wrong date or number that s
 
 `week` is only for ISO 8601 weeks, so a maker that counts its weeks from January 1 can't be entered with it. The year beside a week is the week's own, which is the year of its Thursday, so December 30, 2024 is `2501`. With `"calendar_year": true` the layout's year fields show the build day's calendar year, and that day is `2401`. In a layout with no week, they always do.
 
-With 20,000 models, a plate with a legible model takes about 2 ms, and one that fits 100 models up to 0.2 s. A plate that fits one model never waits for the searches of those that fit several, even from its own address.
+With 20,000 models, a plate with a legible model takes about 2 ms, and one that fits 100 models up to 0.2 s. A second try for an O or an I adds 5 to 25 ms, or up to 0.15 s if they have 2,000 layouts. A plate that fits one model never waits for the searches of those that fit several, even from its own address.
 
 ## Limits
 - A blank is exactly one character. If you can't tell how many are worn away, ask once for each length.
@@ -110,9 +128,9 @@ With 20,000 models, a plate with a legible model takes about 2 ms, and one that 
 - Addresses aren't checked, so a forger can use up someone else's quota and turns. Heavy plates from 15 addresses at full quota delay those in the same line by a second, and from 50 they cost all callers about half of their replies.
 
 ## What's proved, and what's tested
-A *reading* is a production run, a day and a sequence number that agree with every legible character. It *remains* if it also agrees with every clue. The proofs are about calls that return, so they don't rule out a panic or a slow search. They take the standard library's own claims as given.
+A *reading* is a production run, a day and a sequence number that agree with every legible character. It *remains* if it also agrees with every clue. A corrected plate's answer and lines are judged by its own readings. The proofs are about calls that return, so they don't rule out a panic or a slow search. They take the standard library's own claims as given.
 
-**The answer.** For any catalog, plate and clues, it's proved that:
+**The answer.** For any catalog, clues and plate, taken as it stands, it's proved that:
 
 - A bulletin is certain only if it applies under every remaining reading, and possible if it applies under some but not all. It's set aside if it only applies under readings that don't remain, and left out only if it applies under none.
 - Build dates fall within the model's production runs, and never after today. They're exactly the days that fit the plate and the clues.
@@ -122,9 +140,16 @@ A *reading* is a production run, a day and a sequence number that agree with eve
 - A blank is named exactly when some character that it could be would rule out a build or settle a possible bulletin, or when two remaining readings differ only in that character and a bulletin applies to just one of them.
 - Once every named blank has been read, reading the others changes no build, no certain or possible bulletin and no condition, unless a misread character or a wrong clue leaves no reading at all.
 
+**Corrections.** It's proved that:
+
+- A plate that has a reading as it was typed is answered as typed, whatever its clues. One that has none is corrected exactly when the rule in NOTES.md allows, by changing every O and I in its serial number and nothing else.
+- An answer begins with a `misread` line for each character that was changed, and for no other.
+- With the same clues, supplying missing characters still adds no build and no bulletin, and makes no certain bulletin possible, whichever of the two plates is corrected.
+- If your only slips are O for 0 and I for 1, your clues are true and the plate is corrected, then your appliance is one of its remaining readings.
+
 **The reply.** It's proved that:
 
-- The plate, the clues and the page that are looked up are the ones in the request, with a year or a month standing for its first or last day, and today is the clock's date in UTC when the request is handled.
+- The plate, the clues and the page that are looked up are the ones in the request, before any correction, with a year or a month standing for its first or last day, and today is the clock's date in UTC when the request is handled.
 - Every line is true of the plate, and no bulletin, condition, blank or build date is missing. The pages hold all of those lines, and each has the number of pages and their checksum.
 - A `PLATE` reply always comes from a finished search that found a remaining reading. Any other reply is an `ERROR`.
 - A request that's well formed gets `busy` exactly when its search was given up. Otherwise `unknown-model` is for exactly those that fit no model, `too-vague` for those that fit over 200, `no-reading` only for a plate with no reading, and `clue-conflict` only for one that has readings but none that remains.
@@ -143,6 +168,8 @@ A *reading* is a production run, a day and a sequence number that agree with eve
 - Which datagrams are accepted as requests, including which clues are refused, and how an error's reason is spelled.
 - Leaving the spaces and the capitals out of a factory's name, which gives what a `factory` clue is compared with.
 - The order of a reply's lines, that none is repeated, that neighboring days are joined into one range, and that a page ends with a whole line.
+- That the unnamed blanks change nothing but `misread` lines when a correction comes into it, unless the reply becomes `no-reading`.
+- That a correction is only held back where it would add a possibility, or could leave out the real appliance, for that plate or for one with more blanks.
 - That one address's heavy plates don't hold up another's, that a search is only given up when time runs out, and how many datagrams a quota allows. No test sends from a real IPv6 address.
 - Starting and stopping, and that the catalog that's served is the one in the file.
 - That each bulletin found to cover nothing gets its warning, and that they're judged as of the day of the start.
@@ -152,6 +179,6 @@ The tests also compare whole replies with a slow model, which stamps the plate o
 That each line fits in a page is checked on every reply. The catalog's limits on names and titles are what keep it so, and they're tested.
 
 ## The code
-In src/, `main` runs the socket, `protocol` reads and writes datagrams, `clues` reads a request's clues, and `turns` shares out the helper threads. `answer` puts together the work of `decode`, `bulletins`, `conditions` and `blanks`. `catalog_file` and `layout_file` read the catalog, and `coverage` finds the bulletins to warn of.
+In src/, `main` runs the socket, `protocol` reads and writes datagrams, `clues` reads a request's clues, `misreads` corrects an O or an I, and `turns` shares out the helper threads. `answer` puts together the work of `decode`, `bulletins`, `conditions` and `blanks`. `catalog_file` and `layout_file` read the catalog, and `coverage` finds the bulletins to warn of.
 
-Three modules only define the terms of the claims: `readings` for an answer, `statements` for a reply's lines and `stamps` for a layout's fields. The slow models are in answer.tests and replies.tests, and makers.tests makes the random catalogs.
+Four modules only define the terms of the claims: `readings` for an answer, `corrections` for which plate is answered for, `statements` for a reply's lines and `stamps` for a layout's fields. The slow models are in answer.tests and replies.tests, and makers.tests makes the random catalogs.
