@@ -128,23 +128,25 @@ With 20,000 models, a plate with a legible model takes about 2 ms, and one that 
 - Addresses aren't checked, so a forger can use up someone else's quota and turns. Heavy plates from 15 addresses at full quota delay those in the same line by a second, and from 50 they cost all callers about half of their replies.
 
 ## What's proved, and what's tested
-A *reading* is a production run, a day and a sequence number that agree with every legible character. It *remains* if it also agrees with every clue. A corrected plate's answer and lines are judged by its own readings. The proofs are about calls that return, so they don't rule out a panic or a slow search. They take the standard library's own claims as given.
+A *reading* is a production run, a day and a sequence number that agree with every legible character. It *remains* if it also agrees with every clue. If a reply has `misread` lines, its readings are those of the corrected plate.
 
-**The answer.** For any catalog, clues and plate, taken as it stands, it's proved that:
+The proofs take the catalog and the legible characters to be right. A mistyped plate that fits some other appliance gets that appliance's answer, with no warning, even if the only slip is an O for a 0. So it can miss a bulletin that yours needs. The proofs also don't rule out a panic or a slow search, and they take the standard library's own claims as given.
+
+**The answer.** For any catalog, plate and clues, it's proved that:
 
 - A bulletin is certain only if it applies under every remaining reading, and possible if it applies under some but not all. It's set aside if it only applies under readings that don't remain, and left out only if it applies under none.
 - Build dates fall within the model's production runs, and never after today. They're exactly the days that fit the plate and the clues.
 - With or without clues, the same bulletins are listed, and clues add no build date. True clues keep the appliance's real build date, and set aside no bulletin that it needs.
-- A possible bulletin's condition is shown exactly when some remaining reading fails it while meeting the earlier ones, with just the models and factories that have a remaining reading that needs it. Under any remaining reading, it applies exactly when all that's shown is met.
-- With the same clues, supplying missing characters adds no build and no bulletin, and never turns a certain bulletin into a possible one.
+- Under any remaining reading, a possible bulletin applies exactly when all of its `only` lines are met. Those lines are just the ones that [the protocol](#the-protocol) describes.
+- With the same clues, supplying missing characters adds no build and no bulletin, and never turns a certain bulletin into a possible one. That holds even if either plate is corrected.
 - A blank is named exactly when some character that it could be would rule out a build or settle a possible bulletin, or when two remaining readings differ only in that character and a bulletin applies to just one of them.
-- Once every named blank has been read, reading the others changes no build, no certain or possible bulletin and no condition, unless a misread character or a wrong clue leaves no reading at all.
+- Once every named blank has been read, reading the others changes no build, no certain or possible bulletin and no condition, unless a misread character or a wrong clue leaves no reading at all. This is only proved where no O or I is corrected.
 
 **Corrections.** It's proved that:
 
-- A plate that has a reading as it was typed is answered as typed, whatever its clues. One that has none is corrected exactly when the rule in NOTES.md allows, by changing every O and I in its serial number and nothing else.
+- A plate that has a reading as it was typed is answered as typed, whatever its clues.
+- One that has none is tried again with every O and I in its serial number changed, and nothing else. The exception is where one of those letters [could be real](#an-o-or-an-i-typed-for-a-digit), even on another model, and then it may still get `no-reading`.
 - An answer begins with a `misread` line for each character that was changed, and for no other.
-- With the same clues, supplying missing characters still adds no build and no bulletin, and makes no certain bulletin possible, whichever of the two plates is corrected.
 - If your only slips are O for 0 and I for 1, your clues are true and the plate is corrected, then your appliance is one of its remaining readings.
 
 **The reply.** It's proved that:
@@ -153,7 +155,7 @@ A *reading* is a production run, a day and a sequence number that agree with eve
 - Every line is true of the plate, and no bulletin, condition, blank or build date is missing. The pages hold all of those lines, and each has the number of pages and their checksum.
 - A `PLATE` reply always comes from a finished search that found a remaining reading. Any other reply is an `ERROR`.
 - A request that's well formed gets `busy` exactly when its search was given up. Otherwise `unknown-model` is for exactly those that fit no model, `too-vague` for those that fit over 200, `no-reading` only for a plate with no reading, and `clue-conflict` only for one that has readings but none that remains.
-- The catalog is only searched in a turn, which is the sender's own. A plate that fits one model is never in a line with the searches of plates that fit several. That turns are fair, and that one line doesn't hold up another, is only tested.
+- Searches wait in queues, where senders take turns. A plate's models are only counted, and its readings only found, in its sender's own turn. A plate that fits one model never shares a queue with the searches of plates that fit several. Checking whether an O or an I could be real also happens in that turn, but that isn't proved.
 - A datagram gets at most one reply, which goes to its sender and is at most three times its size, and at most 1,200 bytes. It's only sent if the sender's quota allows it, and two senders share a quota exactly when they have the same IPv4 address or IPv6 /64.
 
 **The catalog.** Once its JSON has been decoded, it's proved of any catalog that's accepted that:
@@ -168,9 +170,9 @@ A *reading* is a production run, a day and a sequence number that agree with eve
 - Which datagrams are accepted as requests, including which clues are refused, and how an error's reason is spelled.
 - Leaving the spaces and the capitals out of a factory's name, which gives what a `factory` clue is compared with.
 - The order of a reply's lines, that none is repeated, that neighboring days are joined into one range, and that a page ends with a whole line.
-- That the unnamed blanks change nothing but `misread` lines when a correction comes into it, unless the reply becomes `no-reading`.
-- That a correction is only held back where it would add a possibility, or could leave out the real appliance, for that plate or for one with more blanks.
-- That one address's heavy plates don't hold up another's, that a search is only given up when time runs out, and how many datagrams a quota allows. No test sends from a real IPv6 address.
+- That where an O or an I is corrected, reading the unnamed blanks can only add `misread` lines or turn the reply into `no-reading`. Either can happen when a blank is rightly read as a real O or I.
+- That a correction is only held back where it would add a possibility, or could leave out the real appliance, for that plate or for one with more blanks, even one that would be `too-vague`.
+- That turns are fair, that one queue doesn't hold up another, that a search is only given up when time runs out, and how many datagrams a quota allows. No test sends from a real IPv6 address.
 - Starting and stopping, and that the catalog that's served is the one in the file.
 - That each bulletin found to cover nothing gets its warning, and that they're judged as of the day of the start.
 
