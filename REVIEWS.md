@@ -23,3 +23,24 @@ Each is allowed by the ticket or admitted in README.md or NOTES.md. The catalog 
 6. **An answer can be too long to fetch on one bar.** Take models built at three factories for 26 years, with a day of the year in the serial number. If only that field's last digit is legible, one model gets 117 pages, and a plate that fits 100 gets 11,639. Each page repeats the whole search. The bulletins come first, but the checksum can't be checked without every page.
 
 The README's limit on forged addresses is real too: under a flood from 50, light plates waited seconds or got no reply.
+
+## 2027-01-09, of dd4c3bf
+**No bug found.** This review looked where the one above didn't. It adds three gaps for the owner to decide, and those six still stand.
+
+### What I tried
+All of it was against the built server.
+
+- The `blank` and `misread` lines of 139,000 worn plates, against a separate brute-force decoder. Many had clues, and 21,500 were corrected. They all agreed. The 1,276 corrections that were held back each had an O or an I that could be real.
+- Which of those 6,000 random catalogs were refused, and their 2,240 warnings of bulletins that cover nothing. All agreed.
+- Catalogs with misspelled, missing and mistyped members, codes that are shared or of two widths, and factory names that look alike.
+- Rules 8 and 10, under a stream of searches that each take up to 3.6 s, on 1, 2 and 4 cores. A light plate in their line waited no longer than one of them takes, and one in another line took at most 0.02 s.
+- Quotas on a real socket. A burst of 200 was all answered, and a steady sender got 100 a second. One address that sent 245,000 a second cost other callers no reply.
+- 1.2 million datagrams, each from a new address. The server keeps up with about 5,000 light plates a second. Above that, requests are lost, but it answered again within 2 s of each flood, and its memory stayed under 90 MB.
+- Four-digit years in catalogs of 20,000 models, and 300 bulletins that each name them all.
+
+### For the owner to decide
+The first two are among the slips that README.md says go unnoticed, but its examples don't suggest them.
+
+7. **One code left out of a year's list shifts the dates, and can hide a bulletin with no warning.** In the example, leave the last letter, `K`, off the year codes. The server starts quietly, and `WM-410 MFC01234` is dated 1996 or 2005, with no SB-204. It should be 1996 or 2006, with SB-204 possible. Codes written with no spaces, as `ABCDEFGHJK`, are accepted too, and then that plate gets `no-reading`. So does a slip in the months, with `B` typed again for `C`. Should a repeated code, or a list of just one, get a warning? A sample plate and its date in each layout could catch all three.
+8. **Two factory names that look the same can hide a bulletin, with no warning.** Give a model two runs at `Querétaro`, in a layout with no factory code. Write one `é` as U+00E9, and the other as `e` and U+0301, as pasted text may have it. The catalog is accepted, a bulletin for the first spelling is left out for the second run's plates, and their true `factory` clue in the first spelling gets `clue-conflict`. A zero-width space, a byte-order mark, or `Łódź` and `ŁÓDŹ` hide the bulletin too. Should those be refused, as `Marion` and `marion` are?
+9. **A four-digit year takes about ten times the memory, and misses the README's timings.** Take 20,000 models with two runs of 16 years each, stamped with `year_digits`, a week and a sequence number. Going from a `width` of 2 to 4 takes the server from 57 MB to 530 MB. A second try for an O takes 0.1 to 0.2 s, where the README says 5 to 25 ms, and an unreadable serial number on 100 models takes 1 s, where it says up to 0.2 s. With ten runs each, the server needs 2.6 GB and 8 s to start. An unreadable serial number on 200 such models is then `busy` even on an idle server, though it takes 2 s with two digits.
