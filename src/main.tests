@@ -490,6 +490,54 @@ test "a letter that could be anything is corrected with the rest, unless that hi
   })
 }
 
+// The example with one more model, whose serial numbers begin with any four characters.
+fn with_plain_model(name: Str) -> List<u8> {
+  layout = `
+    {"name": "plain", "fields": [{"type": "other", "width": 4}, {"type": "sequence", "width": 4}]},
+    `
+  model = `
+    {"name": "NAME", "runs": [
+      {"factory": "Clyde", "layout": "plain", "from": "2020-01-01", "to": "2024-12-31"}
+    ]},
+    `
+  example_with(`"layouts": [`, `"layouts": [` + layout)
+    .replace(`{"name": "RF-9"`, model.replace("NAME", name) + `{"name": "RF-9"`)
+}
+
+test "an answer warns of an O that may be hiding another appliance" {
+  with_catalog(with_plain_model("WM-430"), () => {
+    build = "build WM-430 2020-01-01 2024-12-31 plain Clyde"
+    for typed in ["WM-4?0 MFCO1234", "wm-4?0 mfco1234 from=2020"] {
+      expect all_lines(typed) == ["doubtful serial 4 0", build]
+    }
+
+    expect ask("DECODE 1 WM-4?0 MFCO1234 to=2010") == "ERROR 1 clue-conflict\n"
+
+    // A zero fits nothing more.
+    expect all_lines("WM-430 MFCO1234") == [build]
+    expect all_lines("WM-410 MFC0I234") == ["misread serial 5 1"] + all_lines("WM-410 MFC01234")
+  })
+}
+
+test "an answer warns of an I that may be hiding another layout, and of every other letter" {
+  with_catalog(with_i_for_september(), () => {
+    expect all_lines("DW-77 C?I21800") == [
+      "doubtful serial 3 1",
+      "blank serial 2",
+      "build DW-77 2009-09-01 2009-09-30 letters Clyde",
+      "build DW-77 2010-09-01 2010-09-30 letters Clyde",
+      "build DW-77 2011-09-01 2011-09-30 letters Clyde",
+    ]
+
+    expect lines_of("doubtful", "WM-420 MJI01234") == []
+  })
+
+  // The new model could have any of these letters.
+  with_catalog(with_plain_model("DW-78"), () => {
+    expect lines_of("doubtful", "DW-7? CIOI1800") == ["serial 2 1", "serial 3 0", "serial 4 1"]
+  })
+}
+
 test "a malformed request is refused" {
   with_server(() => {
     for rest in ["", "WM-410", "WM-410 MHC_1234", "WM-410 É", "W M 0", "W M x", "W M 1 1"] {
