@@ -233,6 +233,30 @@ fn reply_lines(catalog: Catalog, typed: Plate, today: Day) -> List<Text> fails R
   }
 }
 
+// Say that my appliance is this one, that its serial number has no real O or I, that my clues are
+// true, and that I've only typed O for some zeros and I for some ones.
+pub proof fn slips_are_never_silent(
+  catalog: Catalog,
+  typed: Plate,
+  today: Day,
+  run: Run,
+  day: Day,
+  number: Int,
+) {
+  require catalog.runs.has(run)
+  require readings.is_reading(corrections.with_digits(typed), today, run, day, number)
+
+  // An answer includes my appliance, or else warns me of every O and I.
+  claim if reply_lines(catalog, typed, today) returns lines {
+    statements.includes(lines, catalog, run, day, number)
+      or typed.serial != corrections.with_digits(typed).serial and every at, char in typed.serial {
+        if char is 'O' | 'I' {
+          statements.says(lines, statements.doubtful_line(at, corrections.as_digit(char)))
+        }
+      }
+  }
+}
+
 fn misread_lines(typed: [u8], corrected: [u8]) -> List<Text> {
   proved require corrected == typed.map(char => corrections.as_digit(char))
   claim statements.tells_changes(result, typed, corrected)

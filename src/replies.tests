@@ -514,6 +514,28 @@ test "a corrected answer has my build and my bulletins, if I only typed letters 
   })
 }
 
+test "an answer has my build and my bulletins, or warns me, if my plate has no real O or I" {
+  var rng = random.new(1), warned = 0
+  for seed in 0..300 {
+    on_visits(u64(seed), others: "OIA", (catalog, model, visit) => {
+      Visit { real, worn, clues, .. } = visit
+      if with_digits(worn) != worn { return }
+
+      reply = whole_reply(catalog, model.maker, with_slips(edit rng, worn), clues)
+      is_included = model.is_among_builds(real, reply)
+        and model.maker.bulletins.all(
+          bulletin => not model.applies(bulletin, real) or bulletin_ids(reply).has(bulletin.id)
+        )
+      if not is_included and not reply.starts_with("ERROR ") {
+        expect reply.starts_with("doubtful ")
+        warned += 1
+      }
+    })
+  }
+
+  expect warned >= 5
+}
+
 test "supplying characters adds no build and no bulletin, even with slips" (seed: u64) {
   var rng = random.new(seed)
   on_visits(seed, others: "OIA", (catalog, model, visit) => {

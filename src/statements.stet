@@ -1,13 +1,17 @@
 // When a line of a reply is true, and which lines have to be there. These are the terms of
 // protocol's claims, and none of it runs.
 import time
-import ./catalog { Bulletin, Ends, Run }
+import ./catalog { Bulletin, Catalog, Ends, Run }
 import ./conditions { Condition }
 import ./days { Day, Span }
 import ./readings { Question, every_reading_needs, fits, some_reading_needs }
 
 pub spec fn misread_line(at: Int, digit: u8) -> [u8] {
   "misread serial " + signed_decimal(at + 1) + " " + [digit] + "\n"
+}
+
+pub spec fn doubtful_line(at: Int, digit: u8) -> [u8] {
+  "doubtful serial " + signed_decimal(at + 1) + " " + [digit] + "\n"
 }
 
 // There's a line for each character that was changed, and no other line.
@@ -164,6 +168,19 @@ pub spec fn has_every_build(asked: Question, lines: [Text]) -> Bool {
       }
     }
   }
+}
+
+// The lines have this appliance's build, and each bulletin that it needs is certain or possible.
+pub spec fn includes(lines: [Text], catalog: Catalog, run: Run, day: Day, number: Int) -> Bool {
+  any span: Span {
+    span.first <= day <= span.last and says(lines, build_line(run, span))
+  }
+    and every bulletin in catalog.bulletins {
+      if readings.applies(bulletin, run, day, number) {
+        rest = bulletin.id.bytes + " " + bulletin.title.bytes + "\n"
+        says(lines, "bulletin certain " + rest) or says(lines, "bulletin possible " + rest)
+      }
+    }
 }
 
 pub proof fn parts_add_up(
