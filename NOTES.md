@@ -1,19 +1,13 @@
 # Notes
 
-## Open questions
-**Should rules 3 and 4 give way where an O or an I could be real?** The ticket on forgiving them doesn't name those rules, so they're kept, and the plates that would break them still get `no-reading`. That takes a catalog in which a serial number can hold an O or an I, as a code or in an `other` field, and the example has neither. Give its layout `letters` the month codes `A` to `L`:
-
-- `DW-77 C?I21800` has readings as typed, in Septembers up to 2011. Correcting `DW-77 C6I21800` would add a build in 2016 and a bulletin, by supplying a missing character. So it isn't corrected.
-- A model's characters can be missing too, so the I in one model's layout also counts against other models whose names are as long. With many layouts, this may leave a lot of slips unforgiven.
-
 ## Rules that must always hold
-A *reading* of a plate is an appliance that could be carrying it: a model, a factory, a layout, a build day and a sequence number that agree with every legible character and with the production history. The *remaining* readings are those that also agree with every clue in the request. If a reply has `misread` lines, its readings are those of the corrected plate.
+A *reading* of a plate is an appliance that could be carrying it: a model, a factory, a layout, a build day and a sequence number that agree with every legible character and with the production history. The *remaining* readings are those that also agree with every clue in the request. If a reply has `misread` lines, its readings are those of the corrected plate. A `doubtful` line is a warning, and not a possibility or a part of the answer in rules 3 and 5.
 
 1. A bulletin is marked certain only if it applies under every remaining reading of the plate.
 2. Build dates always fall within the model's production years.
 3. Supplying a missing character never adds a new possibility.
-4. Unless a clue of mine is wrong, my appliance's real build date is never left out, whichever year its maker stamps beside the week, and no bulletin that it needs is left out or set aside.
-5. Once I've read every blank that a reply names, reading the others can't change the answer, except to remove a set-aside bulletin or to show that a clue is wrong. I'm only sent back to a blank that could change it, by itself or with others, and never for a set-aside bulletin's sake.
+4. Unless a clue of mine is wrong, my appliance's real build date is never left out, whichever year its maker stamps beside the week, and no bulletin that it needs is left out or set aside. This assumes a rightly typed plate.
+5. Once I've read every blank that a reply names, reading the others can't change the answer, except to remove a set-aside bulletin or to show that a clue is wrong. I'm only sent back to a blank that could change it, by itself or with others, and never for a set-aside bulletin's sake. Despite this, a blank that's read as a real O or I can lose a correction.
 6. I never mistake part of an answer, a plate that fits nothing, or clues that leave no reading, for "no bulletins".
 7. Nobody can use the server to flood someone else: a reply is at most three times the size of its request.
 8. However many heavy plates another address sends, my plate waits for at most one of them in its line.
@@ -24,6 +18,7 @@ A *reading* of a plate is an appliance that could be carrying it: a model, a fac
 13. Under any remaining reading, a possible bulletin applies exactly when all of its shown conditions are met.
 14. A plate that has a reading as I typed it is never corrected.
 15. An answer tells me of every character that was changed to get it.
+16. If my serial number has no real O or I, my clues are true, and my only slips are O for 0 and I for 1, an answer includes my appliance or has `doubtful` lines.
 
 ## Other rules
 - Today is the server's date in UTC. Nothing was built after it, even in a run whose `to` date is later.

@@ -35,12 +35,13 @@ A reply is one datagram of at most 1,200 bytes of UTF-8 lines. It begins `PLATE 
 | Line | Meaning |
 |-|-|
 | `misread serial N DIGIT` | Character N, counting from 1, was typed as O or I and [taken as this digit](#an-o-or-an-i-typed-for-a-digit). The other lines are for the corrected plate. |
+| `doubtful serial N DIGIT` | Character N was typed as O or I and believed, but [may be this digit](#a-plate-thats-in-doubt). Look at it again, or send it as a blank. The other lines are for the plate as typed. |
 | `bulletin certain ID TITLE` | It applies under every remaining reading of the plate. Without clues, they all remain. |
 | `bulletin possible ID TITLE` | It applies under some remaining readings, but not all. |
 | `bulletin set-aside ID TITLE` | It applies under some reading of the plate, but the clues rule out every such reading. |
 | `only ID model MODEL`, `only ID factory FACTORY` | That possible bulletin only applies to this model, or at this factory. If it has several such lines, any one of the models will do, and any one of the factories. |
 | `only ID built FIRST LAST`, `only ID sequence FIRST LAST` | It only applies to these build dates, or these sequence numbers. `-` is an end that the catalog leaves out. |
-| `blank model N`, `blank serial N` | Reading character N, counting from 1, could change the answer, by itself or with other blanks. Once all of these are read, the rest can't change it, except to remove a set-aside bulletin or to show that a clue is wrong. |
+| `blank model N`, `blank serial N` | Reading character N, counting from 1, could change the answer, by itself or with other blanks. Once all of these are read, the rest can't change it, except to remove a set-aside bulletin or to show that a clue is wrong. They can also change the `misread` and `doubtful` lines, and one that's read as a real O or I can lose a correction. |
 | `build MODEL FIRST LAST LAYOUT FACTORY` | It could have been built there on any day from FIRST to LAST. |
 
 A possible bulletin applies exactly when all that its `only` lines say is so. Its conditions are taken in the order model, factory, build date, sequence number, and one is shown if some remaining reading fails it while meeting all the earlier ones. Models and factories are only named if they have a remaining reading that needs the bulletin, in the order in which those come among the builds.
@@ -68,12 +69,20 @@ A plate that has no reading is tried once more, with every O in its serial numbe
 
 The plate alone decides whether it's tried again. Clues then apply to the corrected plate, and can get `clue-conflict`. An error has no `misread` lines.
 
-These slips aren't forgiven, so send a doubtful character as a blank:
+These slips aren't forgiven, so send a character that you aren't sure of as a blank:
 
-- Any slip that leaves the plate with a reading as it was typed. That plate is believed.
+- Any slip that leaves the plate with a reading as it was typed. That plate is believed, with a warning if it's [in doubt](#a-plate-thats-in-doubt).
 - A slip in the model, a digit typed for a letter, or another look-alike such as B for 8.
 - A slip in a serial number that also has a real O or I among its codes. It's all of the letters or none.
 - An O or an I in a place where it could be real, as a code or in an `other` field. That goes by every appliance built so far whose model name and serial number are as long as yours. If I stands for September, `DW-77 C?I21800` is answered with Septembers, so `DW-77 C6I21800` gets `no-reading`, since supplying a character must never add a build. Such a letter is only changed along with one that can't be real, and only if that makes no difference. [NOTES.md](NOTES.md) has the exact rule.
+
+### A plate that's in doubt
+A plate is *in doubt* if it isn't corrected, and yet taking every O in its serial number as 0 and every I as 1 gives a reading that it lacks as typed. Clues play no part in that. Nobody can tell which you meant, so it's answered as typed, after a line for each O and I, from left to right. If I stands for September, `DECODE 7 DW-77 C?I21800` gets these lines, and then the Septembers:
+
+    doubtful serial 3 1
+    blank serial 2
+
+**Such an answer may be for another appliance, and lack your bulletins.** Look at those characters again, or send them as blanks. The lines are warnings, and not possibilities, so no blank is named for their sake. An error has none.
 
 ## Clues
 A request may end with clues, in any order, and each at most once:
@@ -130,7 +139,7 @@ With 20,000 models, a plate with a legible model takes about 2 ms, and one that 
 ## What's proved, and what's tested
 A *reading* is a production run, a day and a sequence number that agree with every legible character. It *remains* if it also agrees with every clue. If a reply has `misread` lines, its readings are those of the corrected plate.
 
-The proofs take the catalog and the legible characters to be right. A mistyped plate that fits some other appliance gets that appliance's answer, with no warning, even if the only slip is an O for a 0. So it can miss a bulletin that yours needs. The proofs also don't rule out a panic or a slow search, and they take the standard library's own claims as given.
+The proofs take the catalog and the legible characters to be right. A mistyped plate that fits some other appliance gets that appliance's answer, so it can miss a bulletin that yours needs. Only an O for a 0 and an I for a 1 are warned of. The proofs also don't rule out a panic or a slow search, and they take the standard library's own claims as given.
 
 **The answer.** For any catalog, plate and clues, it's proved that:
 
@@ -146,8 +155,9 @@ The proofs take the catalog and the legible characters to be right. A mistyped p
 
 - A plate that has a reading as it was typed is answered as typed, whatever its clues.
 - One that has none is tried again with every O and I in its serial number changed, and nothing else. The exception is where one of those letters [could be real](#an-o-or-an-i-typed-for-a-digit), even on another model, and then it may still get `no-reading`.
-- An answer begins with a `misread` line for each character that was changed, and for no other.
+- A corrected answer begins with a `misread` line for each O and I, and one that's in doubt with a `doubtful` line for each. There are no other such lines.
 - If your only slips are O for 0 and I for 1, your clues are true and the plate is corrected, then your appliance is one of its remaining readings.
+- If your serial number has no real O or I, those are your only slips and your clues are true, an answer either has your build and every bulletin that you need, as certain or possible, or has a `doubtful` line for each O and I.
 
 **The reply.** It's proved that:
 
@@ -170,7 +180,7 @@ The proofs take the catalog and the legible characters to be right. A mistyped p
 - Which datagrams are accepted as requests, including which clues are refused, and how an error's reason is spelled.
 - Leaving the spaces and the capitals out of a factory's name, which gives what a `factory` clue is compared with.
 - The order of a reply's lines, that none is repeated, that neighboring days are joined into one range, and that a page ends with a whole line.
-- That where an O or an I is corrected, reading the unnamed blanks can only add `misread` lines or turn the reply into `no-reading`. Either can happen when a blank is rightly read as a real O or I.
+- That where an O or an I is corrected, reading the unnamed blanks can only add `misread` lines, change `doubtful` ones or turn the reply into `no-reading`. Either can happen when a blank is rightly read as a real O or I.
 - That a correction is only held back where it would add a possibility, or could leave out the real appliance, for that plate or for one with more blanks, even one that would be `too-vague`.
 - That turns are fair, that one queue doesn't hold up another, that a search is only given up when time runs out, and how many datagrams a quota allows. No test sends from a real IPv6 address.
 - Starting and stopping, and that the catalog that's served is the one in the file.
@@ -181,6 +191,6 @@ The tests also compare whole replies with a slow model, which stamps the plate o
 That each line fits in a page is checked on every reply. The catalog's limits on names and titles are what keep it so, and they're tested.
 
 ## The code
-In src/, `main` runs the socket, `protocol` reads and writes datagrams, `clues` reads a request's clues, `misreads` corrects an O or an I, and `turns` shares out the helper threads. `answer` puts together the work of `decode`, `bulletins`, `conditions` and `blanks`. `catalog_file` and `layout_file` read the catalog, and `coverage` finds the bulletins to warn of.
+In src/, `main` runs the socket, `protocol` reads and writes datagrams, `clues` reads a request's clues, `misreads` corrects or doubts an O or an I, and `turns` shares out the helper threads. `answer` puts together the work of `decode`, `bulletins`, `conditions` and `blanks`. `catalog_file` and `layout_file` read the catalog, and `coverage` finds the bulletins to warn of.
 
-Four modules only define the terms of the claims: `readings` for an answer, `corrections` for which plate is answered for, `statements` for a reply's lines and `stamps` for a layout's fields. The slow models are in answer.tests and replies.tests, and makers.tests makes the random catalogs.
+Four modules only define the terms of the claims: `readings` for an answer, `corrections` for which plate is answered for and which is in doubt, `statements` for a reply's lines and `stamps` for a layout's fields. The slow models are in answer.tests and replies.tests, and makers.tests makes the random catalogs.

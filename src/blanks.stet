@@ -158,5 +158,5 @@ fn is_new_answer(
 fn count_days(candidates: [Candidate]) -> Int {
   claim result == decode.total_days(candidates)
 
-  candidates.sum(candidate => candidate.spans.sum(span => span.last - span.first + 1))
+  candidates.sum(candidate => days.count(candidate.spans))
 }

@@ -65,6 +65,21 @@ pub spec fn is_corrected(asked: Question) -> Bool {
     and may_correct(asked)
 }
 
+// With digits for its letters, the plate has a reading that it lacks as typed. The sequence number
+// makes no difference, since a plate that fits as typed has no letter there.
+pub spec fn digits_add_a_reading(asked: Question) -> Bool {
+  typed = asked.worn.without_clues()
+  any run in asked.catalog.runs {
+    any day: Day {
+      fits(with_digits(typed), asked.today, run, day) and not fits(typed, asked.today, run, day)
+    }
+  }
+}
+
+pub spec fn is_in_doubt(asked: Question) -> Bool {
+  not is_corrected(asked) and digits_add_a_reading(asked)
+}
+
 pub spec fn answered(asked: Question) -> Plate {
   if is_corrected(asked) { with_digits(asked.worn) } else { asked.worn }
 }
@@ -86,6 +101,20 @@ pub proof fn correcting_loses_nothing(
 
   require is_corrected(asked)
   claim is_reading(answered(asked), asked.today, run, day, number)
+}
+
+// Unless it's in doubt, a plate is answered with every reading that it would have with digits.
+pub proof fn doubtless_plate_loses_nothing(asked: Question, run: Run, day: Day, number: Int) {
+  require asked.catalog.runs.has(run), not is_in_doubt(asked)
+  require is_reading(with_digits(asked.worn), asked.today, run, day, number)
+  claim is_reading(answered(asked), asked.today, run, day, number)
+
+  if not is_corrected(asked) {
+    prove fits(with_digits(asked.worn.without_clues()), asked.today, run, day)
+    prove fits(asked.worn.without_clues(), asked.today, run, day)
+    (start, end) = (run.layout.sequence_start, run.layout.sequence_end)
+    prove with_digits(asked.worn).serial[start..end] == asked.worn.serial[start..end]
+  }
 }
 
 // Whichever of the two plates is corrected, supplying characters adds no reading.

@@ -17,6 +17,12 @@ pub spec fn total(spans: [Span]) -> Int {
   spans.sum(span => span.last - span.first + 1)
 }
 
+pub fn count(spans: [Span]) -> Int {
+  claim result == total(spans)
+
+  spans.sum(span => span.last - span.first + 1)
+}
+
 pub const start_of_time: Day = -719_528
 pub const end_of_time: Day = 2_932_896
 

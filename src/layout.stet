@@ -66,6 +66,14 @@ pub fn Slot.days_showing(self, char: u8, spans: [Span]) -> List<Span> {
   }
 }
 
+pub fn Slot.always_shows(self, char: u8, spans: [Span]) -> Bool {
+  claim result == every day: Day {
+    if covers(spans, day) { @could_show(char, day) }
+  }
+
+  days.count(@days_showing(char, spans)) == days.count(spans)
+}
+
 fn Wheel.days_showing(self, char: u8, spans: [Span]) -> List<Span> {
   claim every day: Day {
     covers(result, day) == (covers(spans, day) and @shows_on(day) == char)

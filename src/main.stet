@@ -15,6 +15,7 @@ import ./answer
 import ./catalog { Catalog }
 import ./catalog_file
 import ./coverage
+import ./decode
 import ./protocol
 import ./turns
 
@@ -38,6 +39,7 @@ claim never uses Udp except [net.listen_udp, Udp.receive, handle_datagram]
 claim before Catalog.count_models(_, _) inside turns.compute { true }
 claim before Catalog.fits_several(_, _) inside turns.compute { true }
 claim before answer.answer_for(_, _, _) inside turns.compute { true }
+claim before decode.candidates_for(_, _, _) inside turns.compute { true }
 
 data Datagram { sender: net.Peer, bytes: List<u8> }
 

@@ -1,12 +1,13 @@
-// Forgives an O or an I that was typed for a digit of a serial number.
+// Forgives an O or an I that was typed for a digit of a serial number, or finds it doubtful.
 import ./catalog { Catalog }
 import ./corrections
 import ./days { Day, Span }
+import ./decode { Candidate }
 import ./layout { Slot }
 import ./plate { Plate }
 import ./readings { Question }
 
-table intended(typed: u8) -> u8 {
+pub table intended(typed: u8) -> u8 {
   'O'  => '0'
   'I'  => '1'
   else => typed
@@ -48,7 +49,44 @@ pub fn correct(catalog: Catalog, typed: Plate, today: Day) -> Plate? {
     if history.tells_apart(typed.serial, doubtful, slips, proof_only(asked)) { return none }
   }
 
+  with_digits(typed)
+}
+
+fn with_digits(typed: Plate) -> Plate {
   Plate { ..typed, serial: typed.serial.map(char => intended(char)) }
+}
+
+// If so, a plate that isn't corrected is in doubt.
+pub fn digits_add_a_reading(catalog: Catalog, typed: Plate, today: Day) -> Bool {
+  spec asked = Question { catalog, worn: typed, today }
+  claim result == corrections.digits_add_a_reading(asked)
+
+  places = places_in(typed.serial)
+  if places.is_empty() { return false }
+
+  for candidate in decode.candidates_for(catalog, with_digits(typed), today) {
+    if needs_digits(candidate, typed.serial, places, proof_only(asked)) { return true }
+  }
+
+  false
+}
+
+// On some of its days, the candidate couldn't have had one of the letters that were typed.
+fn needs_digits(
+  candidate: Candidate,
+  serial: [u8],
+  places: [Size],
+  asked: ProofOnly<Question>,
+) -> Bool {
+  spec typed = asked.worn.without_clues()
+  proved require serial == typed.serial,
+    candidate.is_left_by(corrections.with_digits(typed), asked.today)
+  proved require every at: Size { places.has(at) == corrections.has_letter(asked, at) }
+  claim result == any day: Day {
+    days.covers(candidate.spans, day) and not readings.fits(typed, asked.today, candidate.run, day)
+  }
+
+  places.any(at => not candidate.run.layout.slots[at].always_shows(serial[at], candidate.spans))
 }
 
 // A layout's slots, and the days on which they've been stamped.

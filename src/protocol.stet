@@ -202,9 +202,10 @@ fn page_of_answer(catalog: Catalog, id: Str, request: Request, today: Day) -> Te
   "PLATE {id} {request.page}/{bodies.size} {checksum.hex(8)}\n{body}"
 }
 
-// A plate that has no reading as it was typed gets one more try.
+// A plate that has no reading as it was typed gets one more try, and one that's in doubt a warning.
 fn reply_lines(catalog: Catalog, typed: Plate, today: Day) -> List<Text> fails Refusal {
-  spec answered = corrections.answered(Question { catalog, worn: typed, today })
+  spec asked = Question { catalog, worn: typed, today }
+  spec answered = corrections.answered(asked)
   claim if has_reading(catalog.runs, answered, today) {
     succeeds
   } else if has_reading(catalog.runs, answered.without_clues(), today) {
@@ -215,26 +216,52 @@ fn reply_lines(catalog: Catalog, typed: Plate, today: Day) -> List<Text> fails R
 
   // A plate that has a reading as it was typed is never corrected, whatever its clues.
   claim if has_reading(catalog.runs, typed.without_clues(), today) {
-    if succeeds { result == lines_for(catalog, typed, today) } else { fails :clue_conflict }
+    if succeeds {
+      rest = lines_for(catalog, typed, today)
+      result
+        == if corrections.is_in_doubt(asked) {
+          letter_lines("doubtful", typed.serial) + rest
+        } else {
+          rest
+        }
+    } else {
+      fails :clue_conflict
+    }
   }
 
-  // The lines are those of the plate that's answered for, after one for each change to get it.
+  // The lines are those of the plate that's answered for, after one for each O and I if it was
+  // corrected or is in doubt.
   claim if succeeds {
     rest = lines_for(catalog, answered, today)
     count = result.size - rest.size
     count >= 0
       and result[count..] == rest
-      and statements.tells_changes(result[..count], typed.serial, answered.serial)
+      and if corrections.is_corrected(asked) {
+        statements.tells_letters(result[..count], "misread", typed.serial)
+      } else if corrections.is_in_doubt(asked) {
+        statements.tells_letters(result[..count], "doubtful", typed.serial)
+      } else {
+        count == 0
+      }
   }
 
-  lines_for(catalog, typed, today) catch :no_reading {
-    corrected = misreads.correct(catalog, typed, today) else fail :no_reading
-    misread_lines(typed.serial, corrected.serial) + lines_for(catalog, corrected, today)
+  claim if succeeds {
+    statements.has_every_bulletin(Question { ..asked, worn: answered }, result)
+      and statements.has_every_build(Question { ..asked, worn: answered }, result)
   }
+
+  lines = lines_for(catalog, typed, today) catch :no_reading {
+    corrected = misreads.correct(catalog, typed, today) else fail :no_reading
+    return letter_lines("misread", typed.serial) + lines_for(catalog, corrected, today)
+  }
+
+  if not misreads.digits_add_a_reading(catalog, typed, today) { return lines }
+  letter_lines("doubtful", typed.serial) + lines
 }
 
 // Say that my appliance is this one, that its serial number has no real O or I, that my clues are
-// true, and that I've only typed O for some zeros and I for some ones.
+// true, and that I've only typed O for some zeros and I for some ones. So `with_digits` is my
+// plate.
 pub proof fn slips_are_never_silent(
   catalog: Catalog,
   typed: Plate,
@@ -251,17 +278,24 @@ pub proof fn slips_are_never_silent(
     statements.includes(lines, catalog, run, day, number)
       or typed.serial != corrections.with_digits(typed).serial and every at, char in typed.serial {
         if char is 'O' | 'I' {
-          statements.says(lines, statements.doubtful_line(at, corrections.as_digit(char)))
+          statements.says(lines, statements.letter_line("doubtful", at, char))
         }
       }
   }
+
+  asked = Question { catalog, worn: typed, today }
+  if corrections.is_in_doubt(asked) {
+    prove typed.serial != corrections.with_digits(typed).serial
+  } else {
+    corrections.doubtless_plate_loses_nothing(asked, run, day, number)
+  }
 }
 
-fn misread_lines(typed: [u8], corrected: [u8]) -> List<Text> {
-  proved require corrected == typed.map(char => corrections.as_digit(char))
-  claim statements.tells_changes(result, typed, corrected)
+fn letter_lines(kind: Str, typed: [u8]) -> List<Text> {
+  claim statements.tells_letters(result, kind, typed)
 
-  misreads.places_in(typed).map(at => "misread serial {at + 1} {Char(corrected[at])}\n")
+  misreads.places_in(typed)
+    .map(at => "{kind} serial {at + 1} {Char(misreads.intended(typed[at]))}\n")
 }
 
 // The most urgent lines come first.

@@ -233,21 +233,31 @@ fn Model.can_correct(self, typed: [u8]) -> Bool {
   not answers[answers.size - 1].is_empty()
 }
 
-fn Model.reply(self, typed: [u8], clues: Clues) -> Text {
-  first = @reply_as_typed(typed, clues)
-  if first != "ERROR 1 no-reading\n" { return first }
-
+// Some appliance would have the plate if its O's and I's were digits, but not as it was typed.
+fn Model.digits_fit_more(self, typed: [u8]) -> Bool {
   corrected = with_digits(typed)
-  second = @reply_as_typed(corrected, clues)
-  if second == first or not @can_correct(typed) { return first }
-  if second.starts_with("ERROR ") { return second }
+  @appliances.any(
+    it => it.day <= @maker.today and agrees(corrected, it.stamped) and not agrees(typed, it.stamped)
+  )
+}
 
-  var misreads = ""
-  for at, char in corrected {
-    if char != typed[at] { misreads.add("misread serial {at - 1} {Char(char)}\n") }
+fn letter_lines(kind: Str, typed: [u8]) -> Text {
+  var lines = ""
+  for at, char in with_digits(typed) {
+    if char != typed[at] { lines.add("{kind} serial {at - 1} {Char(char)}\n") }
   }
 
-  misreads + second
+  lines
+}
+
+fn Model.reply(self, typed: [u8], clues: Clues) -> Text {
+  first = @reply_as_typed(typed, clues)
+  if not @digits_fit_more(typed) { return first }
+  if not first.starts_with("ERROR ") { return letter_lines("doubtful", typed) + first }
+  if first != "ERROR 1 no-reading\n" or not @can_correct(typed) { return first }
+
+  second = @reply_as_typed(with_digits(typed), clues)
+  if second.starts_with("ERROR ") { second } else { letter_lines("misread", typed) + second }
 }
 
 fn ask(catalog: Catalog, maker: Maker, worn: [u8], clues: Clues, page: Int) -> Text {
@@ -385,8 +395,13 @@ test "replies to slips agree with the model, for any maker" (seed: u64) {
   _ = expect_agreement_on_slips(seed)
 }
 
-test "corrected replies of every kind agree with the model" {
+test "corrected and doubtful replies of every kind agree with the model" {
   replies = List.filled_by(300, seed => expect_agreement_on_slips(u64(seed))).flatten()
+  doubtful = replies.filter(reply => reply.starts_with("doubtful "))
+  for kind in ["\ndoubtful", "certain", "possible", "only", "blank"] {
+    expect doubtful.count(reply => reply.contains(kind)) >= 2
+  }
+
   corrected = replies.filter(reply => reply.starts_with("misread "))
   kinds = ["\nmisread", "certain", "possible", "set-aside", "only", "blank"]
   for kind in kinds { expect corrected.count(reply => reply.contains(kind)) >= 2 }
@@ -428,8 +443,13 @@ fn lines_after(start: Str, reply: Str) -> List<Text> {
   reply.lines().filter_map(line => line.strip_prefix(start).map(rest => copy rest))
 }
 
+// No blank is named for a warning's sake, so the unnamed ones may add or remove those.
+fn without_warnings(reply: Str) -> List<Text> {
+  lines_after("", reply).filter(line => not line.starts_with("doubtful "))
+}
+
 fn without_set_aside(reply: Str) -> List<Text> {
-  lines_after("", reply).filter(line => not line.starts_with("bulletin set-aside "))
+  without_warnings(reply).filter(line => not line.starts_with("bulletin set-aside "))
 }
 
 test "once the named blanks are read, the others change nothing" (seed: u64) {
@@ -437,7 +457,8 @@ test "once the named blanks are read, the others change nothing" (seed: u64) {
     Visit { whole, worn, .. } = visit
     reply = whole_reply(catalog, model.maker, worn)
     reread = partly_read(worn, whole, at => worn[at] != '?' or reply.contains(blank_line(at)))
-    expect whole_reply(catalog, model.maker, reread) == whole_reply(catalog, model.maker, whole)
+    expect without_warnings(whole_reply(catalog, model.maker, reread))
+      == without_warnings(whole_reply(catalog, model.maker, whole))
   })
 }
 
@@ -449,7 +470,7 @@ test "with clues, the unnamed blanks can only remove a set-aside bulletin" (seed
     before = whole_reply(catalog, model.maker, reread, clues)
     after = whole_reply(catalog, model.maker, whole, clues)
     expect without_set_aside(after) == without_set_aside(before)
-    expect after.lines().all(line => before.lines().has(line))
+    expect without_warnings(after).all(line => before.lines().has(line))
   })
 }
 
@@ -551,7 +572,7 @@ test "supplying characters adds no build and no bulletin, even with slips" (seed
 }
 
 fn without_misreads(reply: Str) -> List<Text> {
-  lines_after("", reply).filter(line => not line.starts_with("misread "))
+  without_warnings(reply).filter(line => not line.starts_with("misread "))
 }
 
 test "with slips, the unnamed blanks can only show that a character was misread" (seed: u64) {

@@ -3,26 +3,23 @@
 import time
 import ./catalog { Bulletin, Catalog, Ends, Run }
 import ./conditions { Condition }
+import ./corrections
 import ./days { Day, Span }
 import ./readings { Question, every_reading_needs, fits, some_reading_needs }
 
-pub spec fn misread_line(at: Int, digit: u8) -> [u8] {
-  "misread serial " + signed_decimal(at + 1) + " " + [digit] + "\n"
+// `kind` is "misread" or "doubtful".
+pub spec fn letter_line(kind: [u8], at: Int, letter: u8) -> [u8] {
+  kind + " serial " + signed_decimal(at + 1) + " " + [corrections.as_digit(letter)] + "\n"
 }
 
-pub spec fn doubtful_line(at: Int, digit: u8) -> [u8] {
-  "doubtful serial " + signed_decimal(at + 1) + " " + [digit] + "\n"
-}
-
-// There's a line for each character that was changed, and no other line.
-pub spec fn tells_changes(lines: [Text], typed: [u8], answered: [u8]) -> Bool {
-  answered.size == typed.size
-    and every at in 0..typed.size {
-      if answered[at] != typed[at] { says(lines, misread_line(at, answered[at])) }
-    }
+// There's a line of this kind for each O and I, and no other line.
+pub spec fn tells_letters(lines: [Text], kind: [u8], typed: [u8]) -> Bool {
+  every at, char in typed {
+    if char is 'O' | 'I' { says(lines, letter_line(kind, at, char)) }
+  }
     and every line in lines {
-      any at in 0..typed.size {
-        answered[at] != typed[at] and line.bytes == misread_line(at, answered[at])
+      any at, char in typed {
+        char is 'O' | 'I' and line.bytes == letter_line(kind, at, char)
       }
     }
 }
