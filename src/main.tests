@@ -439,8 +439,8 @@ test "a letter that fits is believed, and it's all the letters or none" {
 test "a letter that could be real isn't corrected, since a blank's answer would grow" {
   with_catalog(with_i_for_september(), () => {
     expect lines_of("build", "DW-77 C?I21800").all(line => line.ends_with("-09-30 letters Clyde"))
-    expect ask("DECODE 1 DW-77 C6I21800") == "ERROR 1 no-reading\n"
-    expect ask("DECODE 1 DW-77 C6I218OO from=2020") == "ERROR 1 no-reading\n"
+    expect ask("DECODE 1 DW-77 C6I21800") == "ERROR 1 doubtful-letter\n"
+    expect ask("DECODE 1 DW-77 C6I218OO from=2020") == "ERROR 1 doubtful-letter\n"
 
     // No layout has a letter in these places, and no model as short as RF-9 has used the I.
     expect lines_of("misread", "DW-77 C612I8O0") == ["serial 5 1", "serial 7 0"]
@@ -451,7 +451,7 @@ test "a letter that could be real isn't corrected, since a blank's answer would 
   with_catalog(with_i_for_september().replace("RF-9", "RF-900"), () => {
     expect lines_of("build", "?????? ??I21800 from=2012")
       == ["WM-420 2012-09-01 2012-09-30 letters Marion"]
-    expect ask("DECODE 1 RF-900 R6I21800 from=2012") == "ERROR 1 no-reading\n"
+    expect ask("DECODE 1 RF-900 R6I21800 from=2012") == "ERROR 1 doubtful-letter\n"
   })
 }
 
@@ -462,7 +462,7 @@ test "a letter can't be real until it has been stamped" {
     set_clock("2027-08-31T23:59:58Z")
     expect lines_of("misread", "DW-77 C6I21800") == ["serial 3 1"]
     wait(2s)
-    expect ask("DECODE 1 DW-77 C6I21800") == "ERROR 1 no-reading\n"
+    expect ask("DECODE 1 DW-77 C6I21800") == "ERROR 1 doubtful-letter\n"
   })
 }
 
@@ -486,7 +486,7 @@ test "a letter that could be anything is corrected with the rest, unless that hi
     expect all_lines("W IO") == ["misread serial 1 1", "misread serial 2 0", build]
 
     // This may be the O0 of 2002, which 00 would leave out.
-    expect ask("DECODE 1 W OO") == "ERROR 1 no-reading\n"
+    expect ask("DECODE 1 W OO") == "ERROR 1 doubtful-letter\n"
   })
 }
 
@@ -535,6 +535,16 @@ test "an answer warns of an I that may be hiding another layout, and of every ot
   // The new model could have any of these letters.
   with_catalog(with_plain_model("DW-78"), () => {
     expect lines_of("doubtful", "DW-7? CIOI1800") == ["serial 2 1", "serial 3 0", "serial 4 1"]
+  })
+}
+
+test "a correction that's held back gets a hint, whatever the clues" {
+  with_catalog(with_plain_model("XZ-900"), () => {
+    for clues in ["", "from=1997 to=2005"] {
+      expect ask("DECODE 1 WM-410 MFCO1234 {clues}") == "ERROR 1 doubtful-letter\n"
+    }
+
+    expect ask("DECODE 1 WM-410 MFO01234") == "ERROR 1 no-reading\n"
   })
 }
 
