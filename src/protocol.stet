@@ -214,6 +214,11 @@ fn reply_lines(catalog: Catalog, typed: Plate, today: Day) -> List<Text> fails R
     fails :no_reading
   }
 
+  // I'm only told that my plate fits nothing if digits for its letters wouldn't help.
+  claim (fails :no_reading)
+    == not (has_reading(catalog.runs, typed.without_clues(), today)
+      or has_reading(catalog.runs, corrections.with_digits(typed).without_clues(), today))
+
   // A plate that has a reading as it was typed is never corrected, whatever its clues.
   claim if has_reading(catalog.runs, typed.without_clues(), today) {
     if succeeds {
