@@ -53,7 +53,8 @@ Otherwise the reply is `ERROR ID REASON`, which says nothing about bulletins:
 | Reason | Meaning |
 |-|-|
 | `unknown-model` | No model in the catalog fits. |
-| `no-reading` | A model fits, but the serial number fits none of its production, and no correction was made. Check for a misread character. |
+| `no-reading` | A model fits, but the serial number fits none of its production, even with digits for its O's and I's. Check for a misread character. |
+| `doubtful-letter` | The serial number only fits with digits for its O's and I's, but one of those letters could be real, so it's [in doubt](#a-plate-thats-in-doubt). Look at those characters again, or send them as blanks. |
 | `clue-conflict` | The plate has readings, but none agrees with every clue. That includes a factory that the catalog lacks. |
 | `too-vague` | Over 200 models fit. Read more of the model. |
 | `busy` | There was no time for the search. Try again, with fewer requests at once or with more of the model. |
@@ -74,7 +75,7 @@ These slips aren't forgiven, so send a character that you aren't sure of as a bl
 - Any slip that leaves the plate with a reading as it was typed. That plate is believed, with a warning if it's [in doubt](#a-plate-thats-in-doubt).
 - A slip in the model, a digit typed for a letter, or another look-alike such as B for 8.
 - A slip in a serial number that also has a real O or I among its codes. It's all of the letters or none.
-- An O or an I in a place where it could be real, as a code or in an `other` field. That goes by every appliance built so far whose model name and serial number are as long as yours. If I stands for September, `DW-77 C?I21800` is answered with Septembers, so `DW-77 C6I21800` gets `no-reading`, since supplying a character must never add a build. Such a letter is only changed along with one that can't be real, and only if that makes no difference. [NOTES.md](NOTES.md) has the exact rule.
+- An O or an I in a place where it could be real, as a code or in an `other` field. That goes by every appliance built so far whose model name and serial number are as long as yours. If I stands for September, `DW-77 C?I21800` is answered with Septembers, so `DW-77 C6I21800` gets `doubtful-letter`, since supplying a character must never add a build. Such a letter is only changed along with one that can't be real, and only if that makes no difference. [NOTES.md](NOTES.md) has the exact rule.
 
 ### A plate that's in doubt
 A plate is *in doubt* if it isn't corrected, and yet taking every O in its serial number as 0 and every I as 1 gives a reading that it lacks as typed. Clues play no part in that. Nobody can tell which you meant, so it's answered as typed, after a line for each O and I, from left to right. If I stands for September, `DECODE 7 DW-77 C?I21800` gets these lines, and then the Septembers:
@@ -82,7 +83,7 @@ A plate is *in doubt* if it isn't corrected, and yet taking every O in its seria
     doubtful serial 3 1
     blank serial 2
 
-**Such an answer may be for another appliance, and lack your bulletins.** Look at those characters again, or send them as blanks. The lines are warnings, and not possibilities, so no blank is named for their sake. An error has none.
+**Such an answer may be for another appliance, and lack your bulletins.** Look at those characters again, or send them as blanks. The lines are warnings, and not possibilities, so no blank is named for their sake. An error has none. A plate that's in doubt and has no reading gets `doubtful-letter`, whatever its clues.
 
 ## Clues
 A request may end with clues, in any order, and each at most once:
@@ -101,7 +102,7 @@ Only the readings that agree with every clue remain, and the builds, the blanks,
     bulletin certain SB-204 Lid switch can overheat
     build WM-410 2006-03-01 2006-03-31 letters Marion
 
-Clues can be wrong, since parts get replaced. So a clue never hides a bulletin, and one that it rules out is listed as `set-aside`. No blank is named for that bulletin's sake. `unknown-model`, `too-vague` and `no-reading` go by the plate alone.
+Clues can be wrong, since parts get replaced. So a clue never hides a bulletin, and one that it rules out is listed as `set-aside`. No blank is named for that bulletin's sake. `unknown-model`, `too-vague`, `no-reading` and `doubtful-letter` go by the plate alone.
 
 ## The catalog
 The catalog is a JSON file with three lists, and is read once, at the start. [example/catalog.json](example/catalog.json) is a small, made-up one. If it's malformed or contradicts itself, the server says where and exits with 2. That includes two runs whose factories differ only in ASCII letter case or in spaces, such as `Marion` and `marion`. Dates are written as `2006-03-01`, and every range includes both ends.
@@ -154,7 +155,7 @@ The proofs take the catalog and the legible characters to be right. A mistyped p
 **Corrections.** It's proved that:
 
 - A plate that has a reading as it was typed is answered as typed, whatever its clues.
-- One that has none is tried again with every O and I in its serial number changed, and nothing else. The exception is where one of those letters [could be real](#an-o-or-an-i-typed-for-a-digit), even on another model, and then it may still get `no-reading`.
+- One that has none is tried again with every O and I in its serial number changed, and nothing else. The exception is where one of those letters [could be real](#an-o-or-an-i-typed-for-a-digit), even on another model, and then it may be left as it is.
 - A corrected answer begins with a `misread` line for each O and I, and one that's in doubt with a `doubtful` line for each. There are no other such lines.
 - If your only slips are O for 0 and I for 1, your clues are true and the plate is corrected, then your appliance is one of its remaining readings.
 - If your serial number has no real O or I, those are your only slips and your clues are true, an answer either has your build and every bulletin that you need, as certain or possible, or has a `doubtful` line for each O and I.
@@ -164,7 +165,7 @@ The proofs take the catalog and the legible characters to be right. A mistyped p
 - The plate, the clues and the page that are looked up are the ones in the request, before any correction, with a year or a month standing for its first or last day, and today is the clock's date in UTC when the request is handled.
 - Every line is true of the plate, and no bulletin, condition, blank or build date is missing. The pages hold all of those lines, and each has the number of pages and their checksum.
 - A `PLATE` reply always comes from a finished search that found a remaining reading. Any other reply is an `ERROR`.
-- A request that's well formed gets `busy` exactly when its search was given up. Otherwise `unknown-model` is for exactly those that fit no model, `too-vague` for those that fit over 200, `no-reading` only for a plate with no reading, and `clue-conflict` only for one that has readings but none that remains.
+- A request that's well formed gets `busy` exactly when its search was given up. Otherwise `unknown-model` is for exactly those that fit no model, `too-vague` for those that fit over 200, `no-reading` only for a plate with no reading either as typed or with digits, `doubtful-letter` only for one that's in doubt and has no reading, and `clue-conflict` only for one that has readings but none that remains.
 - Searches wait in queues, where senders take turns. A plate's models are only counted, and its readings only found, in its sender's own turn. A plate that fits one model never shares a queue with the searches of plates that fit several. Checking whether an O or an I could be real also happens in that turn, but that isn't proved.
 - A datagram gets at most one reply, which goes to its sender and is at most three times its size, and at most 1,200 bytes. It's only sent if the sender's quota allows it, and two senders share a quota exactly when they have the same IPv4 address or IPv6 /64.
 
@@ -180,7 +181,7 @@ The proofs take the catalog and the legible characters to be right. A mistyped p
 - Which datagrams are accepted as requests, including which clues are refused, and how an error's reason is spelled.
 - Leaving the spaces and the capitals out of a factory's name, which gives what a `factory` clue is compared with.
 - The order of a reply's lines, that none is repeated, that neighboring days are joined into one range, and that a page ends with a whole line.
-- That where an O or an I is corrected, reading the unnamed blanks can only add `misread` lines, change `doubtful` ones or turn the reply into `no-reading`. Either can happen when a blank is rightly read as a real O or I.
+- That where an O or an I is corrected, reading the unnamed blanks can only add `misread` lines, change `doubtful` ones or turn the reply into `no-reading` or `doubtful-letter`. Each can happen when a blank is rightly read as a real O or I.
 - That a correction is only held back where it would add a possibility, or could leave out the real appliance, for that plate or for one with more blanks, even one that would be `too-vague`.
 - That turns are fair, that one queue doesn't hold up another, that a search is only given up when time runs out, and how many datagrams a quota allows. No test sends from a real IPv6 address.
 - Starting and stopping, and that the catalog that's served is the one in the file.

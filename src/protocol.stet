@@ -35,6 +35,7 @@ type Refusal =
   | bad_request
   | unknown_model
   | no_reading
+  | doubtful_letter
   | clue_conflict
   | no_such_page
   | too_vague
@@ -152,6 +153,10 @@ fn look_up(catalog: Catalog, id: Str, request: Request, today: Day) -> Text fail
     page_of_answer(catalog, id, request, today) fails :no_reading
   }
 
+  claim if fails :doubtful_letter {
+    page_of_answer(catalog, id, request, today) fails :doubtful_letter
+  }
+
   claim if fails :clue_conflict {
     page_of_answer(catalog, id, request, today) fails :clue_conflict
   }
@@ -168,15 +173,17 @@ fn look_up(catalog: Catalog, id: Str, request: Request, today: Day) -> Text fail
 
 fn page_of_answer(catalog: Catalog, id: Str, request: Request, today: Day) -> Text fails Refusal {
   claim if fails {
-    fails :no_reading or fails :clue_conflict or fails :no_such_page
+    fails :no_reading or fails :doubtful_letter or fails :clue_conflict or fails :no_such_page
   }
 
   claim if succeeds and id.size <= max_id_size { result.size <= max_datagram_size }
 
   // A plate that fits nothing never gets a page, which could be read as "no bulletins".
-  spec answered = corrections.answered(Question { catalog, worn: request.worn, today })
+  spec asked = Question { catalog, worn: request.worn, today }
+  spec answered = corrections.answered(asked)
   spec plate_fits = has_reading(catalog.runs, answered.without_clues(), today)
-  claim (fails :no_reading) == not plate_fits
+  claim (fails :no_reading) == (not plate_fits and not corrections.is_in_doubt(asked))
+  claim (fails :doubtful_letter) == (not plate_fits and corrections.is_in_doubt(asked))
 
   // Nor does one whose clues leave no reading.
   claim (fails :clue_conflict) == (plate_fits and not has_reading(catalog.runs, answered, today))
@@ -210,6 +217,8 @@ fn reply_lines(catalog: Catalog, typed: Plate, today: Day) -> List<Text> fails R
     succeeds
   } else if has_reading(catalog.runs, answered.without_clues(), today) {
     fails :clue_conflict
+  } else if corrections.is_in_doubt(asked) {
+    fails :doubtful_letter
   } else {
     fails :no_reading
   }
@@ -256,7 +265,11 @@ fn reply_lines(catalog: Catalog, typed: Plate, today: Day) -> List<Text> fails R
   }
 
   lines = lines_for(catalog, typed, today) catch :no_reading {
-    corrected = misreads.correct(catalog, typed, today) else fail :no_reading
+    corrected = misreads.correct(catalog, typed, today) else {
+      if misreads.digits_add_a_reading(catalog, typed, today) { fail :doubtful_letter }
+      fail :no_reading
+    }
+
     return letter_lines("misread", typed.serial) + lines_for(catalog, corrected, today)
   }
 

@@ -254,7 +254,8 @@ fn Model.reply(self, typed: [u8], clues: Clues) -> Text {
   first = @reply_as_typed(typed, clues)
   if not @digits_fit_more(typed) { return first }
   if not first.starts_with("ERROR ") { return letter_lines("doubtful", typed) + first }
-  if first != "ERROR 1 no-reading\n" or not @can_correct(typed) { return first }
+  if first != "ERROR 1 no-reading\n" { return first }
+  if not @can_correct(typed) { return "ERROR 1 doubtful-letter\n" }
 
   second = @reply_as_typed(with_digits(typed), clues)
   if second.starts_with("ERROR ") { second } else { letter_lines("misread", typed) + second }
@@ -397,6 +398,7 @@ test "replies to slips agree with the model, for any maker" (seed: u64) {
 
 test "corrected and doubtful replies of every kind agree with the model" {
   replies = List.filled_by(300, seed => expect_agreement_on_slips(u64(seed))).flatten()
+  expect replies.count(reply => reply == "ERROR 1 doubtful-letter\n") >= 2
   doubtful = replies.filter(reply => reply.starts_with("doubtful "))
   for kind in ["\ndoubtful", "certain", "possible", "only", "blank"] {
     expect doubtful.count(reply => reply.contains(kind)) >= 2
@@ -583,7 +585,7 @@ test "with slips, the unnamed blanks can only show that a character was misread"
     reply = whole_reply(catalog, model.maker, worn)
     reread = partly_read(worn, fuller, at => worn[at] != '?' or reply.contains(blank_line(at)))
     after = whole_reply(catalog, model.maker, fuller)
-    if after != "ERROR 1 no-reading\n" {
+    if after != "ERROR 1 no-reading\n" and after != "ERROR 1 doubtful-letter\n" {
       expect without_misreads(after) == without_misreads(whole_reply(catalog, model.maker, reread))
     }
   })

@@ -183,7 +183,7 @@ fn try_large_catalog(port: net.Port) {
   slips = "N5I20".pad_end(64, 'O')
   expect_reply(port, "DECODE p M42007 {slips}", "\nmisread serial 3 1\nmisread serial 6 0\n")
   expect_reply(port, "DECODE p M42007 {slips} 2", "\nmisread serial 64 0\nbulletin possible ")
-  expect_reply(port, "DECODE q M42007 {"N512".pad_end(64, 'O')}", "ERROR q no-reading\n")
+  expect_reply(port, "DECODE q M42007 {"N512".pad_end(64, 'O')}", "ERROR q doubtful-letter\n")
   expect_reply(port, "DECODE r M42??? {"????1".pad_end(63, '?')}O 5000", "PLATE r 5000/")
 
   expect_reply(port, "DECODE c ?????? {unreadable}", "ERROR c too-vague\n")
