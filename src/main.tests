@@ -783,6 +783,61 @@ test "the example starts with no warning" {
   after_starting(example, noon, logged => { expect logged == [] })
 }
 
+// The example, with a list of samples for WM-410.
+fn with_samples(samples: [(Str, Str)]) -> List<u8> {
+  entries = samples.map(((serial, built)) => "\{\"serial\": \"{serial}\", \"built\": \"{built}\"}")
+  example_with(`"name": "WM-410",`, `"name": "WM-410", "samples": [` + entries.join(",") + "],")
+}
+
+fn expect_refusal_naming(catalog: [u8], names: [Str]) {
+  scenarios.run(main, autostart: false, files: [("catalog.json", catalog)], () => {
+    since = checkpoint()
+    scenarios.start(arguments.map(word => copy word))
+    expect since.exit_codes() == [2]
+    expect since.log_lines().any(line => names.all(name => line.contains(name)))
+  })
+}
+
+const year_codes = `"A B C D E F G H J K"`
+const without_k = `"A B C D E F G H J"`
+
+test "a sample that agrees with the catalog changes no answer" {
+  after_starting(with_samples(each([], [("MFC01234", "2006-03-15")])), noon, logged => {
+    expect logged == []
+    expect lines_of("build", "WM-410 MFC01234") == [
+      "WM-410 1996-03-01 1996-03-31 letters Marion",
+      "WM-410 2006-03-01 2006-03-31 letters Marion",
+    ]
+  })
+}
+
+test "the server doesn't start if a sample shows a slip in the codes" {
+  (codes, slip) = each(
+    (year_codes, without_k),
+    (year_codes, `"ABCDEFGHJK"`),
+    ("A B C D E F G H J K L M", "A B B D E F G H J K L M"),
+  )
+  catalog = with_samples([("MFC01234", "2006-03-15")]).replace(codes, slip)
+  expect_refusal_naming(catalog, ["WM-410", "MFC01234"])
+}
+
+test "a sample needs a run on its day, has no blanks and is never corrected" {
+  (serial, built) = each(
+    ("MFC01234", "2016-03-15"),
+    ("CFC01234", "1996-03-15"),
+    ("MFCO1234", "2006-03-15"),
+    ("MFC0123?", "2006-03-15"),
+    ("MJC01234", "2009-03-15"),  // Only a WM-420 could have this one.
+  )
+  catalog = with_samples([("MFC01234", "2006-03-15"), (serial, built)])
+  expect_refusal_naming(catalog, ["WM-410", serial])
+}
+
+test "a slip that no sample shows goes unnoticed" {
+  catalog = with_samples([("MFC01234", "1996-03-15")]).replace(year_codes, without_k)
+  after_starting(catalog, noon, logged => { expect logged == [] })
+}
+
 test "a bulletin that covers nothing gets a warning, and the server goes on" {
   in_2061 = example_with("2016-", "2061-")
 
