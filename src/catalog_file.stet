@@ -6,7 +6,8 @@ import time
 import ./catalog { Bulletin, Catalog, Ends, Run, factory_key }
 import ./days { Span }
 import ./layout_file { LayoutEntry }
-import ./plate
+import ./plate { Plate }
+import ./readings
 import ./sequence
 import ./stamps { is_layout_of }
 
@@ -28,7 +29,10 @@ data Contents is Json {
   bulletins: List<BulletinEntry>,
 }
 
-data ModelEntry { name: Stamped, runs: List<RunEntry> }
+data ModelEntry { name: Stamped, runs: List<RunEntry>, samples: List<Sample> = [] }
+
+// A plate that the operator is sure of. `serial` is any text, so that its refusal can name it.
+data Sample { serial: Text, built: time.Date }
 
 // A run with no `to` is still going.
 data RunEntry { factory: Label, layout: Text, from: time.Date, to: time.Date? }
@@ -90,6 +94,13 @@ spec fn is_bulletin_of(bulletin: Bulletin, entry: BulletinEntry) -> Bool {
     and bulletin.number_ends.has_last == (numbers.sequence_to is not none)
 }
 
+// The sample is wholly legible, and its plate would be answered with this run and its own day.
+spec fn bears_out(run: Run, sample: Sample) -> Bool {
+  whole = Plate { model: run.model.bytes, serial: sample.serial.bytes }
+  every char in whole.serial { plate.is_plate_char(char) }
+    and readings.fits(whole, days.end_of_time, run, time.epoch_day(sample.built))
+}
+
 pub fn parse(source: [u8]) -> Catalog fails json.Error | Mistake {
   catalog_of(json.decode_strict<Contents>(source))
 }
@@ -116,6 +127,15 @@ fn catalog_of(contents: Contents) -> Catalog {
   claim if succeeds {
     result.bulletins.size == contents.bulletins.size
       and every at, entry in contents.bulletins { is_bulletin_of(result.bulletins[at], entry) }
+  }
+
+  // A catalog that contradicts one of its samples is never accepted.
+  claim if succeeds {
+    every model in contents.models {
+      every sample in model.samples {
+        any run in result.runs { run.model == model.name and bears_out(run, sample) }
+      }
+    }
   }
 
   refuse_repeats("layout", contents.layouts.map(layout => copy layout.name))
