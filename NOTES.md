@@ -19,6 +19,7 @@ A *reading* of a plate is an appliance that could be carrying it: a model, a fac
 14. A plate that has a reading as I typed it is never corrected.
 15. An answer tells me of every character that was changed to get it.
 16. If my serial number has no real O or I, my clues are true, and my only slips are O for 0 and I for 1, an answer includes my appliance or has `doubtful` lines.
+17. A catalog that contradicts one of its samples is never served.
 
 ## Other rules
 - Today is the server's date in UTC. Nothing was built after it, even in a run whose `to` date is later.
@@ -34,5 +35,6 @@ A *reading* of a plate is an appliance that could be carrying it: a model, a fac
 - A request is answered with `busy` if its waits and its search take over 5 seconds in all. So a plate that fits one model can still be `busy`, behind others that do.
 - While 10,000 requests are waiting, no more are read, so others may get no reply.
 - A catalog is refused for an unknown field, a repeated name, a range that ends before it begins, overlapping runs of one model with the same factory and layout, a run whose layout is missing or has no code for its factory, or a bulletin that names an unknown model or a factory that built none of its models. How a layout's fields fit together is only checked once a run uses it.
+- A sample's serial number is written in capitals, like a model's name in the catalog. Its date is only compared with the runs, and not with today.
 - When two factories' names are compared, a no-break space or any other Unicode space counts as a space. A `factory` clue has to leave those out too.
 - Layout names and bulletin ids are one word of up to 64 bytes. Factory names and titles are one line of up to 200.

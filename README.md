@@ -111,10 +111,16 @@ A bulletin may be entered ahead of its run, so one that covers nothing only gets
 
     plates: warning: bulletin SB-318 covers nothing built so far
 
-Other slips go unnoticed, and can hide a bulletin: a wrong date or number that still covers something, say, or a run at `Marrion` whose layout has no factory code.
+To check the codes and the runs, give a model some plates that you're sure of:
+
+    {"name": "WM-410", "samples": [{"serial": "MFC01234", "built": "2006-03-15"}], "runs": [...]}
+
+The catalog is refused, naming the model and the serial number, unless one of that model's runs covers that day and could stamp that serial number on it. A sample has no blanks, is never corrected, and changes no answer. **A slip that no sample shows still goes unnoticed.** This one shows a `K` left off the example's year codes, but the same plate from 1996 wouldn't.
+
+Other slips go unnoticed too, and can hide a bulletin: a wrong date or number that still covers something, say, or a run at `Marrion` whose layout has no factory code.
 
 - **`layouts`** each have a `name`, and the `fields` of a serial number from left to right. One may also have `"calendar_year": true`, as described below.
-- **`models`** each have a `name` and their production `runs`. A run has a `factory`, a `layout`, a `from` date and, unless it's still going, a `to` date.
+- **`models`** each have a `name` and their production `runs`. A run has a `factory`, a `layout`, a `from` date and, unless it's still going, a `to` date. A model may also have `samples`, each with a `serial` and a `built` date.
 - **`bulletins`** each have an `id`, a `title` and `models`. They may be narrowed by `factories`, `built_from`, `built_to`, `sequence_from` and `sequence_to`.
 
 | A field's `type` | Its other members |
@@ -173,11 +179,12 @@ The proofs take the catalog and the legible characters to be right. A mistyped p
 
 - No run or bulletin is lost, changed or made up, and a bulletin keeps which ends of its ranges were left out.
 - On every day, a layout stamps what its fields say. That includes ISO weeks, the year beside them and the day of the year, which are worked out from the standard library's year, month and day.
+- Each sample is a whole serial number that one of its model's runs could stamp on its day.
 - The bulletins that are found to cover nothing are exactly those that do, in order. None of them is in any plate's answer on that day.
 
 **These are only tested:**
 
-- Decoding the JSON, and which catalogs are refused.
+- Decoding the JSON, and which catalogs are refused for reasons other than their samples.
 - Which datagrams are accepted as requests, including which clues are refused, and how an error's reason is spelled.
 - Leaving the spaces and the capitals out of a factory's name, which gives what a `factory` clue is compared with.
 - The order of a reply's lines, that none is repeated, that neighboring days are joined into one range, and that a page ends with a whole line.

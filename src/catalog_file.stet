@@ -145,7 +145,9 @@ fn catalog_of(contents: Contents) -> Catalog {
 
   var runs = List<Run>(), factories_by_model = Map<Text, List<Text>>()
   for model in contents.models {
-    runs.append(runs_of(model, contents.layouts))
+    own_runs = runs_of(model, contents.layouts)
+    refuse_contradictions(model, own_runs)
+    runs.append(own_runs)
     factories_by_model[model.name] = model.runs.map(run => copy run.factory)
   }
 
@@ -219,6 +221,33 @@ fn runs_of(model: ModelEntry, layouts: [LayoutEntry]) -> List<Run> {
   }
 
   runs
+}
+
+// A slip in a layout's codes is well formed, so only a plate with a known date can show it.
+fn refuse_contradictions(model: ModelEntry, runs: [Run]) {
+  claim succeeds == every sample in model.samples {
+    any run in runs { bears_out(run, sample) }
+  }
+
+  for sample in model.samples {
+    if not runs.any(run => could_stamp(run, sample)) {
+      problem = "none of its runs could have stamped the sample {sample.serial} on {sample.built}"
+      fail Mistake { place: "model {model.name}", problem }
+    }
+  }
+}
+
+fn could_stamp(run: Run, sample: Sample) -> Bool {
+  claim result == bears_out(run, sample)
+
+  proof plate.alphabet_is_whole()
+  day = Span { first: sample.built.day_number(), last: sample.built.day_number() }
+  if not run.span.encloses(day) or sample.serial.size != run.layout.slots.size { return false }
+
+  // An `other` field would take any character, even a blank.
+  every at, char in sample.serial.bytes {
+    plate.alphabet.has(char) and run.layout.slots[at].always_shows(char, [day])
+  }
 }
 
 fn bulletin_of(entry: BulletinEntry, factories_by_model: Map<Text, List<Text>>) -> Bulletin {

@@ -83,6 +83,28 @@ test "a mistake in a bulletin is refused" {
   expect refusal_with(`"Pump"`, `"Pump", "sequence_from": -1`) == "at bulletins[1].sequence_from"
 }
 
+// W2 has been built since 2010. Here its serial numbers are any character and then four digits.
+fn refusal_of_sample(serial: Str, built: Str) -> Text {
+  sample =
+    `{"serial": "SERIAL", "built": "BUILT"}`.replace("SERIAL", serial).replace("BUILT", built)
+  refusal(
+    valid
+      .replace(`"sequence", "width": 5`, `"other", "width": 1}, {"type": "sequence", "width": 4`)
+      .replace(`"name": "W2",`, `"name": "W2", "samples": [` + sample + "],")
+  )
+}
+
+test "a sample has to be a whole serial number, on a day of a run" {
+  expect refusal_of_sample(each("O0001", "-9999"), each("2010-01-01", "9999-12-31")) == ""
+  expect refusal_of_sample("O0001", "2010-02-30") == "at models[1].samples[0].built"
+  expect refusal_of_sample("O0001", "2009-12-31")
+    == "model W2: none of its runs could have stamped the sample O0001 on 2009-12-31"
+  for serial in ["?0001", "a0001", "_0001", "A001", "A00001", "AO001", ""] {
+    expect refusal_of_sample(serial, "2010-01-01")
+      == "model W2: none of its runs could have stamped the sample {serial} on 2010-01-01"
+  }
+}
+
 test "a misspelled field isn't taken for a missing one" {
   expect refusal_with(`"to"`, `"too"`) == "at models[0].runs[0].too"
   expect refusal_with(`"Pump"`, `"Pump", "sequence_too": 5`) == "at bulletins[1].sequence_too"
