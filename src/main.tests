@@ -758,6 +758,61 @@ test "the server doesn't start if a factory is spelled two ways" {
   })
 }
 
+// The example with a dryer that was built at one factory in 2020, and at the other in 2021.
+fn with_factories(one: Str, other: Str) -> List<u8> {
+  layout = `
+    {"name": "yy", "fields": [{"type": "year_digits", "width": 2}, {"type": "sequence", "width": 4}]},
+    `
+  model = `
+    {"name": "DR-5", "runs": [
+      {"factory": "ONE", "layout": "yy", "from": "2020-01-01", "to": "2020-12-31"},
+      {"factory": "OTHER", "layout": "yy", "from": "2021-01-01", "to": "2021-12-31"}
+    ]},
+    `
+  example_with(`"layouts": [`, `"layouts": [` + layout).replace(
+    `{"name": "RF-9"`,
+    model.replace("ONE", one).replace("OTHER", other) + `{"name": "RF-9"`,
+  )
+}
+
+const queretaro = "Quer\u{e9}taro"
+
+test "the server doesn't start if two factories' names look the same" {
+  (one, other) = each(
+    (queretaro, "Quere\u{301}taro"),
+    ("Łódź", "ŁÓDŹ"),
+    ("Marion", "Mar\u{200b}ion"),
+    ("Marion", "Mar\u{ad}ion"),
+    ("Marion", "Mar\u{feff}ion"),
+  )
+  expect_refusal_naming(with_factories(one, other), [one, other])
+}
+
+test "an accent tells two factories apart" {
+  with_catalog(with_factories(queretaro, "Queretaro"), () => {
+    expect all_lines("DR-5 210001") == ["build DR-5 2021-01-01 2021-12-31 yy Queretaro"]
+  })
+}
+
+test "a clue may spell its factory in any of those ways" {
+  with_catalog(with_factories(queretaro, queretaro), () => {
+    for name in ["QUER\u{c9}TARO", "QUERE\u{301}TARO"] {
+      expect all_lines("DR-5 210001 factory={name}")
+        == ["build DR-5 2021-01-01 2021-12-31 yy {queretaro}"]
+    }
+
+    expect ask("DECODE 1 DR-5 210001 factory=Queretaro") == "ERROR 1 clue-conflict\n"
+  })
+}
+
+test "a clue that isn't UTF-8 names no factory, even one with a replacement character" {
+  name = each(queretaro, "Quer\u{fffd}taro")
+  with_catalog(with_factories(name, name), () => {
+    latin_1 = concat(["DECODE 1 DR-5 210001 factory=Quer", [0xe9], "taro", " ".repeat(400)])
+    expect send("phone", latin_1) == "ERROR 1 clue-conflict\n"
+  })
+}
+
 test "a factory's name may begin with another's" {
   with_catalog(with_dryer("Marion 2"), () => {
     expect all_lines("DR-5 24100001") == ["build DR-5 2024-03-04 2024-03-10 yw Marion 2"]
