@@ -1,3 +1,6 @@
+import unicode
+import ./protocol
+
 // Returns why the catalog is refused, or "" if it isn't.
 fn refusal(source: Str) -> Text {
   _ = parse(source) catch e {
@@ -145,15 +148,18 @@ test "a title can't forge a line of a reply" {
   expect refusal_with("Pump", `Pump\nbulletin certain B9 Fire`) == "at bulletins[1].title"
 }
 
-// Letters with the same number differ only in ASCII case. Spaces, including no-break ones, have 0.
-table Glyph | text: Str | letter: Int {
-  small_m   | "m"       | 1
-  capital_m | "M"       | 1
-  small_e   | "é"       | 2
-  capital_e | "É"       | 3
-  dash      | "-"       | 4
-  space     | " "       | 0
-  no_break  | "\u{a0}"  | 0
+// Those with the same number are spellings of one letter. Spaces and invisible characters have 0.
+table Glyph | text: Str  | letter: Int {
+  small_m   | "m"        | 1
+  capital_m | "M"        | 1
+  small_e   | "é"        | 2
+  capital_e | "É"        | 2
+  split_e   | "e\u{301}" | 2
+  plain_e   | "e"        | 3
+  dash      | "-"        | 4
+  space     | " "        | 0
+  no_break  | "\u{a0}"   | 0
+  invisible | "\u{200b}" | 0
 }
 
 fn name_of(glyphs: [Glyph]) -> Text { glyphs.map(glyph => copy glyph.text).join("") }
@@ -162,7 +168,7 @@ fn letters_of(glyphs: [Glyph]) -> List<Int> {
   glyphs.map(glyph => glyph.letter).filter(letter => letter != 0)
 }
 
-test "two factories are refused exactly when only case and spaces tell them apart" {
+test "two factories are refused exactly when they have the same letters" {
   // One takes the place of W2's factory. The other is in the same model or an earlier one.
   run = `{"factory": "OTHER", "layout": "a", "from": "1990-01-01", "to": "1990-12-31"}, `
   next = each(`{"factory": "Clyde"`, `{"factory": "Marion", "layout": "b", "from": "2005-01-01"`)
@@ -177,6 +183,37 @@ test "two factories are refused exactly when only case and spaces tell them apar
       } else {
         expect reason == ""
       }
+    }
+  }
+}
+
+// Each is another way to write the character, or just the character again.
+fn respellings(char: Char) -> List<Text> {
+  if char.is_space() or unicode.category(char) is :format { return [""] }
+
+  text = "{char}"
+  cases: List<Text> = [unicode.upper(text), unicode.lower(text), unicode.lower_simple(text)]
+  parts = unicode.nfd(text).char_list().map(part => "{part}")
+  cases + [parts.join(""), parts.join("\u{200d}"), unicode.upper(parts.join(""))]
+}
+
+test "however any character is respelled, two runs are refused and a clue finds the factory" {
+  run = `{"factory": "OTHER", "layout": "a", "from": "1990-01-01", "to": "1990-12-31"}, `
+  with_two_runs = valid.replace(`{"factory": "Clyde"`, run + `{"factory": "Clyde"`)
+  for code in 0x80..=0x10ffff {
+    char = Char.of(u32(code)) else continue
+    if char.is_unsafe_to_print() { continue }
+
+    one = "A{char}z"
+    for other in Set.of(respellings(char).map(it => "A{it}z")) {
+      if other == one { continue }
+
+      expect refusal(with_two_runs.replace("Clyde", one).replace("OTHER", other))
+        == "model W2: its factory '{one}' is also spelled '{other}'"
+
+      request = "DECODE 1 W2 00001 factory={one}".pad_end(400)
+      reply = try protocol.reply_to(parse(valid.replace("Clyde", other)), "phone", request, 20_000)
+      expect reply.ends_with(" a {other}\n")
     }
   }
 }
