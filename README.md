@@ -92,7 +92,7 @@ A request may end with clues, in any order, and each at most once:
 |-|-|
 | `from=DATE` | It was built on or after DATE. A part's date stamp suggests this. |
 | `to=DATE` | It was built on or before DATE. A purchase date gives this. |
-| `factory=NAME` | It was built there. Leave the spaces out of the factory's name. The case of ASCII letters doesn't matter. |
+| `factory=NAME` | It was built there. Leave the spaces out of the factory's name. Any other [spelling of it](#the-catalog) will do. |
 
 DATE is like `2006`, `2006-03` or `2006-03-15`. A year or a month means its first day for `from`, and its last for `to`. An unknown, repeated or empty clue, a malformed or impossible date, or `from` after `to` gets `bad-request`.
 
@@ -105,7 +105,9 @@ Only the readings that agree with every clue remain, and the builds, the blanks,
 Clues can be wrong, since parts get replaced. So a clue never hides a bulletin, and one that it rules out is listed as `set-aside`. No blank is named for that bulletin's sake. `unknown-model`, `too-vague`, `no-reading` and `doubtful-letter` go by the plate alone.
 
 ## The catalog
-The catalog is a JSON file with three lists, and is read once, at the start. [example/catalog.json](example/catalog.json) is a small, made-up one. If it's malformed or contradicts itself, the server says where and exits with 2. That includes two runs whose factories differ only in ASCII letter case or in spaces, such as `Marion` and `marion`. Dates are written as `2006-03-01`, and every range includes both ends.
+The catalog is a JSON file with three lists, and is read once, at the start. [example/catalog.json](example/catalog.json) is a small, made-up one. If it's malformed or contradicts itself, the server says where and exits with 2. Dates are written as `2006-03-01`, and every range includes both ends.
+
+It's also refused if its runs spell one factory in two ways, such as `Marion` and `marion`. Two names are spellings of one factory if they differ only in spaces, in the case of any letter, in whether an accented letter is one character or two, or in invisible formatting characters (Unicode's category Cf). Accents still count, so `Querétaro` and `Queretaro` are two factories. Look-alikes from other alphabets, such as a Cyrillic `о` for an `o`, aren't caught.
 
 A bulletin may be entered ahead of its run, so one that covers nothing only gets a warning. It covers nothing if it applies to no appliance that the runs could have built up to the day of the start, with a sequence number that the layout has room for. Before it listens, the server writes a line to standard error for each, in the catalog's order:
 
@@ -186,7 +188,7 @@ The proofs take the catalog and the legible characters to be right. A mistyped p
 
 - Decoding the JSON, and which catalogs are refused for reasons other than their samples.
 - Which datagrams are accepted as requests, including which clues are refused, and how an error's reason is spelled.
-- Leaving the spaces and the capitals out of a factory's name, which gives what a `factory` clue is compared with.
+- Which names are spellings of one factory, in the catalog and in a `factory` clue.
 - The order of a reply's lines, that none is repeated, that neighboring days are joined into one range, and that a page ends with a whole line.
 - That where an O or an I is corrected, reading the unnamed blanks can only add `misread` lines, change `doubtful` ones or turn the reply into `no-reading` or `doubtful-letter`. Each can happen when a blank is rightly read as a real O or I.
 - That a correction is only held back where it would add a possibility, or could leave out the real appliance, for that plate or for one with more blanks, even one that would be `too-vague`.

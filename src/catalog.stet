@@ -8,8 +8,17 @@ import ./sequence
 // A stretch of time in which one factory built one model, and numbered it in one way.
 pub data Run { model: Text, factory: Text, factory_key: Text, layout: Layout, span: Span }
 
-// What a clue calls the factory. No two factories in a catalog have the same key.
-pub fn factory_key(name: Str) -> Text { unicode.words(name).join("").lower_ascii() }
+// What a factory's spellings have in common. No two factories in a catalog have the same key.
+pub fn factory_key(name: Str) -> Text {
+  // These go first, since one could stand between a letter and its accent.
+  var visible = ""
+  for char in name.chars {
+    if not char.is_space() and unicode.category(char) is not :format { visible.push_char(char) }
+  }
+
+  // Turkish pairs i with İ and ı with I, which `name_key` leaves apart.
+  unicode.nfd(unicode.name_key(visible)).replace("ı", "i").replace("i\u{307}", "i")
+}
 
 // Which ends of a range the catalog gives. A range has no limit at an end that's left out.
 pub data Ends { has_first: Bool, has_last: Bool }

@@ -16,7 +16,7 @@ test meaning {
   "to=1900-02 from=1900"             => "1900-01-01 1900-02-28"
   "to=2006-03 from=2006-03-31"       => "2006-03-31 2006-03-31"
   "to=2006 factory=MaRion from=2005" => "2005-01-01 2006-12-31 marion"
-  "factory=É=to=1"                   => "0000-01-01 9999-12-31 É=to=1"
+  "factory=É=to=1"                   => "0000-01-01 9999-12-31 e\u{301}=to=1"
   "from=2006-03-02 to=2006-03-01"    => "refused"
 }
 

@@ -77,6 +77,8 @@ pub fn reply_to(catalog: Catalog, subscriber: Str, datagram: [u8], today: Day) -
 
   if datagram.size < min_request_size { return refusal(id, :too_short) }
   request = parse_request(words[2..]) else return refusal(id, :bad_request)
+  prove words[2..][2..] == datagram.word_list()[4..]
+  prove if words.size > 4 { words[2..][3..] == datagram.word_list()[5..] }
   look_up_in_turn(catalog, subscriber, id, request, today) catch reason { refusal(id, reason) }
 }
 

@@ -165,12 +165,21 @@ fn Clues.words(self) -> Text {
   named.filter_map(((name, value)) => "{name}={try value}").join(" ")
 }
 
+// The makers' factories have just this one accent.
+fn usual_spelling(name: Str) -> Text {
+  name.lower_ascii().replace("a\u{ad}\u{303}", "ã").replace("Ã", "ã")
+}
+
 fn Model.is_allowed(self, clues: Clues, appliance: Appliance) -> Bool {
   date = calendar[appliance.day].text()
   factory = factories[@runs[appliance.run].factory].replace(" ", "")
   (if clues.from is some(from) { date[..from.size] >= from } else { true })
     and (if clues.to is some(to) { date[..to.size] <= to } else { true })
-    and (if clues.factory is some(name) { name.equals_no_case_ascii(factory) } else { true })
+    and (if clues.factory is some(name) {
+      usual_spelling(name).equals_no_case_ascii(factory)
+    } else {
+      true
+    })
 }
 
 fn Model.reply_as_typed(self, worn: [u8], clues: Clues) -> Text {
@@ -314,7 +323,8 @@ fn Model.true_clues(self, edit rng: Rng, real: Appliance) -> Clues {
   if rng.below(2) == 0 { clues.to = random_period(edit rng, real.day + rng.below(3)) }
   if rng.below(2) == 0 {
     name = factories[@runs[real.run].factory].replace(" ", "")
-    clues.factory = pick(edit rng, [name, name.upper_ascii(), name.lower_ascii()])
+    respelled = name.replace("ã", pick(edit rng, ["ã", "Ã", "A\u{ad}\u{303}"]))
+    clues.factory = pick(edit rng, [respelled, respelled.upper_ascii(), respelled.lower_ascii()])
   }
 
   clues
