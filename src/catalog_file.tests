@@ -223,3 +223,15 @@ test "both spellings are given, even if the slip is a mistake in other ways too"
   expect refusal_with(`"Marion", "layout": "b", "from": "2005-01-01"`, slip)
     == "model W1: its factory 'marion' is also spelled 'Marion'"
 }
+
+// Each run has its own copy of these slots and characters, and a second try reads them all.
+fn room_for_run(year_width: Int) -> Int {
+  fields = `"year_digits", "width": WIDTH}, {"type": "week"}, {"type": "sequence", "width": 5`
+  source = valid.replace(`"sequence", "width": 5`, fields.replace("WIDTH", "{year_width}"))
+  run = parse(source).runs.last() else panic("no runs")
+  run.layout.slots.sum(slot => if slot is :dated(wheel) { 1 + wheel.chars.size } else { 1 })
+}
+
+test "a four-digit year takes at most half as much room again as two digits" {
+  expect 2 * room_for_run(4) <= 3 * room_for_run(2)
+}
