@@ -92,6 +92,9 @@ fn LayoutEntry.slots_of(self, field: Field, factory: Str, year_unit: Unit) -> Li
     }
   }
 
+  // Every run keeps a copy, so a wheel mustn't grow with the time that its codes take to repeat.
+  claim if succeeds { stamps.have_wheels_within(result, stamps.code_count(field)) }
+
   match field {
     :text(fixed) => fixed_slots(fixed.text)
     :factory(table) => {

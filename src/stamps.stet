@@ -38,6 +38,25 @@ pub spec fn stamp(field: Field, factory: Str, year_unit: Unit, day: Day) -> [Slo
   }
 }
 
+// How many codes a date field has to choose from. Each digit of a year is a code by itself.
+pub spec fn code_count(field: Field) -> Int {
+  match field {
+    :year(years) => years.codes.bytes.word_list().size
+    :year_digits(_) => 10
+    :month(_) => 12
+    :week(_) => 53
+    :day(_) => 31
+    :day_of_year(_) => 366
+    :text(_) | :factory(_) | :sequence(_) | :other(_) => 0
+  }
+}
+
+pub spec fn have_wheels_within(slots: [Slot], size: Int) -> Bool {
+  every slot in slots {
+    if slot is :dated(wheel) { wheel.chars.size <= size }
+  }
+}
+
 pub spec fn exactly(text: [u8]) -> [Slot] { text.map(char => Slot.fixed(char)) }
 
 // The codes count from 0, and repeat in both directions.
