@@ -137,7 +137,9 @@ Other slips go unnoticed too, and can hide a bulletin: a wrong date or number th
 
 `week` is only for ISO 8601 weeks, so a maker that counts its weeks from January 1 can't be entered with it. The year beside a week is the week's own, which is the year of its Thursday, so December 30, 2024 is `2501`. With `"calendar_year": true` the layout's year fields show the build day's calendar year, and that day is `2401`. In a layout with no week, they always do.
 
-With 20,000 models, a plate with a legible model takes about 2 ms, and one that fits 100 models up to 0.2 s. A second try for an O or an I adds 5 to 25 ms, or up to 0.15 s if they have 2,000 layouts. A plate that fits one model never waits for the searches of those that fit several, even from its own address.
+These timings are for a catalog of 20,000 models and no bulletins. Each model has ten runs of 16 years, at ten factories, and they share one layout: a year of two or four digits, a week and a sequence number. The server starts in about 0.2 s, and takes about 105 MB. A legible plate takes about 4 ms, and a second try for an O or an I adds about 10 ms, or 70 ms if the models have 2,000 layouts among them. A plate that fits 100 models takes 0.2 s. If its serial number is all blanks, that's 0.5 s with two digits and 0.9 s with four. A plate with an O or an I that isn't corrected takes one more search, to see whether it's in doubt.
+
+A plate that fits one model never waits for the searches of those that fit several, even from its own address.
 
 ## Limits
 - A blank is exactly one character. If you can't tell how many are worn away, ask once for each length.

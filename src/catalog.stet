@@ -6,7 +6,7 @@ import ./plate
 import ./sequence
 
 // A stretch of time in which one factory built one model, and numbered it in one way.
-pub data Run { model: Text, factory: Text, factory_key: Text, layout: Layout, span: Span }
+pub data Run { model: Text, factory: Text, factory_key: Text, layout: Frozen<Layout>, span: Span }
 
 // What a factory's spellings have in common. No two factories in a catalog have the same key.
 pub fn factory_key(name: Str) -> Text {

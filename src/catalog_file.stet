@@ -5,6 +5,7 @@ import json { Json }
 import time
 import ./catalog { Bulletin, Catalog, Ends, Run, factory_key }
 import ./days { Span }
+import ./layout { Layout }
 import ./layout_file { LayoutEntry }
 import ./plate { Plate }
 import ./readings
@@ -144,8 +145,11 @@ fn catalog_of(contents: Contents) -> Catalog {
   refuse_respellings(contents.models)
 
   var runs = List<Run>(), factories_by_model = Map<Text, List<Text>>()
+  var made = MadeLayouts()
   for model in contents.models {
-    own_runs = runs_of(model, contents.layouts)
+    invariant are_made_from(made, contents.layouts)
+
+    own_runs = runs_of(model, contents.layouts, edit made)
     refuse_contradictions(model, own_runs)
     runs.append(own_runs)
     factories_by_model[model.name] = model.runs.map(run => copy run.factory)
@@ -185,8 +189,22 @@ fn span_of(place: Str, from: time.Date?, to: time.Date?) -> Span {
     else fail Mistake { place, problem: "a range of dates ends before it begins" }
 }
 
+// The layouts so far, by name and factory. Runs share them, so that what a run costs to keep and to
+// look through doesn't grow with its layout.
+type MadeLayouts = Map<(Text, Text), Frozen<Layout>>
+
+spec fn are_made_from(made: MadeLayouts, layouts: [LayoutEntry]) -> Bool {
+  every (name, factory), layout in made {
+    any numbering in layouts {
+      numbering.name == name and is_layout_of(layout, numbering, factory)
+    }
+  }
+}
+
 // Returns the model's runs, earliest first.
-fn runs_of(model: ModelEntry, layouts: [LayoutEntry]) -> List<Run> {
+fn runs_of(model: ModelEntry, layouts: [LayoutEntry], edit made: MadeLayouts) -> List<Run> {
+  proved require are_made_from(made, layouts)
+  claim if succeeds { are_made_from(made, layouts) }
   claim if succeeds {
     every entry in model.runs {
       any run in result { is_run_of(run, model, entry, layouts) }
@@ -203,11 +221,19 @@ fn runs_of(model: ModelEntry, layouts: [LayoutEntry]) -> List<Run> {
   if model.runs.is_empty() { fail Mistake { place, problem: "it has no runs" } }
 
   var runs = List<Run>()
-  for entry in model.runs.sorted_by(run => run.from) {
+  entries = model.runs.sorted_by(run => run.from)
+  for at, entry in entries {
+    invariant are_made_from(made, layouts)
+    invariant runs.size == at
+      and every done, run in runs { is_run_of(run, model, entries[done], layouts) }
+
     span = span_of(place, entry.from, entry.to)
     numbering = layouts.first_where(layout => layout.name == entry.layout)
       else fail Mistake { place, problem: "there's no layout {entry.layout}" }
-    layout = numbering.at_factory(entry.factory)
+    layout = made.get_or_insert_by(
+      (copy entry.layout, copy entry.factory),
+      () => Frozen.of(numbering.at_factory(entry.factory)),
+    )
 
     // Runs may overlap while a factory changes over to another layout.
     if runs.any(run => {

@@ -224,7 +224,7 @@ test "both spellings are given, even if the slip is a mistake in other ways too"
     == "model W1: its factory 'marion' is also spelled 'Marion'"
 }
 
-// Each run has its own copy of these slots and characters, and a second try reads them all.
+// A second try reads all of these slots and characters, for each run.
 fn room_for_run(year_width: Int) -> Int {
   fields = `"year_digits", "width": WIDTH}, {"type": "week"}, {"type": "sequence", "width": 5`
   source = valid.replace(`"sequence", "width": 5`, fields.replace("WIDTH", "{year_width}"))

@@ -2,6 +2,7 @@
 import ./catalog { Catalog, Run }
 import ./clues { Clues }
 import ./days { Day, Span, covers }
+import ./layout { Slot }
 import ./plate { Plate }
 import ./readings { Question, fits }
 import ./sequence
@@ -71,9 +72,25 @@ fn days_fitting(run: Run, worn: Plate, today: Day) -> List<Span> {
   if worn.serial.size != run.layout.slots.size { return [] }
   so_far = days.span(run.span.first, min(run.span.last, today)) else return []
 
-  var spans: List<Span> = [so_far]
-  for at, char in worn.serial {
-    if char != plate.blank { spans = run.layout.slots[at].days_showing(char, spans) }
+  // A year's leading digits rule out few days, so they wait until there are few left to go through.
+  spans = narrowed([so_far], run.layout.slots, worn.serial, slow: false)
+  narrowed(spans, run.layout.slots, worn.serial, slow: true)
+}
+
+// Goes by just the slots that turn slowly, or by just the others.
+fn narrowed(take spans: List<Span>, slots: [Slot], serial: [u8], slow: Bool) -> List<Span> {
+  proved require slots.size == serial.size
+  claim every day: Day {
+    covers(result, day)
+      == (covers(old spans, day) and every at, char in serial {
+        char == plate.blank or slots[at].turns_slowly() != slow or slots[at].could_show(char, day)
+      })
+  }
+
+  for at, char in serial {
+    if char != plate.blank and slots[at].turns_slowly() == slow {
+      spans = slots[at].days_showing(char, spans)
+    }
   }
 
   spans

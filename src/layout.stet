@@ -5,8 +5,12 @@ import ./days { Day, Span, covers }
 import ./sequence
 
 // One character of a date code. Like the wheel of a date stamp, it shows its first character when
-// its unit is `origin`, moves on with each unit, and comes around again.
-pub data Wheel { unit: Unit, origin: time.Year, chars: List<u8> } where not chars.is_empty()
+// its unit is `origin`, moves on after every `step` units, and comes around again.
+pub data Wheel { unit: Unit, origin: time.Year, step: Step = 1, chars: List<u8> }
+  where not chars.is_empty()
+
+// The slowest wheel is the first of a year's four digits.
+pub type Step = Int where 1 <= it <= 1000
 
 pub type Slot = fixed(u8) | dated(Wheel) | digit | anything
 
@@ -21,14 +25,14 @@ pub fn Layout.sequence_in(self, serial: [u8]) -> [u8] { serial[@sequence_start..
 pub spec fn Wheel.shows_on(self, day: Day) -> u8 {
   claim @chars.has(result)
 
-  @chars[(@unit.count_on(day) - @origin).floor_mod(@chars.size)]
+  @chars[(@unit.count_on(day) - @origin).floor_div(@step).floor_mod(@chars.size)]
 }
 
 fn Wheel.char_on(self, day: Day) -> u8 {
   claim never panics
   claim result == @shows_on(day)
 
-  @chars[(@unit.value_on(day) - @origin).floor_mod(@chars.size)]
+  @chars[(@unit.value_on(day) - @origin).floor_div(@step).floor_mod(@chars.size)]
 }
 
 pub spec fn Slot.could_show(self, char: u8, day: Day) -> Bool {
@@ -46,6 +50,8 @@ pub spec fn Slot.on(self, day: Day) -> Slot {
 
   if self is :dated(wheel) { :fixed(wheel.shows_on(day)) } else { self }
 }
+
+pub fn Slot.turns_slowly(self) -> Bool { self is :dated(wheel) and wheel.step > 1 }
 
 // Returns the days of `spans` on which this slot could have been stamped with `char`.
 pub fn Slot.days_showing(self, char: u8, spans: [Span]) -> List<Span> {

@@ -92,7 +92,7 @@ fn LayoutEntry.slots_of(self, field: Field, factory: Str, year_unit: Unit) -> Li
     }
   }
 
-  // Every run keeps a copy, so a wheel mustn't grow with the time that its codes take to repeat.
+  // A second try reads each run's wheels, so they mustn't grow with the time they take to repeat.
   claim if succeeds { stamps.have_wheels_within(result, stamps.code_count(field)) }
 
   match field {
@@ -125,6 +125,8 @@ fn LayoutEntry.date_wheels(self, unit: Unit, count: Size, field: DateCodes) -> L
     }
   }
 
+  claim if succeeds { stamps.have_wheels_within(result, count) }
+
   codes = field.codes else return numbered_wheels(unit, count)
   if codes.words().count() != count { fail @mistake("its {unit.name} needs {count} codes") }
   coded_wheels(unit, 1, codes)
@@ -141,6 +143,8 @@ fn coded_wheels(unit: Unit, origin: time.Year, codes: Codes) -> List<Slot> {
     standing(result, day) == exactly(code_for(codes, unit.count_on(day) - origin))
   }
 
+  claim stamps.have_wheels_within(result, codes.bytes.word_list().size)
+
   wheels(unit, origin, codes.words().map(code => copy code))
 }
 
@@ -150,6 +154,8 @@ fn numbered_wheels(unit: Unit, count: Size) -> List<Slot> {
     standing(result, day)
       == exactly(zero_padded(unit.count_on(day), if count < 100 { 2 } else { 3 }))
   }
+
+  claim stamps.have_wheels_within(result, count)
 
   width = "{count}".size
   prove width == if count < 100 { 2 } else { 3 }
@@ -163,6 +169,8 @@ fn wheels(unit: Unit, origin: time.Year, codes: [Text]) -> List<Slot> {
   claim every day: Day {
     standing(result, day) == exactly(codes[(unit.count_on(day) - origin).floor_mod(codes.size)])
   }
+
+  claim stamps.have_wheels_within(result, codes.size)
 
   List.filled_by(codes[0].size, column => {
     Slot.dated(Wheel { unit, origin, chars: codes.map(code => code[column]) })
@@ -183,7 +191,5 @@ fn year_digit_wheel(unit: Unit, place: Size) -> Wheel {
   proved require place < 4
   claim every day: Day { result.shows_on(day) == digit_of(unit.count_on(day), place) }
 
-  years_per_turn = 10.pow(place)
-  chars = List.filled_by(10 * years_per_turn, year => u8('0' + year / years_per_turn))
-  Wheel { unit, origin: 0, chars }
+  Wheel { unit, origin: 0, step: 10.pow(place), chars: copy "0123456789".bytes }
 }

@@ -227,8 +227,37 @@ fn try_shared_address(port: net.Port) {
   stop_server(server)
 }
 
+// The same builds come from 200,000 runs, whether the year has two digits or four.
+fn try_year_digits(port: net.Port, year: Str) {
+  layout = `
+    {"name": "y", "fields": [
+      {"type": "year_digits", "width": WIDTH}, {"type": "week"}, {"type": "sequence", "width": 5}
+    ]}
+    `
+  run = `{"factory": "FACTORY", "layout": "y", "from": "FIRST-01-01", "to": "LAST-12-31"}`
+  runs = List.filled_by(10, n => {
+    first = if n % 2 == 0 { 1990 } else { 2006 }
+    run.replace("FACTORY", "F{n}").replace("FIRST", "{first}").replace("LAST", "{first + 15}")
+  })
+
+  rest = `", "runs": [` + runs.join(",") + "]}"
+  models = List.filled_by(model_count, n => `{"name": "M` + n.zero_pad(5) + rest).join(",")
+  lists = `"layouts": [` + layout.replace("WIDTH", "{year.size}") + `], "models": [` + models
+  server = start_server(port, "\{{lists}], \"bulletins\": []}")
+
+  request = "DECODE s M00001 {year}12O0123"
+  builds = [1, 3, 5, 7, 9].map(n => "build M00001 2016-03-21 2016-03-27 y F{n}\n").join("")
+  reply = ask(port, request)
+  if reply.cut('\n').1 != "misread serial {year.size + 3} 0\n{builds}" {
+    panic("{request} got {reply}")
+  }
+
+  stop_server(server)
+}
+
 fn main() {
   port = settings.port("PORT") else panic("PORT isn't set")
   try_shared_address(port)
   try_large_catalog(port)
+  for year in ["16", "2016"] { try_year_digits(port, year) }
 }
