@@ -266,7 +266,6 @@ fn refuse_contradictions(model: ModelEntry, runs: [Run]) {
 fn could_stamp(run: Run, sample: Sample) -> Bool {
   claim result == bears_out(run, sample)
 
-  proof plate.alphabet_is_whole()
   day = Span { first: sample.built.day_number(), last: sample.built.day_number() }
   if not run.span.encloses(day) or sample.serial.size != run.layout.slots.size { return false }
 

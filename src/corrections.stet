@@ -108,13 +108,6 @@ pub proof fn doubtless_plate_loses_nothing(asked: Question, run: Run, day: Day, 
   require asked.catalog.runs.has(run), not is_in_doubt(asked)
   require is_reading(with_digits(asked.worn), asked.today, run, day, number)
   claim is_reading(answered(asked), asked.today, run, day, number)
-
-  if not is_corrected(asked) {
-    prove fits(with_digits(asked.worn.without_clues()), asked.today, run, day)
-    prove fits(asked.worn.without_clues(), asked.today, run, day)
-    (start, end) = (run.layout.sequence_start, run.layout.sequence_end)
-    prove with_digits(asked.worn).serial[start..end] == asked.worn.serial[start..end]
-  }
 }
 
 // Whichever of the two plates is corrected, supplying characters adds no reading.

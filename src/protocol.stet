@@ -77,6 +77,8 @@ pub fn reply_to(catalog: Catalog, subscriber: Str, datagram: [u8], today: Day) -
 
   if datagram.size < min_request_size { return refusal(id, :too_short) }
   request = parse_request(words[2..]) else return refusal(id, :bad_request)
+
+  // The clues begin after the serial number, or after the page.
   prove words[2..][2..] == datagram.word_list()[4..]
   prove if words.size > 4 { words[2..][3..] == datagram.word_list()[5..] }
   look_up_in_turn(catalog, subscriber, id, request, today) catch reason { refusal(id, reason) }
@@ -261,6 +263,7 @@ fn reply_lines(catalog: Catalog, typed: Plate, today: Day) -> List<Text> fails R
       }
   }
 
+  // Those first lines take the place of no bulletin and no build.
   claim if succeeds {
     statements.has_every_bulletin(Question { ..asked, worn: answered }, result)
       and statements.has_every_build(Question { ..asked, worn: answered }, result)
@@ -304,9 +307,7 @@ pub proof fn slips_are_never_silent(
   }
 
   asked = Question { catalog, worn: typed, today }
-  if corrections.is_in_doubt(asked) {
-    prove typed.serial != corrections.with_digits(typed).serial
-  } else {
+  if not corrections.is_in_doubt(asked) {
     corrections.doubtless_plate_loses_nothing(asked, run, day, number)
   }
 }
@@ -362,7 +363,7 @@ fn bulletin_lines(answer: Answer, asked: ProofOnly<Question>) -> List<Text> {
   set_aside =
     answer.set_aside.map(bulletin => "bulletin set-aside {bulletin.id} {bulletin.title}\n")
 
-  // Each kind of line is the one that its bulletin should have, and so it's true.
+  // Each kind of line is the one that its bulletin should have.
   prove every at, line in certain {
     line.bytes == statements.bulletin_line(asked, answer.certain[at])
   }
@@ -375,6 +376,7 @@ fn bulletin_lines(answer: Answer, asked: ProofOnly<Question>) -> List<Text> {
     line.bytes == statements.bulletin_line(asked, answer.set_aside[at])
   }
 
+  // So all three kinds are true.
   prove every line in certain { statements.is_true(asked, line) }
   prove every line in possible { statements.is_true(asked, line) }
   prove every line in set_aside { statements.is_true(asked, line) }
@@ -456,12 +458,6 @@ proof fn builds_are_told(asked: Question, answer: Answer, lines: [Text]) {
       answer.lists_build(candidate.run, span.first)
         and asked.catalog.runs.has(candidate.run)
         and statements.fits_throughout(asked, candidate.run, span)
-    }
-  }
-
-  prove every run in asked.catalog.runs {
-    every day: Day {
-      if readings.fits(asked.worn, asked.today, run, day) { answer.lists_build(run, day) }
     }
   }
 }
