@@ -36,5 +36,5 @@ A *reading* of a plate is an appliance that could be carrying it: a model, a fac
 - While 10,000 requests are waiting, no more are read, so others may get no reply.
 - A catalog is refused for an unknown field, a repeated name, a range that ends before it begins, overlapping runs of one model with the same factory and layout, a run whose layout is missing or has no code for its factory, or a bulletin that names an unknown model or a factory that built none of its models. How a layout's fields fit together is only checked once a run uses it.
 - A sample's serial number is written in capitals, like a model's name in the catalog. Its date is only compared with the runs, and not with today.
-- When two factories' names are compared, a no-break space or any other Unicode space counts as a space. Case goes by any language's rules, so `ß` is `ss`, and `i`, `I` and the Turkish `ı` and `İ` are one letter. A `factory` clue that isn't UTF-8 names no factory.
+- When two factories' names are compared, a no-break space or any other Unicode space counts as a space. Case goes by Unicode's rules and by Turkish ones, so `ß` is `ss`, and `i`, `I` and the Turkish `ı` and `İ` are one letter. A `factory` clue that isn't UTF-8 names no factory.
 - Layout names and bulletin ids are one word of up to 64 bytes. Factory names and titles are one line of up to 200.
