@@ -186,6 +186,11 @@ fn try_large_catalog(port: net.Port) {
   expect_reply(port, "DECODE q M42007 {"N512".pad_end(64, 'O')}", "ERROR q doubtful-letter\n")
   expect_reply(port, "DECODE r M42??? {"????1".pad_end(63, '?')}O 5000", "PLATE r 5000/")
 
+  // These letters could all be real, but with a 1 for the I, the other layout fits too.
+  doubtful = "DECODE t M42??? {"????I".pad_end(49, 'O').pad_end(64, '?')}"
+  expect_reply(port, doubtful, "\ndoubtful serial 5 1\ndoubtful serial 6 0\n")
+  expect_reply(port, doubtful, "\ndoubtful serial 49 0\nbulletin possible ")
+
   expect_reply(port, "DECODE c ?????? {unreadable}", "ERROR c too-vague\n")
   run_out_of_time(server, port)
 
