@@ -7,22 +7,17 @@ import time
 import server/scenarios { checkpoint, move_clock, send_sigterm, udp_connect_to, wait, write_bytes }
 import ./makers
 import ./replies
+import ./scenes/example { cord, drum, hose, lid, lid_dates }
 
 with scenarios
 
-const example: [u8] = embed "../example/catalog.json"
 const arguments: [Str] = ["--listen", "0.0.0.0:8090", "--catalog", "catalog.json"]
 
 fn with_catalog(catalog: [u8], scenario: fn()) {
   scenarios.run(main, settings: arguments, files: [("catalog.json", catalog)], scenario)
 }
 
-fn with_server(scenario: fn()) { with_catalog(example, scenario) }
-
-fn example_with(part: Str, replacement: Str) -> List<u8> {
-  expect example.contains(part)
-  example.replace(part, replacement)
-}
+fn with_server(scenario: fn()) { with_catalog(example.catalog, scenario) }
 
 // Sends one datagram, and returns the reply, or "" if there's none within a second.
 fn send(phone: Str, bytes: [u8]) -> Text {
@@ -106,12 +101,6 @@ test "a run that hasn't begun has built nothing" {
   })
 }
 
-const hose = "certain SB-101 Replace the fill hose"
-const lid = "SB-204 Lid switch can overheat"
-const drum = "SB-230 Tighten the drum bolts"
-const cord = "SB-318 Replace the power cord"
-const lid_dates = "only SB-204 built 2006-02-01 2008-12-31"
-
 test "a bulletin is certain only if it covers every reading" {
   with_server(() => {
     expect lines_of("bulletin", "WM-410 MAC01234") == [hose]
@@ -173,7 +162,7 @@ test "a blank digit is named only if a bulletin depends on it" {
 }
 
 test "blanks that only matter together are named" {
-  with_catalog(example_with(`"SB-204",`, `"SB-204", "sequence_from": 1600,`), () => {
+  with_catalog(example.changed(`"SB-204",`, `"SB-204", "sequence_from": 1600,`), () => {
     bulletins: List<Text> = ["bulletin {hose}", "bulletin possible {lid}", lid_dates]
     builds: List<Text> = [
       "build WM-410 1998-03-01 1998-03-31 letters Marion",
@@ -250,7 +239,7 @@ test "factories are shown once each, in the order of the runs that need the bull
 }
 
 test "only an end that the catalog leaves out is a dash" {
-  catalog = example_with(`"sequence_from": 1600`, `"sequence_from": 0`)
+  catalog = example.changed(`"sequence_from": 1600`, `"sequence_from": 0`)
     .replace(`"built_from": "2016-01-01", `, "")
   with_catalog(catalog, () => {
     expect lines_of("only", "DW-77 C?10????")
@@ -286,7 +275,7 @@ test "a bulletin that only a clue rules out is set aside, and no blank is named 
 }
 
 test "a clue can settle the blanks that only matter together" {
-  with_catalog(example_with(`"SB-204",`, `"SB-204", "sequence_from": 1600,`), () => {
+  with_catalog(example.changed(`"SB-204",`, `"SB-204", "sequence_from": 1600,`), () => {
     expect all_lines("WM-410 MHC??234 to=2000") == [
       "bulletin {hose}",
       "bulletin set-aside {lid}",
@@ -297,7 +286,7 @@ test "a clue can settle the blanks that only matter together" {
 
 test "a clue names a factory without its spaces, and cuts a range of dates" {
   space = each(" ", "  ", "\u{a0}")
-  with_catalog(example_with("Ramos Arizpe", "Ramos{space}Arizpe"), () => {
+  with_catalog(example.changed("Ramos Arizpe", "Ramos{space}Arizpe"), () => {
     expect all_lines("RF-9 R6120001 factory=ramosarizpe to=2016-03-23")
       == ["build RF-9 2016-03-21 2016-03-23 weekly Ramos{space}Arizpe"]
     expect ask("DECODE 1 RF-9 R6120001 factory=Ramos") == "ERROR 1 clue-conflict\n"
@@ -420,12 +409,8 @@ test "no other slip is forgiven" {
   })
 }
 
-fn with_i_for_september() -> List<u8> {
-  example_with("A B C D E F G H J K L M", "A B C D E F G H I J K L")
-}
-
 test "a letter that fits is believed, and it's all the letters or none" {
-  with_catalog(with_i_for_september(), () => {
+  with_catalog(example.i_for_september(), () => {
     expect all_lines("WM-420 MJI01234")
       == ["bulletin {hose}", "build WM-420 2009-09-01 2009-09-30 letters Marion"]
     expect ask("DECODE 1 WM-420 MJIO1234") == "ERROR 1 no-reading\n"
@@ -437,7 +422,7 @@ test "a letter that fits is believed, and it's all the letters or none" {
 }
 
 test "a letter that could be real isn't corrected, since a blank's answer would grow" {
-  with_catalog(with_i_for_september(), () => {
+  with_catalog(example.i_for_september(), () => {
     expect lines_of("build", "DW-77 C?I21800").all(line => line.ends_with("-09-30 letters Clyde"))
     expect ask("DECODE 1 DW-77 C6I21800") == "ERROR 1 doubtful-letter\n"
     expect ask("DECODE 1 DW-77 C6I218OO from=2020") == "ERROR 1 doubtful-letter\n"
@@ -448,7 +433,7 @@ test "a letter that could be real isn't corrected, since a blank's answer would 
   })
 
   // The missing character may be the model's.
-  with_catalog(with_i_for_september().replace("RF-9", "RF-900"), () => {
+  with_catalog(example.i_for_september().replace("RF-9", "RF-900"), () => {
     expect lines_of("build", "?????? ??I21800 from=2012")
       == ["WM-420 2012-09-01 2012-09-30 letters Marion"]
     expect ask("DECODE 1 RF-900 R6I21800 from=2012") == "ERROR 1 doubtful-letter\n"
@@ -456,7 +441,7 @@ test "a letter that could be real isn't corrected, since a blank's answer would 
 }
 
 test "a letter can't be real until it has been stamped" {
-  catalog = with_i_for_september()
+  catalog = example.i_for_september()
     .replace(`"from": "2009-01-01", "to": "2012-06-30"`, `"from": "2027-01-01"`)
   with_catalog(catalog, () => {
     set_clock("2027-08-31T23:59:58Z")
@@ -490,22 +475,8 @@ test "a letter that could be anything is corrected with the rest, unless that hi
   })
 }
 
-// The example with one more model, whose serial numbers begin with any four characters.
-fn with_plain_model(name: Str) -> List<u8> {
-  layout = `
-    {"name": "plain", "fields": [{"type": "other", "width": 4}, {"type": "sequence", "width": 4}]},
-    `
-  model = `
-    {"name": "NAME", "runs": [
-      {"factory": "Clyde", "layout": "plain", "from": "2020-01-01", "to": "2024-12-31"}
-    ]},
-    `
-  example_with(`"layouts": [`, `"layouts": [` + layout)
-    .replace(`{"name": "RF-9"`, model.replace("NAME", name) + `{"name": "RF-9"`)
-}
-
 test "an answer warns of an O that may be hiding another appliance" {
-  with_catalog(with_plain_model("WM-430"), () => {
+  with_catalog(example.plain_model("WM-430"), () => {
     build = "build WM-430 2020-01-01 2024-12-31 plain Clyde"
     for typed in ["WM-4?0 MFCO1234", "wm-4?0 mfco1234 from=2020"] {
       expect all_lines(typed) == ["doubtful serial 4 0", build]
@@ -520,7 +491,7 @@ test "an answer warns of an O that may be hiding another appliance" {
 }
 
 test "an answer warns of an I that may be hiding another layout, and of every other letter" {
-  with_catalog(with_i_for_september(), () => {
+  with_catalog(example.i_for_september(), () => {
     expect all_lines("DW-77 C?I21800") == [
       "doubtful serial 3 1",
       "blank serial 2",
@@ -533,13 +504,13 @@ test "an answer warns of an I that may be hiding another layout, and of every ot
   })
 
   // The new model could have any of these letters.
-  with_catalog(with_plain_model("DW-78"), () => {
+  with_catalog(example.plain_model("DW-78"), () => {
     expect lines_of("doubtful", "DW-7? CIOI1800") == ["serial 2 1", "serial 3 0", "serial 4 1"]
   })
 }
 
 test "a correction that's held back gets a hint, whatever the clues" {
-  with_catalog(with_plain_model("XZ-900"), () => {
+  with_catalog(example.plain_model("XZ-900"), () => {
     for clues in ["", "from=1997 to=2005"] {
       expect ask("DECODE 1 WM-410 MFCO1234 {clues}") == "ERROR 1 doubtful-letter\n"
     }
@@ -690,8 +661,8 @@ test "the server doesn't start without a sound catalog" {
 }
 
 test "the server says why it can't start" {
-  mistaken = example.replace(`"WM-420"]}`, `"WM-421"]}`)
-  files: List<(Str, [u8])> = [("catalog.json", example), ("mistaken.json", mistaken)]
+  mistaken = example.changed(`"WM-420"]}`, `"WM-421"]}`)
+  files: List<(Str, [u8])> = [("catalog.json", example.catalog), ("mistaken.json", mistaken)]
   scenarios.run(main, settings: arguments, files: files, () => {
     refused = scenarios.run_command("--listen 0.0.0.0:8091 --catalog mistaken.json")
     expect refused.exit_code == 2
@@ -705,29 +676,8 @@ test "the server says why it can't start" {
   })
 }
 
-// The example with a dryer, whose serial number has a year and a week but no factory code.
-fn with_dryer(factory: Str = "Marion") -> List<u8> {
-  layout = `
-    {"name": "yw", "fields": [
-      {"type": "year_digits", "width": 2}, {"type": "week"}, {"type": "sequence", "width": 4}
-    ]},
-    `
-  model = `
-    {"name": "DR-5", "runs": [
-      {"factory": "FACTORY", "layout": "yw", "from": "2020-01-01", "to": "2025-12-31"}
-    ]},
-    `
-  bulletin = `
-    {"id": "SB-2", "title": "Belt", "models": ["DR-5"],
-      "built_from": "2024-12-01", "built_to": "2024-12-31"},
-    `
-  example_with(`"layouts": [`, `"layouts": [` + layout)
-    .replace(`{"name": "RF-9"`, model.replace("FACTORY", factory) + `{"name": "RF-9"`)
-    .replace(`"bulletins": [`, `"bulletins": [` + bulletin)
-}
-
 test "a maker may stamp the calendar year beside a week" {
-  catalog = with_dryer().replace(`"name": "yw",`, `"name": "yw", "calendar_year": true,`)
+  catalog = example.weekly_dryer().replace(`"name": "yw",`, `"name": "yw", "calendar_year": true,`)
   with_catalog(catalog, () => {
     expect all_lines("DR-5 21530001") == ["build DR-5 2021-01-01 2021-01-03 yw Marion"]
     expect all_lines("DR-5 24010001") == [
@@ -741,7 +691,7 @@ test "a maker may stamp the calendar year beside a week" {
 
 test "otherwise the year beside a week is the week's own" {
   member = each("", `"calendar_year": false,`)
-  with_catalog(with_dryer().replace(`"name": "yw",`, `"name": "yw", ` + member), () => {
+  with_catalog(example.weekly_dryer().replace(`"name": "yw",`, `"name": "yw", ` + member), () => {
     expect ask("DECODE 1 DR-5 21530001") == "ERROR 1 no-reading\n"
     expect all_lines("DR-5 24010001") == ["build DR-5 2024-01-01 2024-01-07 yw Marion"]
   })
@@ -749,30 +699,7 @@ test "otherwise the year beside a week is the week's own" {
 
 test "the server doesn't start if a factory is spelled two ways" {
   (slip, usual) = each(("marion", "Marion"), ("RamosArizpe", "Ramos Arizpe"))
-  slipped = with_dryer(slip)
-  scenarios.run(main, autostart: false, files: [("catalog.json", slipped[..])], () => {
-    since = checkpoint()
-    scenarios.start(arguments.map(word => copy word))
-    expect since.exit_codes() == [2]
-    expect since.log_lines().any(line => line.contains(slip) and line.contains(usual))
-  })
-}
-
-// The example with a dryer that was built at one factory in 2020, and at the other in 2021.
-fn with_factories(one: Str, other: Str) -> List<u8> {
-  layout = `
-    {"name": "yy", "fields": [{"type": "year_digits", "width": 2}, {"type": "sequence", "width": 4}]},
-    `
-  model = `
-    {"name": "DR-5", "runs": [
-      {"factory": "ONE", "layout": "yy", "from": "2020-01-01", "to": "2020-12-31"},
-      {"factory": "OTHER", "layout": "yy", "from": "2021-01-01", "to": "2021-12-31"}
-    ]},
-    `
-  example_with(`"layouts": [`, `"layouts": [` + layout).replace(
-    `{"name": "RF-9"`,
-    model.replace("ONE", one).replace("OTHER", other) + `{"name": "RF-9"`,
-  )
+  expect_refusal_naming(example.weekly_dryer(slip), [slip, usual])
 }
 
 const queretaro = "Quer\u{e9}taro"
@@ -785,17 +712,17 @@ test "the server doesn't start if two factories' names look the same" {
     ("Marion", "Mar\u{ad}ion"),
     ("Marion", "Mar\u{feff}ion"),
   )
-  expect_refusal_naming(with_factories(one, other), [one, other])
+  expect_refusal_naming(example.dryer_from(one, other), [one, other])
 }
 
 test "an accent tells two factories apart" {
-  with_catalog(with_factories(queretaro, "Queretaro"), () => {
+  with_catalog(example.dryer_from(queretaro, "Queretaro"), () => {
     expect all_lines("DR-5 210001") == ["build DR-5 2021-01-01 2021-12-31 yy Queretaro"]
   })
 }
 
 test "a clue may spell its factory in any of those ways" {
-  with_catalog(with_factories(queretaro, queretaro), () => {
+  with_catalog(example.dryer_from(queretaro, queretaro), () => {
     for name in ["QUER\u{c9}TARO", "QUERE\u{301}TARO"] {
       expect all_lines("DR-5 210001 factory={name}")
         == ["build DR-5 2021-01-01 2021-12-31 yy {queretaro}"]
@@ -807,14 +734,14 @@ test "a clue may spell its factory in any of those ways" {
 
 test "a clue that isn't UTF-8 names no factory, even one with a replacement character" {
   name = each(queretaro, "Quer\u{fffd}taro")
-  with_catalog(with_factories(name, name), () => {
+  with_catalog(example.dryer_from(name, name), () => {
     latin_1 = concat(["DECODE 1 DR-5 210001 factory=Quer", [0xe9], "taro", " ".repeat(400)])
     expect send("phone", latin_1) == "ERROR 1 clue-conflict\n"
   })
 }
 
 test "a factory's name may begin with another's" {
-  with_catalog(with_dryer("Marion 2"), () => {
+  with_catalog(example.weekly_dryer("Marion 2"), () => {
     expect all_lines("DR-5 24100001") == ["build DR-5 2024-03-04 2024-03-10 yw Marion 2"]
   })
 }
@@ -835,13 +762,7 @@ fn warning(id: Str) -> Text { "plates: warning: bulletin {id} covers nothing bui
 const noon = "2027-01-09T12:00:00Z"
 
 test "the example starts with no warning" {
-  after_starting(example, noon, logged => { expect logged == [] })
-}
-
-// The example, with a list of samples for WM-410.
-fn with_samples(samples: [(Str, Str)]) -> List<u8> {
-  entries = samples.map(((serial, built)) => "\{\"serial\": \"{serial}\", \"built\": \"{built}\"}")
-  example_with(`"name": "WM-410",`, `"name": "WM-410", "samples": [` + entries.join(",") + "],")
+  after_starting(example.catalog, noon, logged => { expect logged == [] })
 }
 
 fn expect_refusal_naming(catalog: [u8], names: [Str]) {
@@ -857,7 +778,7 @@ const year_codes = `"A B C D E F G H J K"`
 const without_k = `"A B C D E F G H J"`
 
 test "a sample that agrees with the catalog changes no answer" {
-  after_starting(with_samples(each([], [("MFC01234", "2006-03-15")])), noon, logged => {
+  after_starting(example.sampled(each([], [("MFC01234", "2006-03-15")])), noon, logged => {
     expect logged == []
     expect lines_of("build", "WM-410 MFC01234") == [
       "WM-410 1996-03-01 1996-03-31 letters Marion",
@@ -872,7 +793,7 @@ test "the server doesn't start if a sample shows a slip in the codes" {
     (year_codes, `"ABCDEFGHJK"`),
     ("A B C D E F G H J K L M", "A B B D E F G H J K L M"),
   )
-  catalog = with_samples([("MFC01234", "2006-03-15")]).replace(codes, slip)
+  catalog = example.sampled([("MFC01234", "2006-03-15")]).replace(codes, slip)
   expect_refusal_naming(catalog, ["WM-410", "MFC01234"])
 }
 
@@ -884,20 +805,20 @@ test "a sample needs a run on its day, has no blanks and is never corrected" {
     ("MFC0123?", "2006-03-15"),
     ("MJC01234", "2009-03-15"),  // Only a WM-420 could have this one.
   )
-  catalog = with_samples([("MFC01234", "2006-03-15"), (serial, built)])
+  catalog = example.sampled([("MFC01234", "2006-03-15"), (serial, built)])
   expect_refusal_naming(catalog, ["WM-410", serial])
 }
 
 test "a slip that no sample shows goes unnoticed" {
-  catalog = with_samples([("MFC01234", "1996-03-15")]).replace(year_codes, without_k)
+  catalog = example.sampled([("MFC01234", "1996-03-15")]).replace(year_codes, without_k)
   after_starting(catalog, noon, logged => { expect logged == [] })
 }
 
 test "a bulletin that covers nothing gets a warning, and the server goes on" {
-  in_2061 = example_with("2016-", "2061-")
+  in_2061 = example.changed("2016-", "2061-")
 
   // The layout of 2016 has four digits, and the one with five ended in 2012.
-  too_wide = example_with("1600", "16000").replace("2499", "24990")
+  too_wide = example.changed("1600", "16000").replace("2499", "24990")
   after_starting(each(in_2061, too_wide), noon, logged => {
     expect logged == [warning("SB-318")]
     expect all_lines("DW-77 C6122000") == ["build DW-77 2016-03-21 2016-03-27 weekly Clyde"]
@@ -918,8 +839,8 @@ test "the warnings are for exactly the bulletins that no appliance needs, for an
 }
 
 test "the warnings come before the server listens" {
-  late = example_with("2016-", "2061-")
-  files: List<(Str, [u8])> = [("catalog.json", example), ("late.json", late)]
+  late = example.changed("2016-", "2061-")
+  files: List<(Str, [u8])> = [("catalog.json", example.catalog), ("late.json", late)]
   scenarios.run(main, settings: arguments, files: files, () => {
     // The first server has this port.
     second = scenarios.run_command("--listen 0.0.0.0:8090 --catalog late.json")
@@ -929,7 +850,7 @@ test "the warnings come before the server listens" {
 
 test "a warning has the bulletin's id as it's written" {
   id = each(`SB#318`, `"SB\318"`, "B".repeat(64))
-  catalog = example_with("2016-", "2061-").replace(`"SB-318"`, json.encode(copy id))
+  catalog = example.changed("2016-", "2061-").replace(`"SB-318"`, json.encode(copy id))
   after_starting(catalog, noon, logged => { expect logged == [warning(id)] })
 }
 
