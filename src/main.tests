@@ -8,243 +8,42 @@ import server/scenarios { checkpoint, move_clock, send_sigterm, udp_connect_to, 
 import ./makers
 import ./replies
 import ./scenes/example { cord, drum, hose, lid, lid_dates }
+import ./scenes/phone { all_lines, ask, ask_from_host, lines_of, send }
 
 with scenarios
 
 const arguments: [Str] = ["--listen", "0.0.0.0:8090", "--catalog", "catalog.json"]
+pub const noon = "2027-01-09T12:00:00Z"
 
-fn with_catalog(catalog: [u8], scenario: fn()) {
+pub fn with_catalog(catalog: [u8], scenario: fn()) {
   scenarios.run(main, settings: arguments, files: [("catalog.json", catalog)], scenario)
 }
 
-fn with_server(scenario: fn()) { with_catalog(example.catalog, scenario) }
+pub fn with_server(scenario: fn()) { with_catalog(example.catalog, scenario) }
 
-// Sends one datagram, and returns the reply, or "" if there's none within a second.
-fn send(phone: Str, bytes: [u8]) -> Text {
-  udp_connect_to(phone, 8090)
-  write_bytes(phone, bytes, 1s).bytes().utf8_lossy()
-}
-
-fn ask(request: Str, phone: Str = "phone") -> Text { send(phone, request.pad_end(400)) }
-
-// Asks about a plate, and returns the lines of the reply that follow its first.
-fn all_lines(worn: Str) -> List<Text> {
-  reply = ask("DECODE 1 {worn}")
-  expect reply.starts_with("PLATE 1 1/1 ")
-  reply.lines()[1..].map(line => copy line)
-}
-
-// Returns just the lines that begin with `kind`, without that word.
-fn lines_of(kind: Str, worn: Str) -> List<Text> {
-  all_lines(worn).filter_map(line => line.strip_prefix("{kind} ").map(rest => copy rest))
-}
-
-test "a model's history settles a repeated year letter, or else both years are listed" {
-  with_server(() => {
-    expect lines_of("build", "wm-420 mhc01234") == ["WM-420 2008-03-01 2008-03-31 letters Marion"]
-    expect lines_of("build", "WM-410 MHC01234") == [
-      "WM-410 1998-03-01 1998-03-31 letters Marion",
-      "WM-410 2008-03-01 2008-03-31 letters Marion",
-    ]
+// Starts the server at that time, and runs the scenario with what it wrote to standard error.
+pub fn after_starting(catalog: [u8], timestamp: Str, scenario: fn(List<Text>)) {
+  scenarios.run(main, autostart: false, files: [("catalog.json", catalog)], () => {
+    set_clock(timestamp)
+    since = checkpoint()
+    scenarios.start(arguments.map(word => copy word))
+    expect since.exit_codes() == []
+    scenario(since.log_lines())
   })
 }
 
-test "a blank may be anything that fits the history" {
-  with_server(() => {
-    expect lines_of("build", "WM-4?0 ?F?01234") == [
-      "WM-410 1996-01-01 1996-12-31 letters Marion",
-      "WM-410 2006-01-01 2006-12-31 letters Marion",
-      "WM-410 2006-01-01 2006-09-15 letters Clyde",
-    ]
+pub fn expect_refusal_naming(catalog: [u8], names: [Str]) {
+  scenarios.run(main, autostart: false, files: [("catalog.json", catalog)], () => {
+    since = checkpoint()
+    scenarios.start(arguments.map(word => copy word))
+    expect since.exit_codes() == [2]
+    expect since.log_lines().any(line => names.all(name => line.contains(name)))
   })
 }
 
-test "each layout that a model has used is tried" {
-  with_server(() => {
-    expect lines_of("build", "DW-77 ????????")
-      == ["DW-77 2009-01-01 2012-06-30 letters Clyde", "DW-77 2012-04-01 2021-12-31 weekly Clyde"]
-    expect lines_of("build", "DW-77 C5100042") == ["DW-77 2015-03-02 2015-03-08 weekly Clyde"]
-  })
-}
-
-fn set_clock(timestamp: Str) {
+pub fn set_clock(timestamp: Str) {
   moment = time.parse(timestamp) else panic("not a timestamp")
   move_clock(moment - Moment.from_ms(checkpoint().at))
-}
-
-test "a run that's still going ends today, which changes at midnight in UTC" {
-  with_server(() => {
-    // These are weeks 9 and 10 of a year that ends in 7. The first of them begins on March 1, 2027.
-    this_week = "RF-9 R7090001"
-    next_week = "RF-9 R7100001"
-    set_clock("2027-03-06T23:59:58Z")
-    expect lines_of("build", this_week) == [
-      "RF-9 2017-02-27 2017-03-05 weekly Ramos Arizpe",
-      "RF-9 2027-03-01 2027-03-06 weekly Ramos Arizpe",
-    ]
-
-    wait(2s)
-    expect lines_of("build", this_week)[1] == "RF-9 2027-03-01 2027-03-07 weekly Ramos Arizpe"
-    expect lines_of("build", next_week) == ["RF-9 2017-03-06 2017-03-12 weekly Ramos Arizpe"]
-
-    move_clock(24h)
-    expect lines_of("build", next_week)[1] == "RF-9 2027-03-08 2027-03-08 weekly Ramos Arizpe"
-  })
-}
-
-test "a run that hasn't begun has built nothing" {
-  with_server(() => {
-    set_clock("2013-12-31T23:59:58Z")
-    expect ask("DECODE 1 RF-9 ????????") == "ERROR 1 no-reading\n"
-    wait(2s)
-    expect lines_of("build", "RF-9 ????????") == ["RF-9 2014-01-01 2014-01-01 weekly Ramos Arizpe"]
-  })
-}
-
-test "a bulletin is certain only if it covers every reading" {
-  with_server(() => {
-    expect lines_of("bulletin", "WM-410 MAC01234") == [hose]
-    expect lines_of("bulletin", "DW-77 C5100042") == []
-
-    // March of 1998 is outside its dates, and March of 2008 is inside them.
-    expect lines_of("bulletin", "WM-410 MHC01234") == [hose, "possible {lid}"]
-
-    // It's only for one of the two factories, and one of the two models.
-    expect lines_of("bulletin", "WM-410 CFC01234") == [hose]
-    expect lines_of("bulletin", "WM-420 MHC01234") == [hose]
-    expect lines_of("bulletin", "WM-4?0 MHC01234") == [hose, "possible {lid}"]
-  })
-}
-
-test "a bulletin that ends partway through the month of a plate is only possible" {
-  with_server(() => {
-    expect lines_of("bulletin", "WM-420 MKE01234") == [hose, "certain {drum}"]
-    expect lines_of("bulletin", "WM-420 MKF01234") == [hose, "possible {drum}"]
-    expect lines_of("bulletin", "WM-420 MKG01234") == [hose]
-  })
-}
-
-test "a bulletin can be for a range of sequence numbers" {
-  with_server(() => {
-    for digits in ["1600", "2499", "17??", "19?0"] {
-      expect lines_of("bulletin", "DW-77 C610{digits}") == ["certain {cord}"]
-    }
-
-    for digits in ["1???", "?6??", "????"] {
-      expect lines_of("bulletin", "DW-77 C610{digits}") == ["possible {cord}"]
-    }
-
-    for digits in ["1599", "2500", "?5??"] {
-      expect lines_of("bulletin", "DW-77 C610{digits}") == []
-    }
-  })
-}
-
-test "a blank is named if it would narrow the builds" {
-  with_server(() => {
-    expect lines_of("blank", "WM-410 MH?0123?") == ["serial 3"]
-    expect lines_of("blank", "?M-4?0 MHC01234") == ["model 5"]
-
-    // Both factories were at work in 2006, but only one in 2008.
-    expect lines_of("blank", "WM-410 ?FC01234") == ["serial 1"]
-    expect lines_of("blank", "WM-410 ?HC01234") == []
-  })
-}
-
-test "a blank digit is named only if a bulletin depends on it" {
-  with_server(() => {
-    expect lines_of("blank", "DW-77 C6101???") == ["serial 6"]
-    expect lines_of("blank", "DW-77 C610????") == ["serial 5", "serial 6"]
-    expect lines_of("blank", "DW-77 C612????") == ["serial 5", "serial 6"]
-    expect lines_of("blank", "DW-77 C61017??") == []
-    expect lines_of("blank", "DW-77 C510????") == []
-  })
-}
-
-test "blanks that only matter together are named" {
-  with_catalog(example.changed(`"SB-204",`, `"SB-204", "sequence_from": 1600,`), () => {
-    bulletins: List<Text> = ["bulletin {hose}", "bulletin possible {lid}", lid_dates]
-    builds: List<Text> = [
-      "build WM-410 1998-03-01 1998-03-31 letters Marion",
-      "build WM-410 2008-03-01 2008-03-31 letters Marion",
-    ]
-
-    numbers: List<Text> = ["only SB-204 sequence 1600 -"]
-    expect all_lines("WM-410 MHC??234")
-      == bulletins + numbers + ["blank serial 4", "blank serial 5"] + builds
-    expect all_lines("WM-410 MHC?????")
-      == bulletins + numbers + ["blank serial 4", "blank serial 5", "blank serial 6"] + builds
-
-    // Only the decade is in doubt.
-    expect all_lines("WM-410 MHC1????") == bulletins + builds
-
-    // Neither of these months is in the bulletin's dates.
-    expect all_lines("WM-410 MDC?????") == [
-      "bulletin {hose}",
-      "build WM-410 1994-03-01 1994-03-31 letters Marion",
-      "build WM-410 2004-03-01 2004-03-31 letters Marion",
-    ]
-  })
-}
-
-test "a possible bulletin says what it depends on" {
-  with_server(() => {
-    expect all_lines("WM-410 ?FC012??") == [
-      "bulletin {hose}",
-      "bulletin possible {lid}",
-      "only SB-204 factory Marion",
-      lid_dates,
-      "blank serial 1",
-      "build WM-410 1996-03-01 1996-03-31 letters Marion",
-      "build WM-410 2006-03-01 2006-03-31 letters Marion",
-      "build WM-410 2006-03-01 2006-03-31 letters Clyde",
-    ]
-
-    expect all_lines("WM-410 MFC01234") == [
-      "bulletin {hose}",
-      "bulletin possible {lid}",
-      lid_dates,
-      "build WM-410 1996-03-01 1996-03-31 letters Marion",
-      "build WM-410 2006-03-01 2006-03-31 letters Marion",
-    ]
-
-    expect all_lines("WM-4?0 MKF01234") == [
-      "bulletin {hose}",
-      "bulletin possible {drum}",
-      "only SB-230 model WM-420",
-      "only SB-230 built 2010-01-01 2010-06-15",
-      "blank model 5",
-      "build WM-410 2000-06-01 2000-06-30 letters Marion",
-      "build WM-420 2010-06-01 2010-06-30 letters Marion",
-    ]
-  })
-}
-
-test "factories are shown once each, in the order of the runs that need the bulletin" {
-  run = `{"factory": "F", "layout": "a", "from": "YEAR-01-01", "to": "YEAR-12-31"}`
-  history = [("A", 2001), ("B", 2002), ("C", 2003), ("A", 2004), ("B", 2005), ("D", 2006)]
-  runs = history.map(((factory, year)) => run.replace("F", factory).replace("YEAR", "{year}"))
-  catalog = `
-    {
-      "layouts": [{"name": "a", "fields": [{"type": "sequence", "width": 1}]}],
-      "models": [{"name": "W", "runs": [RUNS]}],
-      "bulletins": [{"id": "S", "title": "Hose", "models": ["W"], "factories": ["D", "A", "B"],
-        "built_from": "2002-06-01", "built_to": "2005-06-01"}]
-    }
-    `
-  with_catalog(catalog.replace("RUNS", runs.join(",")), () => {
-    expect lines_of("only", "W 1")
-      == ["S factory B", "S factory A", "S built 2002-06-01 2005-06-01"]
-  })
-}
-
-test "only an end that the catalog leaves out is a dash" {
-  catalog = example.changed(`"sequence_from": 1600`, `"sequence_from": 0`)
-    .replace(`"built_from": "2016-01-01", `, "")
-  with_catalog(catalog, () => {
-    expect lines_of("only", "DW-77 C?10????")
-      == ["SB-318 built - 2016-12-31", "SB-318 sequence 0 2499"]
-  })
 }
 
 test "a clue can make a bulletin certain" {
@@ -332,15 +131,6 @@ test "a malformed clue is refused" {
     }
 
     expect ask("DECODE 1 WM-410 from=2005") == "ERROR 1 bad-request\n"
-  })
-}
-
-test "a plate that fits nothing is an error, and not an empty answer" {
-  with_server(() => {
-    expect ask("DECODE 1 WM-999 MHC01234") == "ERROR 1 unknown-model\n"
-    for serial in ["CHC01234", "MHC0123", "MHC012345", "MHI01234", "MHC0123A"] {
-      expect ask("DECODE 2 WM-410 {serial}") == "ERROR 2 no-reading\n"
-    }
   })
 }
 
@@ -628,15 +418,6 @@ test "an address that keeps flooding gets 100 replies a second, and others get a
   })
 }
 
-// Like `ask`, but from the address of the machine that it runs on. The server is at 10.0.0.1.
-fn ask_from_host(request: Str) -> Text {
-  :ok(socket) = Udp.connect("10.0.0.1", 8090) else panic("no socket")
-  expect Udp.write(socket, request.pad_end(400)) is :sent
-  var reply = List<u8>()
-  _ = tasks.limit_waits(1s, () => Udp.receive(socket, edit reply, 1200))
-  reply.utf8_lossy()
-}
-
 fn share_a_quota(one: Str, other: Str) -> Bool {
   subscriber_of(addr.parse(one) else panic("not an address"))
     == subscriber_of(addr.parse(other) else panic("not an address"))
@@ -673,27 +454,6 @@ test "the server says why it can't start" {
 
     // The first server has this port.
     expect scenarios.run_command(arguments.join(" ")).exit_code == 1
-  })
-}
-
-test "a maker may stamp the calendar year beside a week" {
-  catalog = example.weekly_dryer().replace(`"name": "yw",`, `"name": "yw", "calendar_year": true,`)
-  with_catalog(catalog, () => {
-    expect all_lines("DR-5 21530001") == ["build DR-5 2021-01-01 2021-01-03 yw Marion"]
-    expect all_lines("DR-5 24010001") == [
-      "bulletin possible SB-2 Belt",
-      "only SB-2 built 2024-12-01 2024-12-31",
-      "build DR-5 2024-01-01 2024-01-07 yw Marion",
-      "build DR-5 2024-12-30 2024-12-31 yw Marion",
-    ]
-  })
-}
-
-test "otherwise the year beside a week is the week's own" {
-  member = each("", `"calendar_year": false,`)
-  with_catalog(example.weekly_dryer().replace(`"name": "yw",`, `"name": "yw", ` + member), () => {
-    expect ask("DECODE 1 DR-5 21530001") == "ERROR 1 no-reading\n"
-    expect all_lines("DR-5 24010001") == ["build DR-5 2024-01-01 2024-01-07 yw Marion"]
   })
 }
 
@@ -746,32 +506,10 @@ test "a factory's name may begin with another's" {
   })
 }
 
-// Starts the server at that time, and runs the scenario with what it wrote to standard error.
-fn after_starting(catalog: [u8], timestamp: Str, scenario: fn(List<Text>)) {
-  scenarios.run(main, autostart: false, files: [("catalog.json", catalog)], () => {
-    set_clock(timestamp)
-    since = checkpoint()
-    scenarios.start(arguments.map(word => copy word))
-    expect since.exit_codes() == []
-    scenario(since.log_lines())
-  })
-}
-
 fn warning(id: Str) -> Text { "plates: warning: bulletin {id} covers nothing built so far" }
-
-const noon = "2027-01-09T12:00:00Z"
 
 test "the example starts with no warning" {
   after_starting(example.catalog, noon, logged => { expect logged == [] })
-}
-
-fn expect_refusal_naming(catalog: [u8], names: [Str]) {
-  scenarios.run(main, autostart: false, files: [("catalog.json", catalog)], () => {
-    since = checkpoint()
-    scenarios.start(arguments.map(word => copy word))
-    expect since.exit_codes() == [2]
-    expect since.log_lines().any(line => names.all(name => line.contains(name)))
-  })
 }
 
 const year_codes = `"A B C D E F G H J K"`
