@@ -336,45 +336,6 @@ fn Model.mixed_clues(self, edit rng: Rng) -> Clues {
   Clues { from: sources[0].from, to: sources[1].to, factory: sources[2].factory }
 }
 
-// Returns the replies.
-fn expect_agreement(seed: u64, has_clues: Bool) -> List<Text> {
-  var rng = random.new(seed)
-  maker = makers.random_maker(edit rng)
-  catalog = catalog_file.parse(maker.catalog_json())
-  model = model_of(maker)
-  List.filled_by(8, _ => {
-    worn = random_plate(edit rng, model.appliances)
-    clues = if has_clues { model.mixed_clues(edit rng) } else { Clues {} }
-    reply = whole_reply(catalog, maker, worn, clues)
-    expect reply == model.reply(worn, clues)
-    reply
-  })
-}
-
-test "replies agree with the model, for any maker" (seed: u64) { _ = expect_agreement(seed, false) }
-
-test "replies to clues agree with the model, for any maker" (seed: u64) {
-  _ = expect_agreement(seed, true)
-}
-
-test "replies of every kind agree with the model" {
-  replies = List.filled_by(100, seed => expect_agreement(u64(seed), false)).flatten()
-  kinds = ["certain", "possible", "blank model", "blank serial", "unknown-model", "no-reading"]
-  for condition in Condition.all {
-    expect replies.count(reply => reply.contains("\nonly B9 {condition.name} ")) >= 10
-  }
-
-  for kind in kinds { expect replies.count(reply => reply.contains(kind)) >= 20 }
-  expect replies.count(reply => reply.size > 1200) >= 1
-}
-
-test "replies to clues of every kind agree with the model" {
-  replies = List.filled_by(100, seed => expect_agreement(u64(seed), true)).flatten()
-  kinds = ["certain", "possible", "set-aside", "only", "blank", "clue-conflict", "bad-request"]
-  for kind in kinds { expect replies.count(reply => reply.contains(kind)) >= 20 }
-  expect replies.count(reply => reply.size > 1200) >= 1
-}
-
 // Types O for some of the serial number's zeros, and I for some of its ones.
 fn with_slips(edit rng: Rng, worn: [u8]) -> List<u8> {
   var typed = copy worn
@@ -386,28 +347,70 @@ fn with_slips(edit rng: Rng, worn: [u8]) -> List<u8> {
   typed
 }
 
-// Returns the replies. This maker's own codes are often O or I.
-fn expect_agreement_on_slips(seed: u64) -> List<Text> {
+// A maker that takes its codes from these often has an O or an I among them.
+const look_alikes: Str = "OIA"
+
+// Makes up a maker, and returns it as the server reads it and as the slow model does.
+fn random_catalog(edit rng: Rng, others: Str) -> (Catalog, Model) {
+  maker = makers.random_maker(edit rng, others)
+  (catalog_file.parse(maker.catalog_json()), model_of(maker))
+}
+
+type Trial = plates_alone | clues | slips
+
+// Returns the replies.
+fn expect_agreement(seed: u64, trial: Trial) -> List<Text> {
   var rng = random.new(seed)
-  maker = makers.random_maker(edit rng, "OIA")
-  catalog = catalog_file.parse(maker.catalog_json())
-  model = model_of(maker)
+  (catalog, model) =
+    random_catalog(edit rng, if trial is :slips { look_alikes } else { makers.alphabet })
   List.filled_by(8, _ => {
     worn = random_plate(edit rng, model.appliances)
-    typed = with_slips(edit rng, worn)
-    clues = if rng.below(3) == 0 { model.mixed_clues(edit rng) } else { Clues {} }
-    reply = whole_reply(catalog, maker, typed, clues)
+    typed = if trial is :slips { with_slips(edit rng, worn) } else { worn }
+    has_clues = match trial {
+      :plates_alone => false
+      :clues => true
+      :slips => rng.below(3) == 0
+    }
+
+    clues = if has_clues { model.mixed_clues(edit rng) } else { Clues {} }
+    reply = whole_reply(catalog, model.maker, typed, clues)
     expect reply == model.reply(typed, clues)
     reply
   })
 }
 
+test "replies agree with the model, for any maker" (seed: u64) {
+  _ = expect_agreement(seed, :plates_alone)
+}
+
+test "replies to clues agree with the model, for any maker" (seed: u64) {
+  _ = expect_agreement(seed, :clues)
+}
+
+test "replies of every kind agree with the model" {
+  replies = List.filled_by(100, seed => expect_agreement(u64(seed), :plates_alone)).flatten()
+  kinds = ["certain", "possible", "blank model", "blank serial", "unknown-model", "no-reading"]
+  for condition in Condition.all {
+    expect replies.count(reply => reply.contains("\nonly B9 {condition.name} ")) >= 10
+  }
+
+  for kind in kinds { expect replies.count(reply => reply.contains(kind)) >= 20 }
+  expect replies.count(reply => reply.size > 1200) >= 1
+}
+
+test "replies to clues of every kind agree with the model" {
+  replies = List.filled_by(100, seed => expect_agreement(u64(seed), :clues)).flatten()
+  kinds = ["certain", "possible", "set-aside", "only", "blank", "clue-conflict", "bad-request"]
+  for kind in kinds { expect replies.count(reply => reply.contains(kind)) >= 20 }
+  expect replies.count(reply => reply.size > 1200) >= 1
+}
+
 test "replies to slips agree with the model, for any maker" (seed: u64) {
-  _ = expect_agreement_on_slips(seed)
+  _ = expect_agreement(seed, :slips)
 }
 
 test "corrected and doubtful replies of every kind agree with the model" {
-  replies = List.filled_by(300, seed => expect_agreement_on_slips(u64(seed))).flatten()
+  replies = List.filled_by(300, seed => expect_agreement(u64(seed), :slips)).flatten()
   expect replies.count(reply => reply == "ERROR 1 doubtful-letter\n") >= 2
   doubtful = replies.filter(reply => reply.starts_with("doubtful "))
   for kind in ["\ndoubtful", "certain", "possible", "only", "blank"] {
@@ -432,10 +435,8 @@ data Visit { real: Appliance, whole: List<u8>, worn: List<u8>, clues: Clues }
 // need, so they don't share its rules for blanks, clues and conditions.
 fn on_visits(seed: u64, others: Str = makers.alphabet, check: fn(Catalog, Model, Visit)) {
   var rng = random.new(seed)
-  maker = makers.random_maker(edit rng, others)
-  catalog = catalog_file.parse(maker.catalog_json())
-  model = model_of(maker)
-  built = model.appliances.filter(it => it.day <= maker.today)
+  (catalog, model) = random_catalog(edit rng, others)
+  built = model.appliances.filter(it => it.day <= model.maker.today)
   if built.is_empty() { return }
 
   for _ in 0..8 {
@@ -535,7 +536,7 @@ test "a corrected answer has my build and my bulletins, if I only typed letters 
   seed: u64,
 ) {
   var rng = random.new(seed)
-  on_visits(seed, others: "OIA", (catalog, model, visit) => {
+  on_visits(seed, others: look_alikes, (catalog, model, visit) => {
     Visit { real, worn, clues, .. } = visit
     reply = whole_reply(catalog, model.maker, with_slips(edit rng, worn), clues)
     if reply.starts_with("misread ") {
@@ -550,7 +551,7 @@ test "a corrected answer has my build and my bulletins, if I only typed letters 
 test "an answer has my build and my bulletins, or warns me, if my plate has no real O or I" {
   var rng = random.new(1), warned = 0
   for seed in 0..300 {
-    on_visits(u64(seed), others: "OIA", (catalog, model, visit) => {
+    on_visits(u64(seed), others: look_alikes, (catalog, model, visit) => {
       Visit { real, worn, clues, .. } = visit
       if with_digits(worn) != worn { return }
 
@@ -571,7 +572,7 @@ test "an answer has my build and my bulletins, or warns me, if my plate has no r
 
 test "supplying characters adds no build and no bulletin, even with slips" (seed: u64) {
   var rng = random.new(seed)
-  on_visits(seed, others: "OIA", (catalog, model, visit) => {
+  on_visits(seed, others: look_alikes, (catalog, model, visit) => {
     fuller = with_slips(edit rng, visit.whole)
     worn = partly_read(visit.worn, fuller, at => visit.worn[at] != '?')
     before = whole_reply(catalog, model.maker, worn)
@@ -589,7 +590,7 @@ fn without_misreads(reply: Str) -> List<Text> {
 
 test "with slips, the unnamed blanks can only show that a character was misread" (seed: u64) {
   var rng = random.new(seed)
-  on_visits(seed, others: "OIA", (catalog, model, visit) => {
+  on_visits(seed, others: look_alikes, (catalog, model, visit) => {
     fuller = with_slips(edit rng, visit.whole)
     worn = partly_read(visit.worn, fuller, at => visit.worn[at] != '?')
     reply = whole_reply(catalog, model.maker, worn)
