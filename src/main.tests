@@ -70,6 +70,17 @@ test "the server says why it can't start" {
   })
 }
 
+test "how a layout's fields fit together is only checked once a run uses it" {
+  unused = example.extended(layout: `{"name": "spare", "fields": [{"type": "week"}]}`)
+  is_used = each(false, true)
+  if is_used {
+    used = unused.replace(`"weekly", "from": "2014-01-01"`, `"spare", "from": "2014-01-01"`)
+    expect_refusal_naming(used, ["layout spare", "it needs exactly one sequence"])
+  } else {
+    after_starting(unused, noon, logged => { expect logged == [] })
+  }
+}
+
 test "the server stops at once when it's told to" {
   with_server(() => {
     since = checkpoint()

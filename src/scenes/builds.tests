@@ -1,7 +1,7 @@
 // Which build dates a plate gets.
 import server/scenarios { move_clock, wait }
 import ../main { set_clock, with_catalog, with_server }
-import ./example
+import ./example { drum, hose }
 import ./phone { all_lines, ask, lines_of }
 
 with scenarios
@@ -31,6 +31,22 @@ test "each layout that a model has used is tried" {
     expect lines_of("build", "DW-77 ????????")
       == ["DW-77 2009-01-01 2012-06-30 letters Clyde", "DW-77 2012-04-01 2021-12-31 weekly Clyde"]
     expect lines_of("build", "DW-77 C5100042") == ["DW-77 2015-03-02 2015-03-08 weekly Clyde"]
+  })
+}
+
+test "runs aren't merged, and the earlier comes first" {
+  later_first = `
+    "from": "2010-06-16", "to": "2012-12-31"},
+    {"factory": "Marion", "layout": "letters", "from": "2007-01-01", "to": "2010-06-15"
+    `
+  with_catalog(example.changed(`"from": "2007-01-01", "to": "2012-12-31"`, later_first), () => {
+    expect all_lines("WM-420 MKF01234") == [
+      "bulletin {hose}",
+      "bulletin possible {drum}",
+      "only SB-230 built 2010-01-01 2010-06-15",
+      "build WM-420 2010-06-01 2010-06-15 letters Marion",
+      "build WM-420 2010-06-16 2010-06-30 letters Marion",
+    ]
   })
 }
 

@@ -45,6 +45,27 @@ test "a bulletin can be for a range of sequence numbers" {
   })
 }
 
+test "each part of a bulletin that's entered as two is judged alone" {
+  second_part = `
+    {"id": "SB-318b", "title": "Replace the power cord", "models": ["DW-77"],
+      "built_from": "2016-01-01", "built_to": "2016-12-31",
+      "sequence_from": 1850, "sequence_to": 2499}
+    `
+  catalog = example.extended(bulletin: second_part)
+    .replace(`"SB-318"`, `"SB-318a"`)
+    .replace(`1600, "sequence_to": 2499`, `1600, "sequence_to": 1849`)
+  with_catalog(catalog, () => {
+    expect all_lines("DW-77 C61218??") == [
+      "bulletin possible SB-318a Replace the power cord",
+      "bulletin possible SB-318b Replace the power cord",
+      "only SB-318a sequence 1600 1849",
+      "only SB-318b sequence 1850 2499",
+      "blank serial 7",
+      "build DW-77 2016-03-21 2016-03-27 weekly Clyde",
+    ]
+  })
+}
+
 test "a blank is named if it would narrow the builds" {
   with_server(() => {
     expect lines_of("blank", "WM-410 MH?0123?") == ["serial 3"]
@@ -121,6 +142,31 @@ test "a possible bulletin says what it depends on" {
       "blank model 5",
       "build WM-410 2000-06-01 2000-06-30 letters Marion",
       "build WM-420 2010-06-01 2010-06-30 letters Marion",
+    ]
+  })
+}
+
+test "a bulletin's dates are shown even if they only rule out a model that has no line" {
+  model = `
+    {"name": "WM-430", "runs": [
+      {"factory": "Marion", "layout": "letters", "from": "2007-01-01", "to": "2012-12-31"}
+    ]}
+    `
+  catalog = example.extended(model: model)
+    .replace(`["WM-420"]`, `["WM-420", "WM-410"]`)
+    .replace("2010-06-15", "2010-12-31")
+  with_catalog(catalog, () => {
+    expect all_lines("WM-4?0 MKF01234") == [
+      "bulletin possible SB-101 Replace the fill hose",
+      "bulletin possible {drum}",
+      "only SB-101 model WM-410",
+      "only SB-101 model WM-420",
+      "only SB-230 model WM-420",
+      "only SB-230 built 2010-01-01 2010-12-31",
+      "blank model 5",
+      "build WM-410 2000-06-01 2000-06-30 letters Marion",
+      "build WM-420 2010-06-01 2010-06-30 letters Marion",
+      "build WM-430 2010-06-01 2010-06-30 letters Marion",
     ]
   })
 }

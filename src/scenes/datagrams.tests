@@ -20,6 +20,18 @@ test "a datagram that isn't a request gets no reply" {
   })
 }
 
+test "a request may have tabs, a plate in lower case and a page of 01, but DECODE is in capitals" {
+  with_server(() => {
+    expect ask("DECODE\tAb1\twm-420\tmhc01234\t01").lines() == [
+      "PLATE Ab1 1/1 b3d4312e",
+      "bulletin certain SB-101 Replace the fill hose",
+      "build WM-420 2008-03-01 2008-03-31 letters Marion",
+    ]
+
+    expect ask("decode 1 WM-420 MHC01234") == ""
+  })
+}
+
 test "a malformed request is refused" {
   with_server(() => {
     for rest in ["", "WM-410", "WM-410 MHC_1234", "WM-410 É", "W M 0", "W M x", "W M 1 1"] {

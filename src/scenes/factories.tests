@@ -17,11 +17,23 @@ test "the server doesn't start if two factories' names look the same" {
   (one, other) = each(
     (queretaro, "Quere\u{301}taro"),
     ("Łódź", "ŁÓDŹ"),
+    ("\u{130}zmir", "Izmir"),
     ("Marion", "Mar\u{200b}ion"),
     ("Marion", "Mar\u{ad}ion"),
     ("Marion", "Mar\u{feff}ion"),
   )
   expect_refusal_naming(example.dryer_from(one, other), [one, other])
+}
+
+test "a bulletin has to spell its factory as the runs do" {
+  catalog = example.changed(`"factories": ["Marion"]`, `"factories": ["marion"]`)
+  expect_refusal_naming(catalog, ["bulletin SB-204", "marion built none of its models"])
+}
+
+test "a look-alike from another alphabet makes another factory" {
+  with_catalog(example.dryer_from("Marion", "Mari\u{43e}n"), () => {
+    expect ask("DECODE 1 DR-5 210001 factory=Marion") == "ERROR 1 clue-conflict\n"
+  })
 }
 
 test "an accent tells two factories apart" {

@@ -83,6 +83,15 @@ test "a letter that fits is believed, and it's all the letters or none" {
   })
 }
 
+test "reading a blank as a real O can lose a correction" {
+  with_catalog(example.changed(`"Marion": "M"`, `"Marion": "O"`), () => {
+    answer: List<Text> = ["bulletin {hose}", "build WM-420 2009-03-01 2009-03-31 letters Marion"]
+    expect all_lines("WM-420 ?JCO1234") == ["misread serial 4 0"] + answer
+    expect ask("DECODE 1 WM-420 OJCO1234") == "ERROR 1 no-reading\n"
+    expect all_lines("WM-420 OJC01234") == answer
+  })
+}
+
 test "a letter that could be real isn't corrected, since a blank's answer would grow" {
   with_catalog(example.i_for_september(), () => {
     expect lines_of("build", "DW-77 C?I21800").all(line => line.ends_with("-09-30 letters Clyde"))
