@@ -236,7 +236,7 @@ fn dependencies_of(
 }
 
 // Supplying missing characters adds no build and no bulletin, and makes no certain bulletin
-// doubtful.
+// merely possible.
 pub proof fn supplying_adds_nothing(catalog: Catalog, worn: Plate, fuller: Plate, today: Day) {
   require plate.fills_in(worn.model, fuller.model), plate.fills_in(worn.serial, fuller.serial)
   require fuller.clues == worn.clues

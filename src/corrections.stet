@@ -27,7 +27,7 @@ pub spec fn has_letter(asked: Question, at: Size) -> Bool {
 }
 
 // There's an O or an I here, and some appliance could really have it.
-pub spec fn is_doubtful(asked: Question, at: Size) -> Bool {
+pub spec fn could_be_real(asked: Question, at: Size) -> Bool {
   has_letter(asked, at) and any run in asked.catalog.runs {
     any day: Day {
       is_alike(asked, run, day) and run.layout.slots[at].could_show(asked.worn.serial[at], day)
@@ -36,10 +36,11 @@ pub spec fn is_doubtful(asked: Question, at: Size) -> Bool {
 }
 
 pub spec fn is_slip(asked: Question, at: Size) -> Bool {
-  has_letter(asked, at) and not is_doubtful(asked, at)
+  has_letter(asked, at) and not could_be_real(asked, at)
 }
 
-// These slots have the digit for a slip, and changing a doubtful letter changes whether they fit.
+// These slots have the digit for a slip, and changing a letter that could be real changes whether
+// they fit.
 pub spec fn tells_apart(asked: Question, slots: [Slot], day: Day) -> Bool {
   serial = asked.worn.serial
   slots.size == serial.size
@@ -47,7 +48,7 @@ pub spec fn tells_apart(asked: Question, slots: [Slot], day: Day) -> Bool {
       is_slip(asked, at) and slots[at].could_show(as_digit(serial[at]), day)
     }
     and any at: Size {
-      is_doubtful(asked, at)
+      could_be_real(asked, at)
         and slots[at].could_show(serial[at], day) != slots[at].could_show(as_digit(serial[at]), day)
     }
 }
@@ -144,7 +145,7 @@ pub proof fn fuller_plate_is_answered_with_less(
     )
     prove every at: Size {
       if has_letter(before, at) {
-        has_letter(after, at) and is_doubtful(before, at) == is_doubtful(after, at)
+        has_letter(after, at) and could_be_real(before, at) == could_be_real(after, at)
       }
     }
 
@@ -153,7 +154,7 @@ pub proof fn fuller_plate_is_answered_with_less(
       prove not has_reading(before.catalog.runs, worn, today)
       prove may_correct(before)
     } else {
-      // Its letters are all doubtful, so this reading fits with or without them.
+      // Its letters could all be real, so this reading fits with or without them.
       prove not tells_apart(after, run.layout.slots, day)
 
       start = run.layout.sequence_start

@@ -39,14 +39,14 @@ pub fn correct(catalog: Catalog, typed: Plate, today: Day) -> Plate? {
   // With more blanks, a letter that could be real has readings of its own. Correcting it here
   // mustn't add to those, or leave out an appliance that really has it.
   histories = histories_like(catalog, typed, today)
-  doubtful =
+  maybe_real =
     places.filter(at => histories.any(it => ever_shows(it.slots[at], typed.serial[at], it.spans)))
-  slips = places.filter(at => not doubtful.has(at))
-  prove every at: Size { doubtful.has(at) == corrections.is_doubtful(asked, at) }
+  slips = places.filter(at => not maybe_real.has(at))
+  prove every at: Size { maybe_real.has(at) == corrections.could_be_real(asked, at) }
   prove every at: Size { slips.has(at) == corrections.is_slip(asked, at) }
   if slips.is_empty() { return none }
   for history in histories {
-    if history.tells_apart(typed.serial, doubtful, slips, proof_only(asked)) { return none }
+    if history.tells_apart(typed.serial, maybe_real, slips, proof_only(asked)) { return none }
   }
 
   with_digits(typed)
@@ -151,22 +151,23 @@ fn ever_shows(slot: Slot, char: u8, spans: [Span]) -> Bool {
   not slot.days_showing(char, spans).is_empty()
 }
 
-// On some day it had a slip's digit, and it mattered whether a doubtful letter was a digit too.
+// On some day it had a slip's digit, and it mattered whether a letter that could be real was a
+// digit too.
 fn History.tells_apart(
   self,
   serial: [u8],
-  doubtful: [Size],
+  maybe_real: [Size],
   slips: [Size],
   asked: ProofOnly<Question>,
 ) -> Bool {
   proved require serial == asked.worn.serial, @slots.size == serial.size
-  proved require every at: Size { doubtful.has(at) == corrections.is_doubtful(asked, at) }
+  proved require every at: Size { maybe_real.has(at) == corrections.could_be_real(asked, at) }
   proved require every at: Size { slips.has(at) == corrections.is_slip(asked, at) }
   claim result == any day: Day {
     days.covers(@spans, day) and corrections.tells_apart(asked, @slots, day)
   }
 
-  doubtful.any(at => {
+  maybe_real.any(at => {
     @slots[at] is not :anything and [serial[at], intended(serial[at])].any(char => {
       spans = @slots[at].days_showing(char, @spans)
       slips.any(slip => ever_shows(@slots[slip], intended(serial[slip]), spans))

@@ -101,7 +101,7 @@ test "blanks that only matter together are named" {
     expect all_lines("WM-410 MHC?????")
       == bulletins + numbers + ["blank serial 4", "blank serial 5", "blank serial 6"] + builds
 
-    // Only the decade is in doubt.
+    // Only the decade is unknown.
     expect all_lines("WM-410 MHC1????") == bulletins + builds
 
     // Neither of these months is in the bulletin's dates.
