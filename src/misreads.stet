@@ -1,4 +1,4 @@
-// Forgives an O or an I that was typed for a digit of a serial number, or finds it doubtful.
+// Decides whether a serial number's O's and I's are believed, corrected to digits or in doubt.
 import ./catalog { Catalog }
 import ./corrections
 import ./days { Day, Span }
@@ -6,6 +6,23 @@ import ./decode { Candidate }
 import ./layout { Slot }
 import ./plate { Plate }
 import ./readings { Question }
+
+pub type Treatment =
+  | believed   // The plate is taken as typed, and digits for its letters would add no reading.
+  | corrected  // It has no reading as typed, so it's tried again with digits.
+  | in_doubt   // It's taken as typed, though digits would add a reading.
+
+// `has_reading` is for the plate as typed, without its clues. The caller has searched already.
+pub fn treatment_of(catalog: Catalog, typed: Plate, today: Day, has_reading: Bool) -> Treatment {
+  proved require has_reading == readings.has_reading(catalog.runs, typed.without_clues(), today)
+
+  spec asked = Question { catalog, worn: typed, today }
+  claim (result is :corrected) == corrections.is_corrected(asked)
+  claim (result is :in_doubt) == corrections.is_in_doubt(asked)
+
+  if not has_reading and may_correct(catalog, typed, today) { return :corrected }
+  if digits_add_a_reading(catalog, typed, today) { :in_doubt } else { :believed }
+}
 
 pub table intended(typed: u8) -> u8 {
   'O'  => '0'
@@ -27,14 +44,12 @@ pub fn places_in(serial: [u8]) -> List<Size> {
   places
 }
 
-// Returns the plate to try when `typed` has no reading, or none if there's no second try.
-pub fn correct(catalog: Catalog, typed: Plate, today: Day) -> Plate? {
+fn may_correct(catalog: Catalog, typed: Plate, today: Day) -> Bool {
   spec asked = Question { catalog, worn: typed, today }
-  claim (result is not none) == corrections.may_correct(asked)
-  claim if result is some(corrected) { corrected == corrections.with_digits(typed) }
+  claim result == corrections.may_correct(asked)
 
   places = places_in(typed.serial)
-  if places.is_empty() { return none }
+  if places.is_empty() { return false }
 
   // With more blanks, a letter that could be real has readings of its own. Correcting it here
   // mustn't add to those, or leave out an appliance that really has it.
@@ -44,20 +59,21 @@ pub fn correct(catalog: Catalog, typed: Plate, today: Day) -> Plate? {
   slips = places.filter(at => not maybe_real.has(at))
   prove every at: Size { maybe_real.has(at) == corrections.could_be_real(asked, at) }
   prove every at: Size { slips.has(at) == corrections.is_slip(asked, at) }
-  if slips.is_empty() { return none }
+  if slips.is_empty() { return false }
   for history in histories {
-    if history.tells_apart(typed.serial, maybe_real, slips, proof_only(asked)) { return none }
+    if history.tells_apart(typed.serial, maybe_real, slips, proof_only(asked)) { return false }
   }
 
-  with_digits(typed)
+  true
 }
 
-fn with_digits(typed: Plate) -> Plate {
+pub fn with_digits(typed: Plate) -> Plate {
+  claim result == corrections.with_digits(typed)
+
   Plate { ..typed, serial: typed.serial.map(char => intended(char)) }
 }
 
-// If so, a plate that isn't corrected is in doubt.
-pub fn digits_add_a_reading(catalog: Catalog, typed: Plate, today: Day) -> Bool {
+fn digits_add_a_reading(catalog: Catalog, typed: Plate, today: Day) -> Bool {
   spec asked = Question { catalog, worn: typed, today }
   claim result == corrections.digits_add_a_reading(asked)
 

@@ -238,7 +238,7 @@ fn reply_lines(catalog: Catalog, typed: Plate, today: Day) -> List<Text> fails R
       rest = lines_for(catalog, typed, today)
       result
         == if corrections.is_in_doubt(asked) {
-          letter_lines("doubtful", typed.serial) + rest
+          letter_lines(:doubtful, typed.serial) + rest
         } else {
           rest
         }
@@ -269,17 +269,17 @@ fn reply_lines(catalog: Catalog, typed: Plate, today: Day) -> List<Text> fails R
       and statements.has_every_build(Question { ..asked, worn: answered }, result)
   }
 
-  lines = lines_for(catalog, typed, today) catch :no_reading {
-    corrected = misreads.correct(catalog, typed, today) else {
-      if misreads.digits_add_a_reading(catalog, typed, today) { fail :doubtful_letter }
-      fail :no_reading
+  // A conflict of clues is refused here, which spares the search for a doubt.
+  as_typed = some(lines_for(catalog, typed, today)) catch :no_reading { none }
+  match misreads.treatment_of(catalog, typed, today, has_reading: as_typed is not none) {
+    :believed => as_typed else fail :no_reading
+    :corrected =>
+      letter_lines(:misread, typed.serial) + lines_for(catalog, misreads.with_digits(typed), today)
+    :in_doubt => {
+      lines = as_typed else fail :doubtful_letter
+      letter_lines(:doubtful, typed.serial) + lines
     }
-
-    return letter_lines("misread", typed.serial) + lines_for(catalog, corrected, today)
   }
-
-  if not misreads.digits_add_a_reading(catalog, typed, today) { return lines }
-  letter_lines("doubtful", typed.serial) + lines
 }
 
 // Say that my appliance is this one, that its serial number has no real O or I, that my clues are
@@ -312,11 +312,14 @@ pub proof fn slips_are_never_silent(
   }
 }
 
-fn letter_lines(kind: Str, typed: [u8]) -> List<Text> {
-  claim statements.tells_letters(result, kind, typed)
+// The names are the protocol's.
+type LetterLine = misread | doubtful
+
+fn letter_lines(kind: LetterLine, typed: [u8]) -> List<Text> {
+  claim statements.tells_letters(result, kind.name, typed)
 
   misreads.places_in(typed)
-    .map(at => "{kind} serial {at + 1} {Char(misreads.intended(typed[at]))}\n")
+    .map(at => "{kind.name} serial {at + 1} {Char(misreads.intended(typed[at]))}\n")
 }
 
 // The most urgent lines come first.
