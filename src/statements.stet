@@ -1,5 +1,5 @@
-// When a line of a reply is true, and which lines have to be there. These are the terms of
-// protocol's claims, and none of it runs.
+// When a line of a reply is true, and which lines have to be there. These are the terms of the
+// claims on a reply's lines, and none of it runs.
 import time
 import ./catalog { Bulletin, Catalog, Ends, Run }
 import ./conditions { Condition }
