@@ -1,18 +1,16 @@
 // Reads a request and writes its reply. README.md describes both.
 import crc
 import tasks
-import ./catalog { Catalog, Run, models_fitting }
+import ./catalog { Catalog, models_fitting }
 import ./clues
 import ./corrections
 import ./days { Day }
-import ./misreads
 import ./pages
 import ./plate { Plate }
 import ./readings { Question, has_reading }
 import ./refusals { Refusal }
-import ./statements
+import ./report { reply_lines }
 import ./turns
-import ./wording { letter_lines, lines_for }
 
 // This fits in one packet on any mobile network.
 pub const max_datagram_size = 1200
@@ -198,103 +196,4 @@ fn page_of_answer(catalog: Catalog, id: Str, request: Request, today: Day) -> Te
   // Each page is worked out afresh, so the catalog or the date may change between two of them.
   checksum = Int(crc.crc32(0, bodies.join("")))
   "PLATE {id} {request.page}/{bodies.size} {checksum.hex(8)}\n{body}"
-}
-
-// A plate that has no reading as it was typed gets one more try, and one that's in doubt a warning.
-fn reply_lines(catalog: Catalog, typed: Plate, today: Day) -> List<Text> fails Refusal {
-  spec asked = Question { catalog, worn: typed, today }
-  spec answered = corrections.answered(asked)
-  claim if has_reading(catalog.runs, answered, today) {
-    succeeds
-  } else if has_reading(catalog.runs, answered.without_clues(), today) {
-    fails :clue_conflict
-  } else if corrections.is_in_doubt(asked) {
-    fails :doubtful_letter
-  } else {
-    fails :no_reading
-  }
-
-  // I'm only told that my plate fits nothing if digits for its letters wouldn't help.
-  claim (fails :no_reading)
-    == not (has_reading(catalog.runs, typed.without_clues(), today)
-      or has_reading(catalog.runs, corrections.with_digits(typed).without_clues(), today))
-
-  // A plate that has a reading as it was typed is never corrected, whatever its clues.
-  claim if has_reading(catalog.runs, typed.without_clues(), today) {
-    if succeeds {
-      rest = lines_for(catalog, typed, today)
-      result
-        == if corrections.is_in_doubt(asked) {
-          letter_lines(:doubtful, typed.serial) + rest
-        } else {
-          rest
-        }
-    } else {
-      fails :clue_conflict
-    }
-  }
-
-  // The lines are those of the plate that's answered for, after one for each O and I if it was
-  // corrected or is in doubt.
-  claim if succeeds {
-    rest = lines_for(catalog, answered, today)
-    count = result.size - rest.size
-    count >= 0
-      and result[count..] == rest
-      and if corrections.is_corrected(asked) {
-        statements.tells_letters(result[..count], "misread", typed.serial)
-      } else if corrections.is_in_doubt(asked) {
-        statements.tells_letters(result[..count], "doubtful", typed.serial)
-      } else {
-        count == 0
-      }
-  }
-
-  // Those first lines take the place of no bulletin and no build.
-  claim if succeeds {
-    statements.has_every_bulletin(Question { ..asked, worn: answered }, result)
-      and statements.has_every_build(Question { ..asked, worn: answered }, result)
-  }
-
-  // A conflict of clues is refused here, which spares the search for a doubt.
-  as_typed = some(lines_for(catalog, typed, today)) catch :no_reading { none }
-  match misreads.treatment_of(catalog, typed, today, has_reading: as_typed is not none) {
-    :believed => as_typed else fail :no_reading
-    :corrected =>
-      letter_lines(:misread, typed.serial) + lines_for(catalog, misreads.with_digits(typed), today)
-    :in_doubt => {
-      lines = as_typed else fail :doubtful_letter
-      letter_lines(:doubtful, typed.serial) + lines
-    }
-  }
-}
-
-// Say that my appliance is this one, that its serial number has no real O or I, that my clues are
-// true, and that I've only typed O for some zeros and I for some ones. So `with_digits` is my
-// plate.
-pub proof fn slips_are_never_silent(
-  catalog: Catalog,
-  typed: Plate,
-  today: Day,
-  run: Run,
-  day: Day,
-  number: Int,
-) {
-  require catalog.runs.has(run)
-  require readings.is_reading(corrections.with_digits(typed), today, run, day, number)
-
-  // An answer includes my appliance, or else warns me of every O and I.
-  claim if reply_lines(catalog, typed, today) returns lines {
-    statements.includes(lines, catalog, run, day, number)
-      or typed.serial != corrections.with_digits(typed).serial and every at, char in typed.serial {
-        if char is 'O' | 'I' {
-          statements.says(lines, statements.letter_line("doubtful", at, char))
-        }
-      }
-  }
-
-  asked = Question { catalog, worn: typed, today }
-  if not corrections.is_in_doubt(asked) {
-    corrections.doubtless_plate_loses_nothing(asked, run, day, number)
-  }
 }
