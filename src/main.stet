@@ -16,6 +16,7 @@ import ./catalog { Catalog }
 import ./catalog_file
 import ./coverage
 import ./decode
+import ./pages
 import ./protocol
 import ./turns
 
@@ -45,7 +46,7 @@ data Datagram { sender: net.Peer, bytes: List<u8> }
 
 fn next_datagram(socket: net.Socket) -> tasks.Next<Datagram> {
   var bytes = List<u8>()
-  match Udp.receive(socket, edit bytes, protocol.max_datagram_size) {
+  match Udp.receive(socket, edit bytes, pages.max_datagram_size) {
     :ok(_, sender) => :ok(Datagram { sender, bytes })
     :refused | :timed_out => :not_yet
     :closed | :canceled | :malformed => :done
@@ -88,7 +89,7 @@ fn handle_datagram(socket: net.Socket, catalog: Catalog, datagram: Datagram) {
 
   // A datagram takes at most one turn to count its models and one to search, both its own sender's.
   claim turns.compute.calls.size <= 2
-  claim turns.compute<Text>.calls.size <= 1
+  claim turns.compute<pages.Page>.calls.size <= 1
   claim before turns.compute(subscriber, _, _) {
     datagram.sender.endpoint() is some(from) and subscriber == subscriber_of(from.address)
   }
