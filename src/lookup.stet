@@ -64,21 +64,12 @@ fn look_up(catalog: Catalog, id: Id, request: Request, today: Day) -> Page fails
   claim (fails :too_vague) == (fitting > 200)
   claim not (fails :too_short or fails :bad_request or fails :busy)
 
+  // Any other page or refusal is the answer's.
   claim if succeeds { result == page_of_answer(catalog, id, request, today) }
-  claim if fails :no_reading {
-    page_of_answer(catalog, id, request, today) fails :no_reading
-  }
-
-  claim if fails :doubtful_letter {
-    page_of_answer(catalog, id, request, today) fails :doubtful_letter
-  }
-
-  claim if fails :clue_conflict {
-    page_of_answer(catalog, id, request, today) fails :clue_conflict
-  }
-
-  claim if fails :no_such_page {
-    page_of_answer(catalog, id, request, today) fails :no_such_page
+  claim every reason: Refusal {
+    if fails reason and reason is not :unknown_model | :too_vague {
+      page_of_answer(catalog, id, request, today) fails reason
+    }
   }
 
   model_count = catalog.count_models(request.worn.model)
