@@ -72,6 +72,15 @@ pub fn verdict(bulletin: Bulletin, candidates: [Candidate]) -> Verdict {
 pub fn covers_some(bulletin: Bulletin, candidate: Candidate) -> Bool {
   claim result == applies_to_some(bulletin, candidate)
 
+  bulletin.models.has(candidate.run.model) and covers_some_of_named(bulletin, candidate)
+}
+
+// This is for a candidate that's known to be of one of the bulletin's models, since that list may
+// be too long to search again.
+pub fn covers_some_of_named(bulletin: Bulletin, candidate: Candidate) -> Bool {
+  proved require bulletin.models.has(candidate.run.model)
+  claim result == applies_to_some(bulletin, candidate)
+
   // A span that overlaps the bulletin's dates has this day in common with them.
   prove every span in candidate.spans {
     if bulletin.built.overlaps(span) {
@@ -79,7 +88,7 @@ pub fn covers_some(bulletin: Bulletin, candidate: Candidate) -> Bool {
     }
   }
 
-  names(bulletin, candidate.run)
+  names_factory(bulletin, candidate.run)
     and candidate.spans.any(span => bulletin.built.overlaps(span))
     and bulletin.numbers.has_some(candidate.digits)
 }
@@ -92,13 +101,10 @@ fn covers_all(bulletin: Bulletin, candidate: Candidate) -> Bool {
     days.covers(candidate.spans, span.first) and days.covers(candidate.spans, span.last)
   }
 
-  names(bulletin, candidate.run)
+  bulletin.models.has(candidate.run.model)
+    and names_factory(bulletin, candidate.run)
     and candidate.spans.all(span => bulletin.built.encloses(span))
     and bulletin.numbers.has_all(candidate.digits)
-}
-
-fn names(bulletin: Bulletin, run: Run) -> Bool {
-  bulletin.models.has(run.model) and names_factory(bulletin, run)
 }
 
 pub fn names_factory(bulletin: Bulletin, run: Run) -> Bool {

@@ -2,7 +2,7 @@
 part proofs/conditions
 
 import ./bulletins
-import ./catalog { Bulletin }
+import ./catalog { Bulletin, Run }
 import ./days { Day }
 import ./decode { Candidate }
 import ./plate
@@ -28,13 +28,16 @@ pub fn shown_for(
   proof candidates_fail_as_readings_do(bulletin, candidates, named, asked)
 
   var shown = List<Condition>()
-  if named.size < candidates.size { shown.append(models_needing(bulletin, named, asked)) }
+  if named.size < candidates.size {
+    shown.append(for_runs_needing(bulletin, named, run => :model(run.model), asked))
+  }
+
   prove every it: Condition {
     shown.has(it) == (it is :model(_) and asked.turns_on(bulletin, it))
   }
 
   if named.any(it => not bulletins.names_factory(bulletin, it.run)) {
-    shown.append(factories_needing(bulletin, named, asked))
+    shown.append(for_runs_needing(bulletin, named, run => :factory(run.factory), asked))
   }
 
   prove every it: Condition {
@@ -76,65 +79,34 @@ fn of_its_models(
   kept
 }
 
-fn models_needing(
+// Returns the condition for each run that needs the bulletin, with none of them twice.
+fn for_runs_needing(
   bulletin: Bulletin,
   named: [read Candidate],
+  condition_of: pure fn(Run) -> Condition,
   asked: ProofOnly<Question>,
 ) -> List<Condition> {
   proved require every it in named { is_named(bulletin, it, asked) }
   claim every condition: Condition {
-    result.has(condition)
-      == (condition is :model(name)
-        and any it in named { it.run.model == name and asked.needs_in(it.run, bulletin) })
+    result.has(condition) == any it in named {
+      condition_of(it.run) == condition and asked.needs_in(it.run, bulletin)
+    }
   }
 
   var found = Set<Condition>()
   for at, candidate in named {
     invariant every condition: Condition {
-      found.has(condition)
-        == (condition is :model(name)
-          and any it in named[..at] { it.run.model == name and asked.needs_in(it.run, bulletin) })
+      found.has(condition) == any it in named[..at] {
+        condition_of(it.run) == condition and asked.needs_in(it.run, bulletin)
+      }
     }
 
-    if needs(bulletin, candidate, asked) { found.add(:model(candidate.run.model)) }
+    is_needed = bulletins.covers_some_of_named(bulletin, candidate)
+    prove is_needed == asked.needs_in(candidate.run, bulletin)
+    if is_needed { found.add(condition_of(candidate.run)) }
   }
 
   found.keys()
-}
-
-fn factories_needing(
-  bulletin: Bulletin,
-  named: [read Candidate],
-  asked: ProofOnly<Question>,
-) -> List<Condition> {
-  proved require every it in named { is_named(bulletin, it, asked) }
-  claim every condition: Condition {
-    result.has(condition)
-      == (condition is :factory(name)
-        and any it in named { it.run.factory == name and asked.needs_in(it.run, bulletin) })
-  }
-
-  var found = Set<Condition>()
-  for at, candidate in named {
-    invariant every condition: Condition {
-      found.has(condition)
-        == (condition is :factory(name)
-          and any it in named[..at] { it.run.factory == name and asked.needs_in(it.run, bulletin) })
-    }
-
-    if needs(bulletin, candidate, asked) { found.add(:factory(candidate.run.factory)) }
-  }
-
-  found.keys()
-}
-
-fn needs(bulletin: Bulletin, candidate: Candidate, asked: ProofOnly<Question>) -> Bool {
-  proved require is_named(bulletin, candidate, asked)
-  claim result == asked.needs_in(candidate.run, bulletin)
-
-  bulletins.names_factory(bulletin, candidate.run)
-    and candidate.spans.any(span => bulletin.built.overlaps(span))
-    and bulletin.numbers.has_some(candidate.digits)
 }
 
 // Looking at the whole run first only saves time, since a worn plate can leave thousands of spans.
