@@ -1,12 +1,15 @@
 // What the server knows about appliances. It doesn't change while the server runs.
 import unicode
-import ./days { Span }
+import ./days { Day, Span }
 import ./layout { Layout }
 import ./plate
 import ./sequence
 
 // A stretch of time in which one factory built one model, and numbered it in one way.
 pub data Run { model: Text, factory: Text, factory_key: Text, layout: Frozen<Layout>, span: Span }
+
+// Returns none if the run hasn't begun. Nothing was built after today, whenever the run is to end.
+pub fn Run.days_so_far(self, today: Day) -> Span? { days.span(@span.first, min(@span.last, today)) }
 
 // What a factory's spellings have in common. No two factories in a catalog have the same key.
 pub fn factory_key(name: Str) -> Text {

@@ -1,4 +1,5 @@
 // Finds the bulletins that can't reach any appliance that has been built so far.
+import ./bulletins
 import ./catalog { Bulletin, Catalog, Run }
 import ./days { Day }
 import ./plate { Plate }
@@ -59,18 +60,16 @@ fn runs_by_model(runs: [Run]) -> Map<Text, List<read Run>> {
 fn covers_part_of(bulletin: Bulletin, run: Run, today: Day) -> Bool {
   claim if bulletin.models.has(run.model) { result == reaches(bulletin, run, today) }
 
-  first_day = max(run.span.first, bulletin.built.first)
-
   // If it reaches any of the run's appliances, it reaches the one with its first day and number.
-  prove if bulletin.models.has(run.model)
-      and (bulletin.factories.is_empty() or bulletin.factories.has(run.factory))
-      and first_day <= bulletin.built.last {
+  spec first_day = max(run.span.first, bulletin.built.first)
+  prove if readings.is_for_run(bulletin, run) and first_day <= bulletin.built.last {
     applies(bulletin, run, first_day, bulletin.numbers.first)
   }
 
-  first_day <= min(min(run.span.last, bulletin.built.last), today)
+  so_far = run.days_so_far(today) else return false
+  bulletin.built.overlaps(so_far)
     and bulletin.numbers.first < 10.pow(run.layout.sequence_end - run.layout.sequence_start)
-    and (bulletin.factories.is_empty() or bulletin.factories.has(run.factory))
+    and bulletins.names_factory(bulletin, run)
 }
 
 // A bulletin that any plate's reply would list is never said to cover nothing.

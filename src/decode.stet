@@ -70,7 +70,7 @@ fn days_fitting(run: Run, worn: Plate, today: Day) -> List<Span> {
 
   if not plate.could_be(worn.model, run.model) { return [] }
   if worn.serial.size != run.layout.slots.size { return [] }
-  so_far = days.span(run.span.first, min(run.span.last, today)) else return []
+  so_far = run.days_so_far(today) else return []
 
   // A year's leading digits rule out few days, so they wait until there are few left to go through.
   spans = narrowed([so_far], run.layout.slots, worn.serial, slow: false)

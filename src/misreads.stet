@@ -154,7 +154,7 @@ fn histories_like(catalog: Catalog, typed: Plate, today: Day) -> List<History> {
     }
 
     if run.model.size != typed.model.size or run.layout.slots.size != typed.serial.size { continue }
-    so_far = days.span(run.span.first, min(run.span.last, today)) else continue
+    so_far = run.days_so_far(today) else continue
     by_slots.get_or_insert(run.layout.slots, []).push(so_far)
   }
 
