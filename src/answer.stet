@@ -138,7 +138,7 @@ pub fn answer_for(catalog: Catalog, worn: Plate, today: Day) -> Answer {
   }
 
   // The plate alone decides which bulletins are listed, since a clue can be wrong.
-  by_plate = decode.candidates_for(catalog, worn, today)
+  by_plate = decode.candidates_for(catalog, worn.markings(), today)
   has_plate_reading = not by_plate.is_empty()
   prove if has_plate_reading {
     fits(worn.without_clues(), today, by_plate[0].run, by_plate[0].spans[0].first)

@@ -3,7 +3,7 @@ import ./catalog { Catalog, Run }
 import ./clues { Clues }
 import ./days { Day, Span, covers }
 import ./layout { Slot }
-import ./plate { Plate }
+import ./plate { Markings, Plate }
 import ./readings { Question, fits }
 import ./sequence
 
@@ -43,9 +43,9 @@ pub spec fn are_left_by(candidates: [Candidate], runs: [Run], worn: Plate, today
     }
 }
 
-// This goes by the plate alone, and `with_clues` does the rest.
-pub fn candidates_for(catalog: Catalog, worn: Plate, today: Day) -> List<Candidate> {
-  claim are_left_by(result, catalog.runs, worn.without_clues(), today)
+// `with_clues` narrows these to the ones that remain.
+pub fn candidates_for(catalog: Catalog, worn: Markings, today: Day) -> List<Candidate> {
+  claim are_left_by(result, catalog.runs, worn.as_plate(), today)
 
   var candidates = List<Candidate>()
   for run in catalog.runs {
@@ -61,9 +61,9 @@ pub fn candidates_for(catalog: Catalog, worn: Plate, today: Day) -> List<Candida
 }
 
 // Starts with every day of the run so far, and lets each legible character rule some out.
-fn days_fitting(run: Run, worn: Plate, today: Day) -> List<Span> {
+fn days_fitting(run: Run, worn: Markings, today: Day) -> List<Span> {
   claim every day: Day {
-    covers(result, day) == fits(worn.without_clues(), today, run, day)
+    covers(result, day) == fits(worn.as_plate(), today, run, day)
   }
 
   claim result.is_empty() or worn.serial.size == run.layout.slots.size

@@ -13,7 +13,8 @@ fn dates(fields: Str, code: Str, members: Str = "") -> List<Text> {
     + model
     + `], "bulletins": []}`
   catalog = catalog_file.parse(source)
-  worn = Plate { model: copy "W".bytes, serial: concat([code, "0"]) }
+  serial = concat([code, "0"])
+  worn = Markings { model: "W", serial }
   today = time.Date { year: 2027, month: 1, day: 9 }.day_number()
   spans = candidates_for(catalog, worn, today).flat_map(candidate => copy candidate.spans)
   spans.map(span => "{days.date_of(span.first)} {days.date_of(span.last)}")

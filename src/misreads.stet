@@ -4,7 +4,7 @@ import ./corrections
 import ./days { Day, Span }
 import ./decode { Candidate }
 import ./layout { Slot }
-import ./plate { Plate }
+import ./plate { Markings, Plate }
 import ./readings { Question }
 
 pub type Treatment =
@@ -12,11 +12,11 @@ pub type Treatment =
   | corrected  // It has no reading as typed, so it's tried again with digits.
   | in_doubt   // It's taken as typed, though digits would add a reading.
 
-// `has_reading` is for the plate as typed, without its clues. The caller has searched already.
-pub fn treatment_of(catalog: Catalog, typed: Plate, today: Day, has_reading: Bool) -> Treatment {
-  proved require has_reading == readings.has_reading(catalog.runs, typed.without_clues(), today)
+// `has_reading` is for the plate as typed, which the caller has searched for already.
+pub fn treatment_of(catalog: Catalog, typed: Markings, today: Day, has_reading: Bool) -> Treatment {
+  proved require has_reading == readings.has_reading(catalog.runs, typed.as_plate(), today)
 
-  spec asked = Question { catalog, worn: typed, today }
+  spec asked = Question { catalog, worn: typed.as_plate(), today }
   claim (result is :corrected) == corrections.is_corrected(asked)
   claim (result is :in_doubt) == corrections.is_in_doubt(asked)
 
@@ -44,8 +44,8 @@ pub fn places_in(serial: [u8]) -> List<Size> {
   places
 }
 
-fn may_correct(catalog: Catalog, typed: Plate, today: Day) -> Bool {
-  spec asked = Question { catalog, worn: typed, today }
+fn may_correct(catalog: Catalog, typed: Markings, today: Day) -> Bool {
+  spec asked = Question { catalog, worn: typed.as_plate(), today }
   claim result == corrections.may_correct(asked)
 
   places = places_in(typed.serial)
@@ -70,17 +70,20 @@ fn may_correct(catalog: Catalog, typed: Plate, today: Day) -> Bool {
 pub fn with_digits(typed: Plate) -> Plate {
   claim result == corrections.with_digits(typed)
 
-  Plate { ..typed, serial: typed.serial.map(char => intended(char)) }
+  Plate { ..typed, serial: as_digits(typed.serial) }
 }
 
-fn digits_add_a_reading(catalog: Catalog, typed: Plate, today: Day) -> Bool {
-  spec asked = Question { catalog, worn: typed, today }
+fn as_digits(serial: [u8]) -> List<u8> { serial.map(char => intended(char)) }
+
+fn digits_add_a_reading(catalog: Catalog, typed: Markings, today: Day) -> Bool {
+  spec asked = Question { catalog, worn: typed.as_plate(), today }
   claim result == corrections.digits_add_a_reading(asked)
 
   places = places_in(typed.serial)
   if places.is_empty() { return false }
 
-  for candidate in decode.candidates_for(catalog, with_digits(typed), today) {
+  serial = as_digits(typed.serial)
+  for candidate in decode.candidates_for(catalog, Markings { ..typed, serial }, today) {
     if needs_digits(candidate, typed.serial, places, proof_only(asked)) { return true }
   }
 
@@ -110,8 +113,8 @@ data History { slots: List<Slot>, spans: List<Span> }
 
 // These are for the runs that the plate would fit if it were all blanks. Thousands may share a
 // layout, and it would take seconds to go through the days of each.
-fn histories_like(catalog: Catalog, typed: Plate, today: Day) -> List<History> {
-  spec asked = Question { catalog, worn: typed, today }
+fn histories_like(catalog: Catalog, typed: Markings, today: Day) -> List<History> {
+  spec asked = Question { catalog, worn: typed.as_plate(), today }
   claim every history in result {
     history.slots.size == typed.serial.size and every day: Day {
       if days.covers(history.spans, day) {

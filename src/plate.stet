@@ -18,6 +18,14 @@ pub const max_size = 64
 
 pub data Plate { model: List<u8>, serial: List<u8>, clues: Clues = Clues {} }
 
+// Just what's on the plate. A function that takes this can't go by the clues.
+pub data Markings { model: [u8], serial: [u8] }
+
+pub fn Plate.markings(self) -> Markings { Markings { model: @model, serial: @serial } }
+
+// The plate that has these markings, and came with no clues.
+pub spec fn Markings.as_plate(self) -> Plate { Plate { model: @model, serial: @serial } }
+
 pub spec fn Plate.without_clues(self) -> Plate { Plate { ..self, clues: Clues {} } }
 
 pub spec fn Plate.with_model_char(self, at: Int, char: u8) -> Plate {

@@ -69,7 +69,8 @@ pub fn reply_lines(catalog: Catalog, typed: Plate, today: Day) -> List<Text> fai
 
   // A conflict of clues is refused here, which spares the search for a doubt.
   as_typed = some(lines_for(catalog, typed, today)) catch :no_reading { none }
-  match misreads.treatment_of(catalog, typed, today, has_reading: as_typed is not none) {
+  fits_as_typed = as_typed is not none
+  match misreads.treatment_of(catalog, typed.markings(), today, fits_as_typed) {
     :believed => as_typed else fail :no_reading
     :corrected =>
       letter_lines(:misread, typed.serial) + lines_for(catalog, misreads.with_digits(typed), today)
