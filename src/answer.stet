@@ -418,7 +418,7 @@ pub proof fn true_clues_lose_nothing(
 ) {
   require catalog.runs.has(run), is_reading(worn.without_clues(), today, run, day, number)
   require worn.clues.built.first <= day <= worn.clues.built.last
-  require if worn.clues.factory is some(name) { name == run.factory_key.bytes }
+  require if worn.clues.factory_key is some(key) { key == run.factory_key }
 
   spec answer = answer_for(catalog, worn, today)
   claim answer.lists_build(run, day)

@@ -142,7 +142,7 @@ fn Known.allows(self, appliance: Appliance) -> Bool {
 
 fn Known.clues(self) -> Clues {
   built = days.Span { first: date(@from).day_number(), last: date(@to).day_number() }
-  Clues { built, factory: @factory.map(name => name.lower_ascii().into_bytes()) }
+  Clues { built, factory_key: @factory.map(name => name.lower_ascii().into_bytes()) }
 }
 
 fn expect_agreement(

@@ -6,21 +6,32 @@ import ./plate
 import ./sequence
 
 // A stretch of time in which one factory built one model, and numbered it in one way.
-pub data Run { model: Text, factory: Text, factory_key: Text, layout: Frozen<Layout>, span: Span }
+pub data Run {
+  model: Text,
+  factory: Text,
+  factory_key: FactoryKey,
+  layout: Frozen<Layout>,
+  span: Span,
+}
 
 // Returns none if the run hasn't begun. Nothing was built after today, whenever the run is to end.
 pub fn Run.days_so_far(self, today: Day) -> Span? { days.span(@span.first, min(@span.last, today)) }
 
 // What a factory's spellings have in common. No two factories in a catalog have the same key.
-pub fn factory_key(name: Str) -> Text {
+pub type FactoryKey = List<u8>
+
+// A clue's name may not be UTF-8. Such a name is its own key, so it matches no factory.
+pub fn factory_key(name: [u8]) -> FactoryKey {
+  text = name.utf8() else return copy name
+
   // These go first, since one could stand between a letter and its accent.
   var visible = ""
-  for char in name.chars {
+  for char in text.chars {
     if not char.is_space() and unicode.category(char) is not :format { visible.push_char(char) }
   }
 
   // Turkish pairs i with İ and ı with I, which `name_key` leaves apart.
-  unicode.nfd(unicode.name_key(visible)).replace("ı", "i").replace("i\u{307}", "i")
+  unicode.nfd(unicode.name_key(visible)).replace("ı", "i").replace("i\u{307}", "i").into_bytes()
 }
 
 // Which ends of a range the catalog gives. A range has no limit at an end that's left out.

@@ -3,7 +3,7 @@
 import format
 import json { Json }
 import time
-import ./catalog { Bulletin, Catalog, Ends, Run, factory_key }
+import ./catalog { Bulletin, Catalog, Ends, FactoryKey, Run, factory_key }
 import ./days { Span }
 import ./layout { Layout }
 import ./layout_file { LayoutEntry }
@@ -170,7 +170,7 @@ fn refuse_repeats(kind: Str, names: [Text]) {
 
 // A bulletin for one spelling of a factory would miss the runs that have the other.
 fn refuse_respellings(models: [ModelEntry]) {
-  var spellings = Map<Text, Text>()
+  var spellings = Map<FactoryKey, Text>()
   for model in models {
     for run in model.runs {
       first = spellings.get_or_insert(factory_key(run.factory), run.factory)

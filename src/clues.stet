@@ -1,10 +1,10 @@
 // What a technician knows about an appliance from somewhere other than its plate.
 import time
-import ./catalog
+import ./catalog { FactoryKey }
 import ./days { Span }
 
-// `factory` is a key, though it needn't be that of any factory in the catalog.
-pub data Clues { built: Span = all_time, factory: List<u8>? = none }
+// The key needn't be that of any factory in the catalog.
+pub data Clues { built: Span = all_time, factory_key: FactoryKey? = none }
 
 const all_time = Span { first: days.start_of_time, last: days.end_of_time }
 
@@ -48,9 +48,9 @@ pub spec fn Clues.are_stated_by(self, words: [List<u8>]) -> Bool {
       @built.last == days.end_of_time
     })
     and if value_in(words, "factory=") is some(name) {
-      @factory is some(key) and key == key_of(name)
+      @factory_key is some(key) and key == catalog.factory_key(name)
     } else {
-      @factory is none
+      @factory_key is none
     }
 }
 
@@ -69,12 +69,7 @@ pub fn parse(words: [[u8]]) -> Clues? {
   earliest = if from is some(date) { try parse_period(date) } else { all_time }
   latest = if to is some(date) { try parse_period(date) } else { all_time }
   built = try days.span(earliest.first, latest.last)
-  Clues { built, factory: factory.map(name => key_of(name)) }
-}
-
-// A name that isn't UTF-8 is left as it is, so that it matches no factory.
-fn key_of(name: [u8]) -> List<u8> {
-  catalog.factory_key(name.utf8() else return copy name).into_bytes()
+  Clues { built, factory_key: factory.map(name => catalog.factory_key(name)) }
 }
 
 fn value_after(prefix: [u8], words: [[u8]]) -> [u8]? {

@@ -1,10 +1,10 @@
 import ./makers
 
-// Returns the first and last days that the clues allow and then any factory, or else "refused".
+// Returns the first and last days that the clues allow and then any factory's key, or "refused".
 fn meaning(typed: Str) -> Text {
-  Clues { built, factory } = parse(typed.bytes.words().list()) else return "refused"
+  Clues { built, factory_key } = parse(typed.bytes.words().list()) else return "refused"
   dates = "{days.date_of(built.first)} {days.date_of(built.last)}"
-  if factory is some(name) { "{dates} {name.utf8_lossy()}" } else { dates }
+  if factory_key is some(key) { "{dates} {key.utf8_lossy()}" } else { dates }
 }
 
 test meaning {

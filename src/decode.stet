@@ -126,7 +126,7 @@ pub fn with_clues(
       }
     }
 
-    if clues.factory is some(name) and name != run.factory_key.bytes { continue }
+    if clues.factory_key is some(key) and key != run.factory_key { continue }
 
     kept = days.within(spans, clues.built)
     if not kept.is_empty() { remaining.push(Candidate { run, spans: kept, digits }) }

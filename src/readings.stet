@@ -13,7 +13,7 @@ import ./sequence
 
 pub spec fn agrees_with(clues: Clues, run: Run, day: Day) -> Bool {
   clues.built.first <= day <= clues.built.last
-    and if clues.factory is some(name) { name == run.factory_key.bytes } else { true }
+    and if clues.factory_key is some(key) { key == run.factory_key } else { true }
 }
 
 // The run was going on `day`, and what it built then agrees with every legible character and clue.
