@@ -452,9 +452,9 @@ pub proof fn shown_conditions_decide(
     readings.applies(bulletin, run, day, number)
       == (answer.has_room_for(bulletin, run)
         and (not answer.shows(bulletin, :built)
-          or bulletin.built.first <= day <= bulletin.built.last)
+          or bulletin.built().first <= day <= bulletin.built().last)
         and (not answer.shows(bulletin, :sequence)
-          or bulletin.numbers.first <= number <= bulletin.numbers.last))
+          or bulletin.numbers().first <= number <= bulletin.numbers().last))
   }
 
   asked = Question { catalog, worn, today }

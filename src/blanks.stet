@@ -85,7 +85,7 @@ fn splits_in_place(
 
   (start, end) = place
   start <= at < end and unsettled.any(bulletin => {
-    bulletin.numbers.depends_on(serial[start..end], at - start) and candidates.any(candidate => {
+    bulletin.numbers().depends_on(serial[start..end], at - start) and candidates.any(candidate => {
       sequence_place(candidate) == place and bulletins.covers_some(bulletin, candidate)
     })
   })

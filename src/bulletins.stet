@@ -83,14 +83,14 @@ pub fn covers_some_of_named(bulletin: Bulletin, candidate: Candidate) -> Bool {
 
   // A span that overlaps the bulletin's dates has this day in common with them.
   prove every span in candidate.spans {
-    if bulletin.built.overlaps(span) {
-      days.covers(candidate.spans, max(span.first, bulletin.built.first))
+    if bulletin.built().overlaps(span) {
+      days.covers(candidate.spans, max(span.first, bulletin.built().first))
     }
   }
 
   names_factory(bulletin, candidate.run)
-    and candidate.spans.any(span => bulletin.built.overlaps(span))
-    and bulletin.numbers.has_some(candidate.digits)
+    and candidate.spans.any(span => bulletin.built().overlaps(span))
+    and bulletin.numbers().has_some(candidate.digits)
 }
 
 fn covers_all(bulletin: Bulletin, candidate: Candidate) -> Bool {
@@ -103,8 +103,8 @@ fn covers_all(bulletin: Bulletin, candidate: Candidate) -> Bool {
 
   bulletin.models.has(candidate.run.model)
     and names_factory(bulletin, candidate.run)
-    and candidate.spans.all(span => bulletin.built.encloses(span))
-    and bulletin.numbers.has_all(candidate.digits)
+    and candidate.spans.all(span => bulletin.built().encloses(span))
+    and bulletin.numbers().has_all(candidate.digits)
 }
 
 pub fn names_factory(bulletin: Bulletin, run: Run) -> Bool {

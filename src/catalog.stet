@@ -34,19 +34,29 @@ pub fn factory_key(name: [u8]) -> FactoryKey {
   unicode.nfd(unicode.name_key(visible)).replace("ı", "i").replace("i\u{307}", "i").into_bytes()
 }
 
-// Which ends of a range the catalog gives. A range has no limit at an end that's left out.
-pub data Ends { has_first: Bool, has_last: Bool }
-
-// It applies to an appliance that meets all of its conditions.
+// It applies to an appliance that meets all of its conditions. An end of a range is none if the
+// catalog leaves it out, and the range then has no limit there.
 pub data Bulletin {
   id: Text,
   title: Text,
   models: List<Text>,
   factories: List<Text>,  // If there are none, it's for every factory.
-  built: Span,
-  built_ends: Ends,
-  numbers: sequence.Range,
-  number_ends: Ends,
+  built_from: Day?,
+  built_to: Day?,
+  sequence_from: sequence.Number?,
+  sequence_to: sequence.Number?,
+} where are_in_order(built_from, built_to), are_in_order(sequence_from, sequence_to)
+
+pub fn are_in_order(from: Int?, to: Int?) -> Bool {
+  if from is some(first) and to is some(last) { first <= last } else { true }
+}
+
+pub fn Bulletin.built(self) -> Span {
+  Span { first: @built_from else days.start_of_time, last: @built_to else days.end_of_time }
+}
+
+pub fn Bulletin.numbers(self) -> sequence.Range {
+  sequence.Range { first: @sequence_from else 0, last: @sequence_to else sequence.max_number }
 }
 
 pub data Catalog { runs: List<Run>, bulletins: List<Bulletin> }

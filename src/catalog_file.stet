@@ -3,7 +3,7 @@
 import format
 import json { Json }
 import time
-import ./catalog { Bulletin, Catalog, Ends, FactoryKey, Run, factory_key }
+import ./catalog { Bulletin, Catalog, FactoryKey, Run, factory_key }
 import ./days { Span }
 import ./layout { Layout }
 import ./layout_file { LayoutEntry }
@@ -86,13 +86,13 @@ spec fn is_bulletin_of(bulletin: Bulletin, entry: BulletinEntry) -> Bool {
     } else {
       bulletin.factories.size == 0
     })
-    and is_span_of(bulletin.built, entry.built_from, entry.built_to)
-    and bulletin.built_ends.has_first == (entry.built_from is not none)
-    and bulletin.built_ends.has_last == (entry.built_to is not none)
-    and bulletin.numbers.first == (numbers.sequence_from else 0)
-    and bulletin.numbers.last == (numbers.sequence_to else sequence.max_number)
-    and bulletin.number_ends.has_first == (numbers.sequence_from is not none)
-    and bulletin.number_ends.has_last == (numbers.sequence_to is not none)
+    and is_span_of(bulletin.built(), entry.built_from, entry.built_to)
+    and (bulletin.built_from is none) == (entry.built_from is none)
+    and (bulletin.built_to is none) == (entry.built_to is none)
+    and bulletin.numbers().first == (numbers.sequence_from else 0)
+    and bulletin.numbers().last == (numbers.sequence_to else sequence.max_number)
+    and bulletin.sequence_from == numbers.sequence_from
+    and bulletin.sequence_to == numbers.sequence_to
 }
 
 // The sample is wholly legible, and its plate would be answered with this run and its own day.
@@ -186,7 +186,11 @@ fn span_of(place: Str, from: time.Date?, to: time.Date?) -> Span {
   claim if succeeds { is_span_of(result, from, to) }
 
   days.span(from?.day_number() else days.start_of_time, to?.day_number() else days.end_of_time)
-    else fail Mistake { place, problem: "a range of dates ends before it begins" }
+    else fail backward_dates(place)
+}
+
+fn backward_dates(place: Str) -> Mistake {
+  Mistake { place, problem: "a range of dates ends before it begins" }
 }
 
 // The layouts so far, by name and factory. Runs share them, so that what a run costs to keep and to
@@ -291,23 +295,21 @@ fn bulletin_of(entry: BulletinEntry, factories_by_model: Map<Text, List<Text>>) 
   }
 
   NumbersEntry { sequence_from, sequence_to } = entry.numbers.value
-  (first, last) = (sequence_from else 0, sequence_to else sequence.max_number)
-  if first > last {
+  if not catalog.are_in_order(sequence_from, sequence_to) {
     fail Mistake { place, problem: "its range of sequence numbers ends before it begins" }
   }
+
+  (built_from, built_to) = (entry.built_from?.day_number(), entry.built_to?.day_number())
+  if not catalog.are_in_order(built_from, built_to) { fail backward_dates(place) }
 
   Bulletin {
     id: entry.id,
     title: entry.title,
     models: entry.models,
     factories,
-    built: span_of(place, entry.built_from, entry.built_to),
-    built_ends: ends_of(entry.built_from, entry.built_to),
-    numbers: sequence.Range { first, last },
-    number_ends: ends_of(sequence_from, sequence_to),
+    built_from,
+    built_to,
+    sequence_from,
+    sequence_to,
   }
-}
-
-fn ends_of<T>(from: T?, to: T?) -> Ends {
-  Ends { has_first: from is not none, has_last: to is not none }
 }

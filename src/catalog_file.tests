@@ -122,10 +122,11 @@ test "a bulletin's date may be null, but its sequence number may not" {
 test "an end that rules nothing out isn't taken for one that's left out" {
   widest = `"Hose", "built_to": "9999-12-31", "sequence_from": 0`
   bulletins = parse(valid.replace(`"Hose"`, widest)).bulletins
-  expect bulletins[0].built_ends == Ends { has_first: false, has_last: true }
-  expect bulletins[0].number_ends == Ends { has_first: true, has_last: false }
-  expect bulletins[1].built_ends == Ends { has_first: true, has_last: false }
-  expect bulletins[1].number_ends == Ends { has_first: false, has_last: false }
+  (one, other) = (bulletins[0], bulletins[1])
+  expect one.built_from is none and one.built_to == days.end_of_time
+  expect one.sequence_from == 0 and one.sequence_to is none
+  expect other.built_from is not none and other.built_to is none
+  expect other.sequence_from is none and other.sequence_to is none
 }
 
 test "a name can't break a reply's lines" {

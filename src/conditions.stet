@@ -115,8 +115,8 @@ fn fails_dates(bulletin: Bulletin, candidate: Candidate, asked: ProofOnly<Questi
   claim result == asked.fails_dates_in(candidate.run, bulletin)
 
   bulletins.names_factory(bulletin, candidate.run)
-    and not bulletin.built.encloses(candidate.run.span)
-    and candidate.spans.any(span => not bulletin.built.encloses(span))
+    and not bulletin.built().encloses(candidate.run.span)
+    and candidate.spans.any(span => not bulletin.built().encloses(span))
 }
 
 fn fails_numbers(bulletin: Bulletin, candidate: Candidate, asked: ProofOnly<Question>) -> Bool {
@@ -124,6 +124,6 @@ fn fails_numbers(bulletin: Bulletin, candidate: Candidate, asked: ProofOnly<Ques
   claim result == asked.fails_numbers_in(candidate.run, bulletin)
 
   bulletins.names_factory(bulletin, candidate.run)
-    and not bulletin.numbers.has_all(candidate.digits)
-    and candidate.spans.any(span => bulletin.built.overlaps(span))
+    and not bulletin.numbers().has_all(candidate.digits)
+    and candidate.spans.any(span => bulletin.built().overlaps(span))
 }

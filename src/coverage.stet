@@ -61,14 +61,14 @@ fn covers_part_of(bulletin: Bulletin, run: Run, today: Day) -> Bool {
   claim if bulletin.models.has(run.model) { result == reaches(bulletin, run, today) }
 
   // If it reaches any of the run's appliances, it reaches the one with its first day and number.
-  spec first_day = max(run.span.first, bulletin.built.first)
-  prove if readings.is_for_run(bulletin, run) and first_day <= bulletin.built.last {
-    applies(bulletin, run, first_day, bulletin.numbers.first)
+  spec first_day = max(run.span.first, bulletin.built().first)
+  prove if readings.is_for_run(bulletin, run) and first_day <= bulletin.built().last {
+    applies(bulletin, run, first_day, bulletin.numbers().first)
   }
 
   so_far = run.days_so_far(today) else return false
-  bulletin.built.overlaps(so_far)
-    and bulletin.numbers.first < 10.pow(run.layout.sequence_end - run.layout.sequence_start)
+  bulletin.built().overlaps(so_far)
+    and bulletin.numbers().first < 10.pow(run.layout.sequence_end - run.layout.sequence_start)
     and bulletins.names_factory(bulletin, run)
 }
 

@@ -41,8 +41,8 @@ pub spec fn is_for_run(bulletin: Bulletin, run: Run) -> Bool {
 
 pub spec fn applies(bulletin: Bulletin, run: Run, day: Day, number: Int) -> Bool {
   is_for_run(bulletin, run)
-    and bulletin.built.first <= day <= bulletin.built.last
-    and bulletin.numbers.first <= number <= bulletin.numbers.last
+    and bulletin.built().first <= day <= bulletin.built().last
+    and bulletin.numbers().first <= number <= bulletin.numbers().last
 }
 
 pub spec fn some_reading_needs(bulletin: Bulletin, runs: [Run], worn: Plate, today: Day) -> Bool {
@@ -125,7 +125,7 @@ pub spec fn Question.fails_dates_in(self, run: Run, bulletin: Bulletin) -> Bool 
   }
 
   is_for_run(bulletin, run) and any day: Day {
-    fits(@worn, @today, run, day) and not (bulletin.built.first <= day <= bulletin.built.last)
+    fits(@worn, @today, run, day) and not (bulletin.built().first <= day <= bulletin.built().last)
   }
 }
 
@@ -139,8 +139,8 @@ pub spec fn Question.fails_numbers_in(self, run: Run, bulletin: Bulletin) -> Boo
   is_for_run(bulletin, run) and any day: Day {
     any number: Int {
       is_reading(@worn, @today, run, day, number)
-        and bulletin.built.first <= day <= bulletin.built.last
-        and not (bulletin.numbers.first <= number <= bulletin.numbers.last)
+        and bulletin.built().first <= day <= bulletin.built().last
+        and not (bulletin.numbers().first <= number <= bulletin.numbers().last)
     }
   }
 }

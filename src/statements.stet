@@ -1,7 +1,7 @@
 // When a line of a reply is true, and which lines have to be there. These are the terms of the
 // claims on a reply's lines, and none of it runs.
 import time
-import ./catalog { Bulletin, Catalog, Ends, Run }
+import ./catalog { Bulletin, Catalog, Run }
 import ./conditions { Condition }
 import ./corrections
 import ./days { Day, Span }
@@ -37,32 +37,29 @@ pub spec fn bulletin_line(asked: Question, bulletin: Bulletin) -> [u8] {
   start + bulletin.id.bytes + " " + bulletin.title.bytes + "\n"
 }
 
-spec fn range_text(ends: Ends, first: [u8], last: [u8]) -> [u8] {
-  (if ends.has_first { first } else { "-".bytes })
-    + " "
-    + (if ends.has_last { last } else { "-".bytes })
-}
-
 pub spec fn only_line(bulletin: Bulletin, condition: Condition) -> [u8] {
   opaque
 
-  Bulletin { built, numbers, .. } = bulletin
   rest = match condition {
     :model(name) => "model " + name.bytes
     :factory(name) => "factory " + name.bytes
-    :built =>
-      "built " + range_text(bulletin.built_ends, day_text(built.first), day_text(built.last))
-    :sequence => "sequence " + range_text(
-      bulletin.number_ends,
-      signed_decimal(numbers.first),
-      signed_decimal(numbers.last),
-    )
+    :built => "built " + day_end(bulletin.built_from) + " " + day_end(bulletin.built_to)
+    :sequence =>
+      "sequence " + number_end(bulletin.sequence_from) + " " + number_end(bulletin.sequence_to)
   }
 
   "only " + bulletin.id.bytes + " " + rest + "\n"
 }
 
 spec fn day_text(day: Day) -> [u8] { time.date_text(time.date_of_epoch_day(day)) }
+
+spec fn day_end(end: Day?) -> [u8] {
+  if end is some(day) { day_text(day) } else { "-".bytes }
+}
+
+spec fn number_end(end: Int?) -> [u8] {
+  if end is some(number) { signed_decimal(number) } else { "-".bytes }
+}
 
 pub spec fn model_blank_line(at: Int) -> [u8] { "blank model " + signed_decimal(at + 1) + "\n" }
 

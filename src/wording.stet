@@ -2,7 +2,7 @@
 part proofs/wording
 
 import ./answer { Answer, Dependency, answer_for }
-import ./catalog { Bulletin, Catalog, Ends, Run }
+import ./catalog { Bulletin, Catalog, Run }
 import ./conditions { Condition }
 import ./days { Day, Span, date_of }
 import ./decode { Candidate }
@@ -104,19 +104,23 @@ fn only_lines(answer: Answer, asked: ProofOnly<Question>) -> List<Text> {
 fn only_line(dependency: Dependency) -> Text {
   claim result.bytes == statements.only_line(dependency.bulletin, dependency.condition)
 
-  Bulletin { id, built, built_ends, numbers, number_ends, .. } = dependency.bulletin
+  Bulletin { id, built_from, built_to, sequence_from, sequence_to, .. } = dependency.bulletin
   condition = match dependency.condition {
     :model(name) => "model {name}"
     :factory(name) => "factory {name}"
-    :built => "built {range_text(built_ends, "{date_of(built.first)}", "{date_of(built.last)}")}"
-    :sequence => "sequence {range_text(number_ends, "{numbers.first}", "{numbers.last}")}"
+    :built => "built {date_or_dash(built_from)} {date_or_dash(built_to)}"
+    :sequence => "sequence {number_or_dash(sequence_from)} {number_or_dash(sequence_to)}"
   }
 
   "only {id} {condition}\n"
 }
 
-fn range_text(ends: Ends, first: Str, last: Str) -> Text {
-  "{if ends.has_first { first } else { "-" }} {if ends.has_last { last } else { "-" }}"
+fn date_or_dash(end: Day?) -> Text {
+  if end is some(day) { "{date_of(day)}" } else { "-" }
+}
+
+fn number_or_dash(end: Int?) -> Text {
+  if end is some(number) { "{number}" } else { "-" }
 }
 
 fn blank_lines(answer: Answer, asked: ProofOnly<Question>) -> List<Text> {

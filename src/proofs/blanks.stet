@@ -68,7 +68,7 @@ proof fn reading_tells_apart(
 spec fn splits_digits(bulletin: Bulletin, candidate: Candidate, serial: [u8], at: Size) -> Bool {
   (start, end) = (candidate.run.layout.sequence_start, candidate.run.layout.sequence_end)
   start <= at < end <= serial.size
-    and bulletin.numbers.splits(serial[start..end], at - start)
+    and bulletin.numbers().splits(serial[start..end], at - start)
     and bulletins.applies_to_some(bulletin, candidate)
 }
 

@@ -43,17 +43,17 @@ proof fn idle_blanks_leave_a_twin(
 
   (start, end) = (run.layout.sequence_start, run.layout.sequence_end)
   digits = asked.worn.serial[start..end]
-  if applies(bulletin, run, day, bulletin.numbers.first) {
+  if applies(bulletin, run, day, bulletin.numbers().first) {
     prove every at in 0..digits.size {
       if reread.serial[start + at] != fuller.serial[start + at] {
-        not bulletin.numbers.splits(digits, at)
+        not bulletin.numbers().splits(digits, at)
       }
     } by {
       prove not asked.splits(bulletin, run, start + at)
     }
 
     sequence.idle_digits_keep_a_side(
-      bulletin.numbers,
+      bulletin.numbers(),
       digits,
       reread.serial[start..end],
       fuller.serial[start..end],
