@@ -1,53 +1,9 @@
 // What holds of whole answers, and of how one plate's answer compares with another's.
 part of answer
 
-// Supplying missing characters adds no build and no bulletin, and makes no certain bulletin
-// merely possible.
+// Supplying missing characters adds no build and no bulletin, and makes no certain bulletin merely
+// possible. That's so whether either plate is corrected or not.
 pub proof fn supplying_adds_nothing(catalog: Catalog, worn: Plate, fuller: Plate, today: Day) {
-  require plate.fills_in(worn.model, fuller.model), plate.fills_in(worn.serial, fuller.serial)
-  require fuller.clues == worn.clues
-
-  spec before = answer_for(catalog, worn, today)
-  spec after = answer_for(catalog, fuller, today)
-  claim every run: Run {
-    every day: Day {
-      if after.lists_build(run, day) { before.lists_build(run, day) }
-    }
-  }
-
-  claim every bulletin: Bulletin {
-    if after.lists_bulletin(bulletin) { before.lists_bulletin(bulletin) }
-  }
-
-  claim every bulletin: Bulletin {
-    if after.keeps_bulletin(bulletin) { before.keeps_bulletin(bulletin) }
-  }
-
-  claim every bulletin in after.possible { not before.is_certain(bulletin) }
-
-  prove every run: Run {
-    every day: Day {
-      every number: Int {
-        if is_reading(fuller, today, run, day, number) { is_reading(worn, today, run, day, number) }
-      }
-    }
-  } by {
-    readings.fuller_plate_reads_less(worn, fuller, today, run, day, number)
-  }
-
-  prove every run: Run {
-    every day: Day {
-      every number: Int {
-        if is_reading(fuller.without_clues(), today, run, day, number) {
-          is_reading(worn.without_clues(), today, run, day, number)
-        }
-      }
-    }
-  }
-}
-
-// That's still so when either plate, or both, is corrected before it's answered for.
-pub proof fn correcting_adds_nothing(catalog: Catalog, worn: Plate, fuller: Plate, today: Day) {
   require plate.fills_in(worn.model, fuller.model), plate.fills_in(worn.serial, fuller.serial)
   require fuller.clues == worn.clues
 
