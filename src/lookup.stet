@@ -50,6 +50,10 @@ pub fn look_up_in_turn(
 
 // Returns none if there was no time to count the models.
 fn line_for(catalog: Catalog, subscriber: Str, model: [u8]) -> turns.Line? {
+  claim if result is some(line) {
+    (line is :several_models) == (models_fitting(catalog.runs, model) > 1)
+  }
+
   if not model.has(plate.blank) { return :legible_model }
 
   fits_several = try turns.compute(subscriber, :counting, () => catalog.fits_several(model))
