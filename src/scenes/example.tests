@@ -73,7 +73,9 @@ pub fn weekly_dryer(factory: Str = "Marion") -> List<u8> {
 // Adds a dryer that was built at one factory in 2020, and at the other in 2021.
 pub fn dryer_from(one: Str, other: Str) -> List<u8> {
   layout = `
-    {"name": "yy", "fields": [{"type": "year_digits", "width": 2}, {"type": "sequence", "width": 4}]}
+    {"name": "yy", "fields": [
+      {"type": "year_digits", "width": 2}, {"type": "sequence", "width": 4}
+    ]}
     `
   model = `
     {"name": "DR-5", "runs": [
